@@ -1,0 +1,105 @@
+// What a person needs: some visits, and the order and gaps between them. It says nothing of who
+// they are.
+import json { Json }
+
+pub const max_visits = 5
+
+pub type Department = clinic | imaging
+pub Department is Json
+
+// A name from a file or a server. It's printed, so it can't hold control characters.
+pub type Label = Text where is_label(it), "must be one line of text, and not blank"
+
+pub fn is_label(text: Str) -> Bool {
+  not text.is_blank() and not text.chars.any(c => c.is_unsafe_to_print())
+}
+
+// A kind of appointment, as one department's server knows it.
+pub data Service { department: Department, visit_type: Text }
+
+pub data Visit { name: Text, service: Service }
+
+// The visit `then` starts at least `least`, and at most `most`, after the visit `first` ends. Both
+// are positions in the request's visits.
+pub data Gap { first: Size, then: Size, least: Duration, most: Duration? }
+
+pub type Request { pub readonly visits: List<Visit>, pub readonly gaps: List<Gap> }
+  claim 1 <= @visits.size <= max_visits
+  claim every gap in @gaps { gap.first < @visits.size and gap.then < @visits.size }
+
+pub type Problem = visit_count | repeated_name(Text) | no_such_visit(Text) | circular_order
+
+pub Problem is Shown {
+  fn text(self) -> LogLine {
+    match self {
+      :visit_count => "there must be 1 to {max_visits} visits"
+      :repeated_name(name) => "two visits are called {name}, so give each its own \"name\""
+      :no_such_visit(name) => "a gap names {name}, which isn't one of the visits"
+      :circular_order => "the gaps require a visit to come before itself"
+    }
+  }
+}
+
+pub fn Request.new(take visits: List<Visit>, take gaps: List<Gap>) -> Request {
+  require gaps.all(gap => gap.first < visits.size and gap.then < visits.size)
+
+  if not (1 <= visits.size <= max_visits) { fail Problem.visit_count }
+  if is_circular(visits.size, gaps) { fail Problem.circular_order }
+  Request { visits, gaps }
+}
+
+// Returns each service that's needed, once.
+pub fn Request.services(self) -> List<Service> {
+  var services = List<Service>()
+  for visit in @visits { services.push_unique(visit.service) }
+  services
+}
+
+// Each round keeps the gaps that can follow one that's left. Only a circle outlasts every round.
+fn is_circular(visit_count: Size, gaps: [Gap]) -> Bool {
+  var left = copy gaps
+  for _ in 0..visit_count {
+    later_visits = Set.of(left.map(gap => gap.then))
+    left.retain(gap => later_visits.has(gap.first))
+  }
+
+  not left.is_empty()
+}
+
+// ## The request file
+
+data RequestFile is Json { visits: List<VisitEntry>, gaps: List<GapEntry> = [] }
+
+data VisitEntry { visit_type: Label, department: Department, name: Label? }
+VisitEntry is Json { visit_type as "type" }
+
+data GapEntry { first: Label, then: Label, min_minutes: u32 = 0, max_minutes: u32? }
+  where min_minutes <= (max_minutes else min_minutes), "min_minutes is above max_minutes"
+
+GapEntry is Json
+
+// An unknown field is refused, since it's either a misspelled limit or a detail about the person.
+pub fn parse(source: [u8]) -> Request {
+  file = json.decode_strict<RequestFile>(source)
+
+  var visits = List<Visit>()
+  for entry in file.visits {
+    name = entry.name else entry.visit_type
+    if visits.any(visit => visit.name == name) { fail Problem.repeated_name(name) }
+    service = Service { department: entry.department, visit_type: entry.visit_type }
+    visits.push(Visit { name, service })
+  }
+
+  gaps = file.gaps.map(entry => Gap {
+    first: position_of(visits, entry.first),
+    then: position_of(visits, entry.then),
+    least: 1m * entry.min_minutes,
+    most: entry.max_minutes.map(minutes => 1m * minutes),
+  })
+
+  Request(visits, gaps)
+}
+
+fn position_of(visits: [Visit], name: Str) -> Size {
+  visits.find_where(visit => visit.name == name) else fail Problem.no_such_visit(name)
+}
