@@ -8,7 +8,7 @@ import ./request { Label }
 // A position in the campus's list of buildings.
 pub type Building = distinct Int
 
-type Walk = Duration where it >= 0m
+pub type Walk = Duration where it >= 0m
 
 // `walks[a][b]` is how long it takes to get from building a to building b.
 pub type Campus { pub readonly clock: zone.Zone, names: List<Text>, walks: List<List<Walk>> }
@@ -20,7 +20,7 @@ pub fn Campus.building(self, name: Str) -> Building? {
 
 pub fn Campus.name_of(self, building: Building) -> Str { @names[Int(building)] }
 
-pub fn Campus.walk(self, from: Building, to: Building) -> Duration { @walks[Int(from)][Int(to)] }
+pub fn Campus.walk(self, from: Building, to: Building) -> Walk { @walks[Int(from)][Int(to)] }
 
 pub fn Campus.date_at(self, moment: Moment) -> time.Date { @clock.to_local(moment).date }
 

@@ -21,7 +21,7 @@ pub data Visit { name: Text, service: Service }
 
 // The visit `then` starts at least `least`, and at most `most`, after the visit `first` ends. Both
 // are positions in the request's visits.
-pub data Gap { first: Size, then: Size, least: Duration, most: Duration? }
+pub data Gap { first: Size, then: Size, least: Duration, most: Duration? } where least >= 0m
 
 pub type Request { pub readonly visits: List<Visit>, pub readonly gaps: List<Gap> }
   claim 1 <= @visits.size <= max_visits

@@ -1,0 +1,122 @@
+// What makes a set of openings a valid itinerary, and what makes one better than another.
+import ./campus { Building, Campus }
+import ./request { Gap, Request, Service }
+
+// A time at which a department can see someone.
+pub data Opening { service: Service, id: Text, building: Building, start: Moment, end: Moment }
+  where start < end
+
+// `openings[i]` is for the request's visit i. Only `checked` makes one.
+pub type Itinerary { pub readonly openings: List<Opening> }
+
+// ## The rules
+
+spec fn has_each_visit_once(asked: Request, openings: [Opening]) -> Bool {
+  openings.size == asked.visits.size
+    and every i in 0..openings.size { openings[i].service == asked.visits[i].service }
+}
+
+spec fn respects_gaps(asked: Request, openings: [Opening]) -> Bool {
+  every gap in asked.gaps {
+    gap.first < openings.size
+      and gap.then < openings.size
+      and gap.least <= openings[gap.then].start - openings[gap.first].end
+      and if gap.most is some(most) { openings[gap.then].start - openings[gap.first].end <= most }
+  }
+}
+
+spec fn respects_walks(map: Campus, openings: [Opening]) -> Bool {
+  every i in 0..openings.size {
+    every j in 0..openings.size {
+      if i != j and openings[i].start <= openings[j].start {
+        0m
+          <= map.walk(openings[i].building, openings[j].building)
+          <= openings[j].start - openings[i].end
+      }
+    }
+  }
+}
+
+// Returns the itinerary that these openings make, or none if they break a rule.
+pub fn checked(asked: Request, map: Campus, openings: [Opening]) -> Itinerary? {
+  claim (result is not none)
+    == (has_each_visit_once(asked, openings)
+      and respects_gaps(asked, openings)
+      and respects_walks(map, openings))
+  claim if result is some(itinerary) { itinerary.openings == openings }
+
+  // Nobody is due in two places at once, or has a visit before one that has to come first.
+  claim if result is not none {
+    every i in 0..openings.size {
+      every j in 0..i {
+        openings[i].end <= openings[j].start or openings[j].end <= openings[i].start
+      }
+    }
+  }
+
+  claim if result is not none {
+    every gap in asked.gaps { openings[gap.first].end <= openings[gap.then].start }
+  }
+
+  if openings.size != asked.visits.size { return none }
+  for i, opening in openings {
+    if opening.service != asked.visits[i].service { return none }
+  }
+
+  for gap in asked.gaps {
+    if not allows(gap, openings[gap.then].start - openings[gap.first].end) { return none }
+  }
+
+  for i, from in openings {
+    for j, to in openings {
+      if i != j and from.start <= to.start and not can_reach(map, from, to) { return none }
+    }
+  }
+
+  Itinerary { openings: copy openings }
+}
+
+fn allows(gap: Gap, length: Duration) -> Bool { gap.least <= length <= (gap.most else length) }
+
+// Whether someone who leaves `from` as it ends is on time for `to`.
+fn can_reach(map: Campus, from: Opening, to: Opening) -> Bool {
+  map.walk(from.building, to.building) <= to.start - from.end
+}
+
+// ## Trips, and how itineraries compare
+
+pub data Stop { visit: Size, opening: Opening }
+
+// Returns the stops of each day, in order of time.
+pub fn Itinerary.trips(self, map: Campus) -> List<List<Stop>> {
+  var stops = List<Stop>()
+  for visit, opening in @openings { stops.push(Stop { visit, opening }) }
+  stops.sort_by(stop => stop.opening.start)
+  stops.chunks_by(stop => map.date_at(stop.opening.start)).map(trip => copy trip)
+}
+
+// A lower score is better, and the fields count in this order.
+pub data Score { trips: Int, waiting: Duration, finish: Moment }
+pub Score is Ordered
+
+pub const no_trips = Score { trips: 0, waiting: 0m, finish: Moment.epoch() }
+
+// Returns the score of making both sets of trips.
+pub fn Score.plus(self, other: Score) -> Score {
+  Score {
+    trips: @trips + other.trips,
+    waiting: @waiting + other.waiting,
+    finish: max(@finish, other.finish),
+  }
+}
+
+pub fn Itinerary.score(self, map: Campus) -> Score {
+  var score = no_trips
+  for trip in @trips(map) {
+    var waiting = 0m
+    for i in 1..trip.size { waiting += trip[i].opening.start - trip[i - 1].opening.end }
+    score = score.plus(Score { trips: 1, waiting, finish: trip[trip.size - 1].opening.end })
+  }
+
+  score
+}

@@ -1,0 +1,56 @@
+import ./samples { asking_for, at, gap, hospital, opening }
+
+fn is_valid(asked: Request, openings: [Opening]) -> Bool {
+  checked(asked, hospital(), openings) is not none
+}
+
+test "each visit needs one opening of its own type" {
+  asked = asking_for(["a", "b"])
+  a = opening("a", at(0, 9))
+  b = opening("b", at(0, 10))
+  expect is_valid(asked, [a, b])
+  expect not is_valid(asked, [a])
+  expect not is_valid(asked, [a, opening("a", at(0, 10))])
+  expect not is_valid(asked, [a, b, opening("b", at(0, 11))])
+  expect not is_valid(asking_for(["a", "a"]), [a, a])
+}
+
+test "a gap runs from one visit's end to the other's start, and includes its limits" {
+  asked = asking_for(["a", "b"], [gap(0, 1, 60m, 90m)])
+  allowed = [-120, 89, 90, 120, 121].map(minute => {
+    is_valid(asked, [opening("a", at(0, 9)), opening("b", at(0, 9, minute))])
+  })
+
+  expect allowed == [false, false, true, true, false]
+}
+
+test "there's time to walk, in either order and even past midnight" {
+  asked = asking_for(["a", "b"])
+  a = opening("a", at(0, 23, 25))
+  allowed = [-15, -14, 25, 64, 65].map(minute => {
+    is_valid(asked, [a, opening("b", at(0, 23, minute), place: "Tower")])
+  })
+
+  expect allowed == [true, false, false, false, true]
+  expect is_valid(asked, [a, opening("b", a.end)])
+}
+
+test "a score counts days, and the time between visits on the same day" {
+  openings = [
+    opening("a", at(2, 9)),
+    opening("b", at(0, 11), place: "Tower"),
+    opening("c", at(0, 9)),
+  ]
+  itinerary = checked(asking_for(["a", "b", "c"]), hospital(), openings) else panic("it's valid")
+  expect itinerary.trips(hospital()).map(trip => trip.map(stop => stop.visit)) == [[2, 1], [0]]
+  expect itinerary.score(hospital()) == Score { trips: 2, waiting: 90m, finish: at(2, 9, 30) }
+}
+
+test "fewer trips come first, then less waiting, and then an earlier finish" {
+  expect [
+    Score { trips: 1, waiting: 5h, finish: at(9, 9) },
+    Score { trips: 2, waiting: 0m, finish: at(8, 9) },
+    Score { trips: 2, waiting: 1m, finish: at(1, 9) },
+    Score { trips: 2, waiting: 1m, finish: at(2, 9) },
+  ].is_sorted()
+}

@@ -1,0 +1,52 @@
+// A small hospital for the tests to share. Its clocks show UTC, and day 0 is Monday, 2027-03-01.
+import time
+import ./campus { Campus }
+import ./itinerary { Opening }
+import ./request { Gap, Request, Service, Visit }
+
+// The direct walk from Main to Annex is longer than the two by way of Tower.
+pub const campus_file: Str = `
+  {
+    "time_zone": "UTC",
+    "buildings": ["Main", "Tower", "Annex"],
+    "walks": [
+      {"between": ["Main", "Tower"], "minutes": 10},
+      {"between": ["Tower", "Annex"], "minutes": 20},
+      {"between": ["Main", "Annex"], "minutes": 60}
+    ]
+  }
+  `
+
+const sample_campus: Campus = campus.parse(campus_file) catch _ { panic("a valid campus") }
+pub fn hospital() -> Campus { sample_campus }
+
+pub fn at(day: Int, hour: Int, minute: Int = 0) -> Moment {
+  monday = time.parse("2027-03-01T00:00:00Z") else panic("a valid time")
+  monday + 24h * day + 1h * hour + 1m * minute
+}
+
+pub fn service(visit_type: Str) -> Service { Service { department: :clinic, visit_type } }
+
+pub fn opening(
+  visit_type: Str,
+  start: Moment,
+  length: Duration = 30m,
+  place: Str = "Main",
+) -> Opening {
+  Opening {
+    service: service(visit_type),
+    id: "{visit_type}-{start.seconds()}",
+    building: sample_campus.building(place) else panic("no such building"),
+    start,
+    end: start + length,
+  }
+}
+
+pub fn asking_for(types: [Str], gaps: [Gap] = []) -> Request {
+  visits = types.map(name => Visit { name, service: service(name) })
+  Request(visits, copy gaps) catch e { panic("{e}") }
+}
+
+pub fn gap(first: Size, then: Size, least: Duration = 0m, most: Duration? = none) -> Gap {
+  Gap { first, then, least, most }
+}
