@@ -1,0 +1,92 @@
+// Narrows down the openings that each visit could still take. This only ever drops openings that no
+// itinerary can use, so the search that relies on it misses nothing.
+import ./itinerary { Opening }
+import ./request { Gap }
+
+// A run of one visit's openings, in order of their starts. None of them lasts more than `longest`.
+pub type Window { pub readonly openings: [Opening], pub readonly longest: Duration }
+
+pub fn Window.new(openings: [Opening]) -> Window {
+  var longest = 0m
+  for opening in openings { longest = max(longest, opening.end - opening.start) }
+  Window { openings, longest }
+}
+
+pub fn Window.is_empty(self) -> Bool { @openings.is_empty() }
+
+// ## The earliest and latest times in a window that isn't empty
+
+pub fn Window.first_start(self) -> Moment { @openings[0].start }
+
+fn Window.last_start(self) -> Moment { @openings[@openings.size - 1].start }
+
+// Openings differ in length, so the first to start may not be the first to end.
+pub fn Window.first_end(self) -> Moment {
+  var end = @openings[0].end
+  for opening in @openings {
+    if opening.start >= end { break }
+    end = min(end, opening.end)
+  }
+
+  end
+}
+
+fn Window.last_end(self) -> Moment {
+  var end = @openings[0].end
+  for opening in reverse @openings {
+    if opening.start + @longest <= end { break }
+    end = max(end, opening.end)
+  }
+
+  end
+}
+
+// ## Narrowing
+
+pub fn Window.start_from(edit self, earliest: Moment) {
+  @openings = @openings[@openings.partition_point(opening => opening.start < earliest)..]
+}
+
+pub fn Window.start_by(edit self, latest: Moment) {
+  @openings = @openings[..@openings.partition_point(opening => opening.start <= latest)]
+}
+
+fn Window.end_from(edit self, earliest: Moment) {
+  @start_from(earliest - @longest)
+  while @openings.first() is some(first) and first.end < earliest { @openings = @openings[1..] }
+}
+
+fn Window.end_by(edit self, latest: Moment) {
+  @start_by(latest)
+  while @openings.last() is some(last) and last.end > latest {
+    @openings = @openings[..@openings.size - 1]
+  }
+}
+
+// Trims each visit's window until the gaps trim no more. Returns false if a visit is left with no
+// openings. If it returns true and each window has just one, then those respect every gap.
+pub fn narrow(edit windows: [Window], gaps: [Gap]) -> Bool {
+  if windows.any(window => window.is_empty()) { return false }
+  loop {
+    size_before = total_size(windows)
+    for gap in gaps {
+      windows[gap.then].start_from(windows[gap.first].first_end() + gap.least)
+      if gap.most is some(most) {
+        windows[gap.then].start_by(windows[gap.first].last_end() + most)
+      }
+
+      if windows[gap.then].is_empty() { return false }
+
+      windows[gap.first].end_by(windows[gap.then].last_start() - gap.least)
+      if gap.most is some(most) {
+        windows[gap.first].end_from(windows[gap.then].first_start() - most)
+      }
+
+      if windows[gap.first].is_empty() { return false }
+    }
+
+    if total_size(windows) == size_before { return true }
+  }
+}
+
+fn total_size(windows: [Window]) -> Int { windows.sum(window => window.openings.size) }

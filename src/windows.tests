@@ -1,0 +1,40 @@
+import ./samples { at, gap, opening }
+
+test "gaps narrow a whole chain of visits, from both ends" {
+  hourly = [8, 9, 10, 11, 12, 13].map(hour => opening("a", at(0, hour)))
+  var windows = List.filled(3, Window(hourly))
+  expect narrow(edit windows, [gap(1, 2, 90m), gap(0, 1, 90m)])
+  expect windows.map(window => window.openings.map(each_one => each_one.start))
+    == [[at(0, 8), at(0, 9)], [at(0, 10), at(0, 11)], [at(0, 12), at(0, 13)]]
+}
+
+test "gaps that contradict each other leave nothing" {
+  daily = List.filled_by(100, day => opening("a", at(day, 9)))
+  var windows = List.filled(3, Window(daily))
+  expect not narrow(edit windows, [gap(0, 1, 48h), gap(1, 2, 48h), gap(0, 2, most: 72h)])
+}
+
+type Hours = Int where 0 <= it <= 8
+
+fn openings_of(times: [(Hours, Hours)]) -> List<Opening> {
+  times.sorted().map(((start, length)) => opening("a", at(0, start), 1h * (length + 1)))
+}
+
+test "no pair that respects a gap is dropped" (
+  firsts: List<(Hours, Hours)>,
+  thens: List<(Hours, Hours)>,
+  least: Hours,
+  slack: Hours,
+) {
+  before = openings_of(firsts)
+  after = openings_of(thens)
+  var windows = [Window(before), Window(after)]
+  is_possible = narrow(edit windows, [gap(0, 1, 1h * least, 1h * (least + slack))])
+  for first in before {
+    for then in after {
+      if 1h * least <= then.start - first.end <= 1h * (least + slack) {
+        expect is_possible and windows[0].openings.has(first) and windows[1].openings.has(then)
+      }
+    }
+  }
+}
