@@ -79,7 +79,7 @@ pub fn checked(asked: Request, map: Campus, openings: [Opening]) -> Itinerary? {
 fn allows(gap: Gap, length: Duration) -> Bool { gap.least <= length <= (gap.most else length) }
 
 // Whether someone who leaves `from` as it ends is on time for `to`.
-fn can_reach(map: Campus, from: Opening, to: Opening) -> Bool {
+pub fn can_reach(map: Campus, from: Opening, to: Opening) -> Bool {
   map.walk(from.building, to.building) <= to.start - from.end
 }
 

@@ -1,0 +1,113 @@
+// Chooses the times, once it's settled which visits share each trip. It tries the stops in order of
+// time, and gives up on a branch as soon as the branch can't make the shortlist.
+import ./campus { Campus }
+import ./itinerary { Opening, Score, Stop, can_reach, no_trips }
+import ./request { Gap }
+import ./shortlist { Entry, Shortlist }
+import ./windows { Window, narrow }
+
+// Some visits on one day. No choice of their times scores better than `floor`.
+pub data Trip { visits: List<Size>, floor: Score }
+
+type Timetable {
+  map: read Campus,
+  gaps: [Gap],
+  trips: [Trip],
+  placed: List<Size> = [],  // in order of time. Each has a window of one opening.
+}
+
+// Where a branch has got to: its current trip, the waiting in that so far, and the trips before it.
+data Progress { trip: Size = 0, waiting: Duration = 0m, earlier: Score = no_trips }
+
+// Offers `best` the timetables for these trips. Each visit's window has to lie within its trip's
+// day. A visit that's in none of the trips isn't placed, but has to be left an opening.
+pub fn fill(map: Campus, gaps: [Gap], trips: [Trip], options: [Window], edit best: Shortlist) {
+  var timetable = Timetable { map, gaps, trips }
+  timetable.extend(options, Progress {}, edit best)
+}
+
+fn Timetable.extend(edit self, options: [Window], progress: Progress, edit best: Shortlist) {
+  if progress.trip == @trips.size {
+    stops = @placed.map(visit => Stop { visit, opening: options[visit].openings[0] })
+    return best.offer(Entry { score: progress.earlier, stops })
+  }
+
+  visits = @trips[progress.trip].visits
+  if visits.all(visit => @placed.has(visit)) {
+    finish = options[@placed[@placed.size - 1]].first_end()
+    earlier = progress.earlier.plus(Score { trips: 1, waiting: progress.waiting, finish })
+    return @extend(options, Progress { trip: progress.trip + 1, earlier }, edit best)
+  }
+
+  for visit in visits {
+    if not @placed.has(visit) { @try_next(visit, options, progress, edit best) }
+  }
+}
+
+// Tries each of this visit's openings as the next stop.
+fn Timetable.try_next(
+  edit self,
+  visit: Size,
+  options: [Window],
+  progress: Progress,
+  edit best: Shortlist,
+) {
+  previous = @placed.last()
+  is_same_trip = previous is some(last) and @trips[progress.trip].visits.has(last)
+  free_from = if is_same_trip { previous.map(last => options[last].first_end()) } else { none }
+
+  openings = options[visit].openings
+  for at, opening in openings {
+    wait = opening.start - (free_from else opening.start)
+    next = Progress { ..progress, waiting: progress.waiting + wait }
+
+    // Later openings only add to the waiting and the finish.
+    if not best.wants(@floor(next, next.waiting, opening.start)) { break }
+    if not @placed.all(stop => can_reach(@map, options[stop].openings[0], opening)) { continue }
+
+    var narrowed = copy options
+    narrowed[visit] = Window(openings[at..at + 1])
+    @placed.push(visit)
+    if @make_room(opening, edit narrowed) and best.wants(@outlook(opening, narrowed, next)) {
+      @extend(narrowed, next, edit best)
+    }
+
+    _ = @placed.pop()
+  }
+}
+
+// Leaves the visits that aren't placed only what can follow `latest`, or returns false.
+fn Timetable.make_room(self, latest: Opening, edit options: [Window]) -> Bool {
+  for trip in @trips {
+    for visit in trip.visits {
+      if not @placed.has(visit) { options[visit].start_from(latest.end) }
+    }
+  }
+
+  narrow(edit options, @gaps)
+}
+
+// Returns a score that no timetable can beat, if it carries on from `latest` with these options.
+fn Timetable.outlook(self, latest: Opening, options: [Window], progress: Progress) -> Score {
+  // The trip can't end before each visit has, and it's all waiting but for the visits themselves.
+  var trip_end = latest.end, busy = 0m
+  for visit in @trips[progress.trip].visits {
+    if @placed.has(visit) { continue }
+    trip_end = max(trip_end, options[visit].first_end())
+    busy += options[visit].longest
+  }
+
+  var finish = trip_end
+  for visit in @trips[@trips.size - 1].visits { finish = max(finish, options[visit].first_end()) }
+
+  @floor(progress, progress.waiting + max(trip_end - latest.end - busy, 0m), finish)
+}
+
+// Returns a score that no timetable can beat, if its current trip has at least this much waiting
+// and it finishes no sooner than this.
+fn Timetable.floor(self, progress: Progress, waiting: Duration, finish: Moment) -> Score {
+  current = max(@trips[progress.trip].floor, Score { trips: 1, waiting, finish: no_trips.finish })
+  var total = progress.earlier.plus(current)
+  for trip in @trips[progress.trip + 1..] { total = total.plus(trip.floor) }
+  Score { ..total, finish: max(total.finish, finish) }
+}
