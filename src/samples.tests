@@ -1,6 +1,8 @@
 // A small hospital for the tests to share. Its clocks show UTC, and day 0 is Monday, 2027-03-01.
+import json
 import time
 import ./campus { Campus }
+import ./departments { Departments }
 import ./itinerary { Opening }
 import ./request { Gap, Request, Service, Visit }
 
@@ -49,4 +51,23 @@ pub fn asking_for(types: [Str], gaps: [Gap] = []) -> Request {
 
 pub fn gap(first: Size, then: Size, least: Duration = 0m, most: Duration? = none) -> Gap {
   Gap { first, then, least, most }
+}
+
+pub fn servers() -> Departments {
+  Departments("https://clinic.example", "https://imaging.example") catch e { panic("{e}") }
+}
+
+// Returns an opening as a server would send it.
+pub fn as_json(offer: Opening) -> Text {
+  json.object()
+    .put("id", offer.id)
+    .put("type", offer.service.visit_type)
+    .put("building", sample_campus.name_of(offer.building))
+    .put("start", offer.start)
+    .put("end", offer.end)
+    .finish()
+}
+
+pub fn listing(offers: [Opening]) -> Text {
+  json.object().raw_list("openings", offers.map(offer => as_json(offer))).finish()
 }

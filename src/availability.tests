@@ -1,0 +1,61 @@
+import web
+import ./samples { at, hospital, listing, opening, servers, service }
+
+fn first_weeks(map: Campus, count: Size) -> List<Week> {
+  weeks_from(map, time.date(at(0, 0)), count) else panic("they're in the calendar")
+}
+
+// Surveys one week of the type "a", at 10:00 on its first day. The server always gives this reply.
+fn survey_with(reply: web.SendResult) -> Survey {
+  with Http = web.FakeHttp { replies: List.filled(3, reply) } {
+    survey(servers(), hospital(), [service("a")], first_weeks(hospital(), 1), at(0, 10))
+  }
+}
+
+test "weeks follow each other with no gap, even when the clocks change" {
+  weeks = first_weeks(campus.parse(samples.campus_file.replace("UTC", "America/Chicago")), 3)
+  expect weeks.map(week => (week.from, week.to))
+    == [(at(0, 6), at(7, 6)), (at(7, 6), at(14, 5)), (at(14, 5), at(21, 5))]
+  expect "{weeks[1].first_day} {weeks[1].last_day}" == "2027-03-08 2027-03-14"
+  expect weeks_from(hospital(), Date { year: 9999, month: 12, day: 20 }, 2) is none
+}
+
+test "a week's openings are kept, unless they've already started" {
+  offers = [opening("a", at(0, 9, 59)), opening("a", at(0, 10)), opening("a", at(6, 23, 59))]
+  found = survey_with(web.reply(200, listing(offers)))
+  expect found.openings == offers[1..] and found.is_complete()
+}
+
+test "an empty list is a fully booked week" {
+  found = survey_with(web.reply(200, `{"openings": []}`))
+  expect found.readings[0].status == :fully_booked and found.is_complete()
+}
+
+test "any other reply leaves the week unknown" {
+  good = listing([opening("a", at(1, 9))])
+  found = survey_with(
+    each(
+      :timed_out,
+      web.reply(204),
+      web.reply(302, good),
+      web.reply(404, `{"openings": []}`),
+      web.reply(503, `{"openings": []}`),
+      web.reply(200, "<html>"),
+      web.reply(200, `{}`),
+      web.reply(200, `{"openings": null}`),
+      web.reply(200, good[..good.size - 2]),
+      web.reply(200, good.replace("09:30", "09:00")),
+      web.reply(200, good.replace("Main", `Main\u001b`)),
+      web.reply(200, listing([opening("b", at(1, 9))])),
+      web.reply(200, listing([opening("a", at(1, 9)), opening("a", at(7, 0))])),
+    )
+  )
+  expect found.readings[0].status is :unknown(_)
+  expect found.openings.is_empty() and not found.is_complete()
+}
+
+test "an opening in a building that isn't on the map is left out, but the week isn't full" {
+  found = survey_with(web.reply(200, listing([opening("a", at(1, 9))]).replace("Main", "Van")))
+  expect found.readings[0].status is :open(_) and found.unmapped_buildings.keys() == ["Van"]
+  expect found.openings.is_empty() and not found.is_complete()
+}

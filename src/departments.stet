@@ -1,0 +1,57 @@
+// The clinic's and the imaging department's servers, whose API is in README.md.
+import error
+import json { Json }
+import web
+import ./request { Department, Label, Service }
+
+pub type Departments { clinic: web.Client, imaging: web.Client }
+
+pub fn Departments.new(clinic: Url, imaging: Url) -> Departments {
+  Departments { clinic: client_for(clinic), imaging: client_for(imaging) }
+}
+
+// Every call only reads, so it's safe to try again. A cached answer would defeat the recheck.
+fn client_for(url: Url) -> web.Client {
+  web.Client {
+    site: web.site(url),
+    headers: [("cache-control", "no-cache")],
+    timeout: 5s,
+    retry: web.Retry { max_attempts: 3, statuses: [429, 500, 502, 503, 504], time_limit: 20s },
+  }
+}
+
+fn Departments.server(self, department: Department) -> read web.Client {
+  match department {
+    :clinic => @clinic
+    :imaging => @imaging
+  }
+}
+
+// An opening as a server describes it.
+pub data Listed { id: Label, visit_type: Label, building: Label, start: Moment, end: Moment }
+  where start < end, "must end after it starts"
+
+pub Listed is Json { visit_type as "type" }
+
+// `openings` has no default, or a reply of {} or null would look like a full week.
+data Listing is Json { openings: List<Listed> }
+
+// Returns the openings that start at `from` or later, and before `to`.
+pub fn Departments.list(self, service: Service, from: Moment, to: Moment) -> List<Listed> {
+  // A failed call never passes for an empty list.
+  claim if succeeds {
+    last web.Client.get_json<Listing> returned reply and reply.openings == result
+  }
+
+  server = @server(service.department)
+  listing = server.get_json<Listing>("/openings?type={service.visit_type}&from={from}&to={to}")
+
+  // Filtering these out would make the answer to some other question look like a full week.
+  for listed in listing.openings {
+    if listed.visit_type != service.visit_type or not (from <= listed.start < to) {
+      fail error.other("the server listed an opening of another type or week")
+    }
+  }
+
+  listing.openings
+}
