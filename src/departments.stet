@@ -55,3 +55,17 @@ pub fn Departments.list(self, service: Service, from: Moment, to: Moment) -> Lis
 
   listing.openings
 }
+
+// Returns what the server now says of one opening, or none if it's no longer open.
+pub fn Departments.look_up(self, department: Department, id: Str) -> Listed? {
+  listed = @server(department).get_json<Listed>("/openings/{id}") catch e {
+    if e.code is "404" | "410" { return none }
+    fail e
+  }
+
+  if listed.id != id {
+    fail error.other("the server answered about another opening")
+  }
+
+  listed
+}

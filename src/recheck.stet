@@ -1,0 +1,105 @@
+// Asks the departments again about the chosen openings, and searches again without any that fail.
+import tasks
+import ./availability { to_opening }
+import ./campus { Campus }
+import ./departments { Departments }
+import ./itinerary { Itinerary, Opening }
+import ./request { Request }
+import ./search
+
+pub const itinerary_count = 3
+
+// Without this, a server that went down would be asked about every opening that it had listed.
+const max_unanswered_rounds = 5
+
+pub type Answer = still_open | vanished | unanswered(reason: Text)
+
+// An opening whose time or place has changed isn't the one that was planned for.
+fn recheck(servers: Departments, map: Campus, opening: Opening) -> Answer {
+  claim if result is :still_open {
+    any Departments.look_up(_, department, id) returned found {
+      department == opening.service.department
+        and id == opening.id
+        and found is some(listed)
+        and to_opening(map, department, listed) == opening
+    }
+  }
+
+  department = opening.service.department
+  found = servers.look_up(department, opening.id) catch e {
+    return :unanswered(e.operator_message())
+  }
+
+  listed = found else return :vanished
+  if to_opening(map, department, listed) == opening { :still_open } else { :vanished }
+}
+
+pub data Checked { opening: Opening, answer: Answer }
+
+pub data Suggestions {
+  itineraries: List<Itinerary>,
+  dropped: List<Checked>,  // the openings that vanished or went unanswered
+  gave_up: Bool,
+}
+
+// Every round rechecks all of its openings, so that none is shown on an earlier round's word. Each
+// round but the last drops at least one, so this ends.
+pub fn suggest(
+  servers: Departments,
+  asked: Request,
+  map: Campus,
+  take openings: List<Opening>,
+) -> Suggestions {
+  // Each opening that's shown was rechecked, and passed every time.
+  claim every plan in result.itineraries {
+    every opening in plan.openings {
+      recheck(opening: opening) returned :still_open
+        and result.dropped.all(lost => lost.opening != opening)
+    }
+  }
+
+  claim every recheck(_, _, asked_about) returned answer {
+    answer is :still_open or result.dropped.has(Checked { opening: asked_about, answer })
+  }
+
+  var dropped = List<Checked>(), unanswered_rounds = 0
+  loop {
+    plans = search.best_itineraries(asked, map, openings, itinerary_count)
+    failures = recheck_all(servers, map, plans)
+    dropped.extend(failures)
+    if failures.any(failure => failure.answer is :unanswered(_)) { unanswered_rounds += 1 }
+
+    gave_up = unanswered_rounds == max_unanswered_rounds
+    if failures.is_empty() or gave_up {
+      return Suggestions { itineraries: avoiding(dropped, plans), dropped, gave_up }
+    }
+
+    openings.retain(opening => failures.all(failure => failure.opening != opening))
+  }
+}
+
+// Returns the plans' openings that aren't known to be still open.
+fn recheck_all(servers: Departments, map: Campus, plans: [Itinerary]) -> List<Checked> {
+  claim every recheck(_, _, asked_about) returned answer {
+    answer is :still_open or result.has(Checked { opening: asked_about, answer })
+  }
+
+  claim every plan in plans {
+    every opening in plan.openings {
+      result.any(lost => lost.opening == opening) or recheck(opening: opening) returned :still_open
+    }
+  }
+
+  chosen = Set.of(plans.flat_map(plan => plan.openings)).keys()
+  tasks
+    .map(chosen, opening => Checked { opening, answer: recheck(servers, map, opening) })
+    .filter(checked => checked.answer is not :still_open)
+}
+
+fn avoiding(dropped: [Checked], plans: [Itinerary]) -> List<Itinerary> {
+  plans.filter(plan => plan.openings.all(opening => dropped.all(lost => lost.opening != opening)))
+}
+
+pub fn Suggestions.is_complete(self) -> Bool {
+  not @dropped.any(lost => lost.answer is :unanswered(_))
+}
