@@ -1,0 +1,78 @@
+import ./availability { Status }
+import ./recheck { Checked }
+import ./samples { asking_for, at, hospital, opening, service }
+
+fn survey_of(statuses: [Status]) -> Survey {
+  weeks = availability.weeks_from(hospital(), time.date(at(0, 0)), statuses.size)
+    else panic("they're in the calendar")
+  Survey {
+    readings: List.filled_by(weeks.size, i => {
+      Reading { service: service("a"), week: weeks[i], status: statuses[i] }
+    }),
+  }
+}
+
+fn nothing_found(dropped: [Checked] = [], gave_up: Bool = false) -> Suggestions {
+  Suggestions { itineraries: [], dropped: copy dropped, gave_up }
+}
+
+test "an itinerary shows its trips in order, with the walks and waits" {
+  asked = asking_for(["a", "b", "c", "d", "e"])
+  openings = [
+    opening("a", at(2, 9)),
+    opening("b", at(0, 9)),
+    opening("c", at(0, 9, 30)),
+    opening("d", at(0, 11, 15), place: "Tower"),
+    opening("e", at(0, 13, 45), place: "Tower"),
+  ]
+  plan = itinerary.checked(asked, hospital(), openings) else panic("it's valid")
+  suggestions = Suggestions { ..nothing_found(), itineraries: [plan] }
+  expect text(asked, hospital(), survey_of([]), suggestions) == """
+    Itinerary 1: 2 trips, 3 h 15 min between visits
+      Mon 1 Mar 2027
+        09:00-09:30 UTC  b at Main (clinic opening {openings[1].id})
+        09:30-10:00 UTC  c at Main (clinic opening {openings[2].id})
+          walk 10 min to Tower, then wait 1 h 5 min
+        11:15-11:45 UTC  d at Tower (clinic opening {openings[3].id})
+          wait 2 h
+        13:45-14:15 UTC  e at Tower (clinic opening {openings[4].id})
+      Wed 3 Mar 2027
+        09:00-09:30 UTC  a at Main (clinic opening {openings[0].id})
+
+    No other itinerary fits in these weeks. Nothing has been booked.
+    """
+}
+
+test "an unknown week and a full one are told apart" {
+  survey = survey_of([:fully_booked, :unknown("no reply")])
+  expect text(asking_for(["a"]), hospital(), survey, nothing_found()) == """
+    Fully booked: a (clinic), Mon 1 Mar 2027 to Sun 7 Mar 2027
+    Unknown: a (clinic), Mon 8 Mar 2027 to Sun 14 Mar 2027, couldn't be read: no reply
+
+    No itinerary was found, but one may exist among what's unknown or left out.
+    """
+  expect outcome(survey_of([:fully_booked]), nothing_found()) == :nothing_fits
+}
+
+test "openings that were dropped are counted, and not shown" {
+  survey = Survey { ..survey_of([]), unmapped_buildings: Set.of([Text("Van")]) }
+  dropped = [
+    Checked { opening: opening("a", at(0, 9)), answer: :vanished },
+    Checked { opening: opening("a", at(1, 9)), answer: :unanswered("no reply") },
+    Checked { opening: opening("a", at(2, 9)), answer: :unanswered("no reply") },
+  ]
+  expect text(asking_for(["a"]), hospital(), survey, nothing_found(dropped, gave_up: true)) == """
+    Left out: openings at Van, which isn't in the campus file
+    Gone on rechecking: 1 opening
+    Left out: 2 clinic openings that couldn't be rechecked: no reply
+    The search stopped early, because rechecks kept failing
+
+    No itinerary was found, but one may exist among what's unknown or left out.
+    """
+}
+
+test "a visit during which the clocks go back names both zones" {
+  chicago = campus.parse(samples.campus_file.replace("UTC", "America/Chicago"))
+  start = time.parse("2027-11-07T01:45:00-05:00") else panic("a valid time")
+  expect times(chicago, opening("a", start)) == "01:45 CDT-01:15 CST"
+}
