@@ -1,0 +1,76 @@
+#!/usr/bin/env python3
+# Runs the built program over real sockets, on the example and then on five visits with a year of
+# crowded days. It checks what's printed against the servers' own data.
+import itertools
+import json
+import os
+import pathlib
+import re
+import subprocess
+import sys
+import time
+from datetime import datetime, timedelta
+
+example = pathlib.Path(__file__).resolve().parent.parent / "example"
+sys.path.insert(0, str(example))
+import servers
+
+server = servers.start(int(os.environ["PORT"]))
+url = f"http://127.0.0.1:{server.server_port}"
+campus = json.loads((example / "campus.json").read_text())
+walks = {frozenset(walk["between"]): walk["minutes"] for walk in campus["walks"]}
+
+
+def minutes_between(first, then):
+    length = datetime.fromisoformat(then["start"]) - datetime.fromisoformat(first["end"])
+    return length / timedelta(minutes=1)
+
+
+def check_itinerary(request, text):
+    ids = re.findall(r"opening (\S+)\)", text)
+    assert not any(servers.is_taken(name) for name in ids), text
+    stops = [servers.find(name, server.per_day) for name in ids]
+    assert sorted(stop["type"] for stop in stops) == sorted(v["type"] for v in request["visits"]), text
+
+    by_type = {stop["type"]: stop for stop in stops}
+    for gap in request["gaps"]:
+        length = minutes_between(by_type[gap["first"]], by_type[gap["then"]])
+        assert gap.get("min_minutes", 0) <= length <= gap.get("max_minutes", length), text
+
+    for first, then in itertools.combinations(stops, 2):
+        ends = frozenset([first["building"], then["building"]])
+        assert minutes_between(first, then) >= (walks[ends] if len(ends) == 2 else 0), text
+
+
+def check_run(request, weeks):
+    """Returns the first line of each itinerary."""
+    began = time.monotonic()
+    output = subprocess.run(
+        [os.environ["PROGRAM"], "-", "--campus", example / "campus.json",
+         "--from", "2099-01-05", "--weeks", str(weeks)],
+        env={**os.environ, "CLINIC_URL": f"{url}/clinic", "IMAGING_URL": f"{url}/imaging"},
+        input=json.dumps(request), stdout=subprocess.PIPE, text=True, check=True, timeout=120,
+    ).stdout
+    print(f"{len(request['visits'])} visits, {weeks} weeks: {time.monotonic() - began:.1f} s")
+
+    itineraries = [part for part in output.split("\n\n") if part.startswith("Itinerary")]
+    assert len(itineraries) == 3 and "Unknown" not in output, output
+    for text in itineraries:
+        check_itinerary(request, text)
+    return [text.splitlines()[0] for text in itineraries]
+
+
+check_run(json.loads((example / "request.json").read_text()), weeks=4)
+
+# About 110,000 openings.
+server.per_day = 60
+visits = [{"type": kind, "department": facts[0]} for kind, facts in servers.TYPES.items()]
+titles = check_run({"visits": visits, "gaps": []}, weeks=52)
+assert all("1 trip," in title for title in titles), titles
+
+gaps = [
+    {"first": "blood-draw", "then": "mri", "min_minutes": 240, "max_minutes": 300},
+    {"first": "mri", "then": "cardiology", "min_minutes": 7 * 1440, "max_minutes": 14 * 1440},
+]
+titles = check_run({"visits": visits, "gaps": gaps}, weeks=52)
+assert all("2 trips," in title for title in titles), titles
