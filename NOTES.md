@@ -20,3 +20,20 @@ SPEC.md is a brief. These are the guesses that its owner should look at first.
 5. A week that couldn't be read is called unknown, never fully booked.
 6. No itinerary with fewer trips, or with as many and less waiting, is passed over.
 7. Nothing is booked, and the servers learn nothing about who I am.
+
+## Other rules
+- A week is seven days from the first day searched, whichever weekday that is.
+- `--from` can't be in the past, and openings that start before the command does are left out.
+- A gap's limits are inclusive, and are elapsed minutes, even when the clocks change. A request whose
+  order is a circle is refused. One whose gaps merely can't be met has no itinerary.
+- A walk takes as long each way, and none is needed inside a building. The direct walk has to fit
+  between any two visits, even on different days or with a third visit between them.
+- Itineraries with the same types, times and buildings count as one, whichever clinician they use.
+- One malformed opening, or one of another type or week, makes its whole week unknown.
+- A call is tried up to three times, for 5 s each, with no more than 20 s in all.
+- An opening whose time, building or type has changed on rechecking counts as gone. Its week isn't
+  read again.
+- After a recheck drops an opening, it searches again and rechecks all of the new choices. It stops
+  early after five rounds in which a recheck went unanswered, says so, and shows only those of the
+  last round's itineraries that passed.
+- Dropped openings are counted, but never named.
