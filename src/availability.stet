@@ -12,7 +12,7 @@ const max_calls_at_once = 8
 pub data Week { first_day: Date, last_day: Date, from: Moment, to: Moment }
 
 // Returns none if the weeks would run past the end of the calendar.
-pub fn weeks_from(map: Campus, start: Date, count: Size) -> List<Week>? {
+pub fn weeks_from(map: Campus, start: Date, count: Int) -> List<Week>? {
   var weeks = List<Week>(), first_day = start
   for _ in 0..count {
     next = try first_day.plus_days(7)

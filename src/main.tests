@@ -169,6 +169,13 @@ test "whatever fails, only confirmed openings are shown and no week is wrongly c
   })
 }
 
+test "more weeks than any list could hold are refused" {
+  with_hospital(() => {
+    run = suggest("--from 9999-01-01 --weeks 92337203685477580")
+    expect run.exit_code == 2 and run.stderr.contains("past the year 9999")
+  })
+}
+
 test "bad input is refused before any server is called" {
   with_hospital(() => {
     since = checkpoint()
