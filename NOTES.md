@@ -5,6 +5,9 @@ SPEC.md is a brief. These are the guesses that its owner should look at first.
 
 - **What do the departments' servers speak?** The brief names no API, so README.md defines a small
   one. Only src/departments.stet knows it.
+- **May a week's reply have fields beside `openings`?** Only if they're null. Any other might be an
+  error or another page, so it makes the week unknown, even if it's a harmless `request_id`. Pages
+  aren't followed. If a real server sends a harmless field, add it to `Listing`.
 - **What is a trip?** All the visits that start on one calendar day in the hospital's time zone,
   however far apart. Visits at 23:30 and 00:15 are two trips.
 - **Does walking count as waiting?** Yes: waiting is all the time between the visits of a trip.

@@ -54,6 +54,34 @@ test "any other reply leaves the week unknown" {
   expect found.openings.is_empty() and not found.is_complete()
 }
 
+test "a reply that may not be the whole list leaves the week unknown" {
+  openings = each(`{"openings": []}`, listing([opening("a", at(1, 9))]))
+  unclosed = openings[..openings.size - 1]
+  found = survey_with(
+    each(
+      web.reply(200, unclosed + `, "error": "backend down"}`),
+      web.reply(200, unclosed + `, "next": "/openings?page=2"}`),
+      web.reply(200, unclosed + `, "error": null, "has_more": true}`),
+      web.reply(200, openings, [("Link", `</openings?page=2>; rel="next"`)]),
+      web.reply(200, openings, [("Link", `</help>; rel=help`), ("Link", `</2>; rel=next`)]),
+      web.reply(202, openings),
+      web.reply(206, openings),
+    )
+  )
+  expect found.readings[0].status is :unknown(_)
+  expect found.openings.is_empty() and not found.is_complete()
+}
+
+test "a null field, another kind of link or a detail of an opening doesn't spoil a week" {
+  empty = `{"openings": [], "error": null, "next": null}`
+  found = survey_with(web.reply(200, empty, [("Link", `</help>; rel="help"`)]))
+  expect found.readings[0].status == :fully_booked
+
+  offer = opening("a", at(1, 9))
+  detailed = listing([offer]).replace(`"id"`, `"room": 12, "id"`)
+  expect survey_with(web.reply(200, detailed)).openings == [offer]
+}
+
 test "an opening in a building that isn't on the map is left out, but the week isn't full" {
   found = survey_with(web.reply(200, listing([opening("a", at(1, 9))]).replace("Main", "Van")))
   expect found.readings[0].status is :open(_) and found.unmapped_buildings.keys() == ["Van"]

@@ -1,5 +1,6 @@
 // The clinic's and the imaging department's servers, whose API is in README.md.
 import error
+import format
 import json { Json }
 import web
 import ./request { Department, Label, Service }
@@ -27,6 +28,18 @@ fn Departments.server(self, department: Department) -> read web.Client {
   }
 }
 
+// Any other 2xx, such as 202 or 206, has no answer yet or only a part of one.
+fn Departments.get(self, department: Department, path: Url) -> web.Response {
+  claim if succeeds { result.status == 200 }
+
+  response = @server(department).request(path, web.Request { decompress: true })
+  if response.status != 200 {
+    fail error.other("the server responded with {response.status}, and not 200")
+  }
+
+  response
+}
+
 // An opening as a server describes it.
 pub data Listed { id: Label, visit_type: Label, building: Label, start: Moment, end: Moment }
   where start < end, "must end after it starts"
@@ -34,17 +47,37 @@ pub data Listed { id: Label, visit_type: Label, building: Label, start: Moment, 
 pub Listed is Json { visit_type as "type" }
 
 // `openings` has no default, or a reply of {} or null would look like a full week.
-data Listing is Json { openings: List<Listed> }
+data Listing is Json { openings: List<Listed>, other_fields: format.Flat<Map<Text, json.Tree>> }
 
 // Returns the openings that start at `from` or later, and before `to`.
 pub fn Departments.list(self, service: Service, from: Moment, to: Moment) -> List<Listed> {
-  // A failed call never passes for an empty list.
+  // A failed call never passes for an empty list, and nor does a reply that says anything more.
   claim if succeeds {
-    last web.Client.get_json<Listing> returned reply and reply.openings == result
+    last Departments.get(_, department, _) returned response
+      and department == service.department
+      and last web.Response.parse_json<Listing>(parsed) returned reply
+      and identical(parsed, response)
+      and reply.openings == result
+      and every _, value in reply.other_fields.value { value is :null }
   }
 
-  server = @server(service.department)
-  listing = server.get_json<Listing>("/openings?type={service.visit_type}&from={from}&to={to}")
+  claim if succeeds {
+    every listed in result {
+      listed.visit_type == service.visit_type and from <= listed.start < to
+    }
+  }
+
+  response = @get(service.department, "/openings?type={service.visit_type}&from={from}&to={to}")
+  listing = response.parse_json<Listing>()
+
+  // There are too many names for an error or another page to look for each one.
+  if listing.other_fields.value.any((_, value) => value is not :null) {
+    fail error.other("the reply has more than a list of openings, such as an error or a next page")
+  }
+
+  if response.headers.all("link").any(link => link.lower_ascii().contains("next")) {
+    fail error.other("the reply links to a next page")
+  }
 
   // Filtering these out would make the answer to some other question look like a full week.
   for listed in listing.openings {
@@ -58,7 +91,7 @@ pub fn Departments.list(self, service: Service, from: Moment, to: Moment) -> Lis
 
 // Returns what the server now says of one opening, or none if it's no longer open.
 pub fn Departments.look_up(self, department: Department, id: Str) -> Listed? {
-  listed = @server(department).get_json<Listed>("/openings/{id}") catch e {
+  listed = @get(department, "/openings/{id}").parse_json<Listed>() catch e {
     if e.code is "404" | "410" { return none }
     fail e
   }

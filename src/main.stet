@@ -16,7 +16,8 @@ import ./report
 import ./request { Request }
 
 // Nothing is booked, since every call to a server is a GET.
-claim never uses network except [web.Client.get_json]
+claim never uses network except [web.Client.request]
+claim before web.Client.request(_, _, call) { call.method == "GET" and call.body is :empty }
 
 // Suggests three ways to fit several hospital visits into few trips. It books nothing.
 data Options {

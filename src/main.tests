@@ -143,6 +143,16 @@ test "a server that can't be read makes its weeks unknown" {
   })
 }
 
+test "an empty list that comes with an error or a next page isn't a fully booked week" {
+  body = each(`{"openings": [], "error": "backend down"}`, `{"openings": [], "next": "/page/2"}`)
+  with_hospital(() => {
+    set_peer_behavior("imaging", Behavior { path: "/openings", response: :status(200), body })
+    run = suggest()
+    expect run.exit_code == 3 and run.stdout.count("Unknown: mri (imaging)") == 2
+    expect not run.stdout.contains("Fully booked")
+  })
+}
+
 test "nothing is shown if a server stalls on every recheck" {
   with_hospital(() => {
     for id in ["i1", "i2"] {

@@ -48,7 +48,13 @@ test "an opening that's gone, or has moved, gives way to the next best" {
 }
 
 test "an opening that can't be rechecked is left out, but isn't said to be gone" {
-  reply = each(:timed_out, web.reply(500), web.reply(200, "?"), web.reply(200, as_json(daily()[2])))
+  reply = each(
+    :timed_out,
+    web.reply(500),
+    web.reply(200, "?"),
+    web.reply(200, as_json(daily()[2])),
+    web.reply(202, as_json(daily()[1])),
+  )
   var http = server_with([(1, reply)])
   found = suggest_from(edit http)
   expect found.days() == [0, 2, 3] and not found.is_complete() and not found.gave_up
