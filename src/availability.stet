@@ -7,12 +7,34 @@ import ./itinerary { Opening }
 import ./request { Service }
 
 const max_calls_at_once = 8
+const last_date = Date { year: 9999, month: 12, day: 31 }
 
 // Seven of the hospital's days, which is an hour more or less when its clocks change.
 pub data Week { first_day: Date, last_day: Date, from: Moment, to: Moment }
 
 // Returns none if the weeks would run past the end of the calendar.
 pub fn weeks_from(map: Campus, start: Date, count: Int) -> List<Week>? {
+  claim if result is some(weeks) {
+    weeks.size == max(count, 0) and every i, week in weeks {
+      week.first_day.day_number() == start.day_number() + 7 * i
+        and week.last_day.day_number() == start.day_number() + 7 * i + 6
+        and week.from == map.clock.start_of_day(week.first_day)
+    }
+  }
+
+  // No moment falls between two weeks, or is cut off the last one.
+  claim if result is some(weeks) {
+    every i in 1..weeks.size { weeks[i - 1].to == weeks[i].from }
+  }
+
+  claim if result is some(weeks) {
+    every week in weeks {
+      week.last_day.plus_days(1) is some(next) and week.to == map.clock.start_of_day(next)
+    }
+  }
+
+  claim if result is none { start.day_number() + 7 * count > last_date.day_number() }
+
   var weeks = List<Week>(), first_day = start
   for _ in 0..count {
     next = try first_day.plus_days(7)
@@ -40,7 +62,17 @@ fn read_week(servers: Departments, service: Service, week: Week) -> Status {
     }
   }
 
-  claim if Departments.list failed _ { result is :unknown(_) }
+  claim if result is :open(openings) {
+    any Departments.list(_, asked, from, to) returned listed {
+      listed == openings
+        and not listed.is_empty()
+        and asked == service
+        and from == week.from
+        and to == week.to
+    }
+  }
+
+  claim (Departments.list failed _) == (result is :unknown(_))
 
   listed = servers.list(service, week.from, week.to) catch e {
     return :unknown(e.operator_message())
@@ -56,6 +88,15 @@ pub data Survey {
   unmapped_buildings: Set<Text> = Set(),
 }
 
+// Every week of every service has a reading, and there are no others.
+pub spec fn covers(readings: [Reading], services: [Service], weeks: [Week]) -> Bool {
+  readings.size == services.size * weeks.size and every service in services {
+    every week in weeks {
+      any reading in readings { reading.service == service and reading.week == week }
+    }
+  }
+}
+
 // Reads each service's weeks. Openings that start before `now` are left out.
 pub fn survey(
   servers: Departments,
@@ -64,10 +105,63 @@ pub fn survey(
   weeks: [Week],
   now: Moment,
 ) -> Survey {
-  wanted = services.flat_map(service => weeks.map(week => (service, week)))
+  claim covers(result.readings, services, weeks)
+  claim identical(result, gather(map, result.readings, now))
+
+  // Each reading has the status that was read for its own service and week.
+  claim every reading in result.readings {
+    any read_week(_, service, week) returned status {
+      service == reading.service and week == reading.week and status == reading.status
+    }
+  }
+
+  wanted = each_week_of(services, weeks)
   readings = tasks.map(wanted, max_tasks: max_calls_at_once, ((service, week)) => {
     Reading { service, week, status: read_week(servers, service, week) }
   })
+
+  prove every i, pair in wanted { readings[i].service == pair.0 and readings[i].week == pair.1 }
+  gather(map, readings, now)
+}
+
+fn each_week_of(services: [Service], weeks: [Week]) -> List<(Service, Week)> {
+  claim result.size == services.size * weeks.size
+  claim every service in services {
+    every week in weeks { result.has((service, week)) }
+  }
+
+  var pairs = List<(Service, Week)>()
+  for service in services {
+    for week in weeks { pairs.push((service, week)) }
+  }
+
+  pairs
+}
+
+fn gather(map: Campus, take readings: List<Reading>, now: Moment) -> Survey {
+  claim result.readings == readings
+
+  // No listed opening is lost without a word, unless it has started.
+  claim every reading in readings {
+    if reading.status is :open(listing) {
+      every listed in listing {
+        listed.start < now
+          or result.unmapped_buildings.has(listed.building)
+          or any opening in result.openings {
+            is_same_opening(map, reading.service.department, listed, opening)
+          }
+      }
+    }
+  }
+
+  // None is made up, or has started.
+  claim every opening in result.openings {
+    opening.start >= now and any reading in readings {
+      reading.status is :open(listing) and any listed in listing {
+        is_same_opening(map, reading.service.department, listed, opening)
+      }
+    }
+  }
 
   var openings = List<Opening>(), unmapped_buildings = Set<Text>()
   for reading in readings {
@@ -85,12 +179,32 @@ pub fn survey(
   Survey { readings, openings, unmapped_buildings }
 }
 
+// Whether `opening` says just what this department's server said.
+pub spec fn is_same_opening(
+  map: Campus,
+  department: request.Department,
+  listed: departments.Listed,
+  opening: Opening,
+) -> Bool {
+  opening.service.department == department
+    and opening.service.visit_type == listed.visit_type
+    and opening.id == listed.id
+    and map.is_named(opening.building, listed.building)
+    and opening.start == listed.start
+    and opening.end == listed.end
+}
+
 // Returns none if the opening's building isn't on the map.
 pub fn to_opening(
   map: Campus,
   department: request.Department,
   listed: departments.Listed,
 ) -> Opening? {
+  claim if result is some(opening) { is_same_opening(map, department, listed, opening) }
+  claim every opening: Opening {
+    if is_same_opening(map, department, listed, opening) { result == opening }
+  }
+
   Opening {
     service: Service { department, visit_type: listed.visit_type },
     id: listed.id,

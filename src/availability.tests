@@ -87,3 +87,21 @@ test "an opening in a building that isn't on the map is left out, but the week i
   expect found.readings[0].status is :open(_) and found.unmapped_buildings.keys() == ["Van"]
   expect found.openings.is_empty() and not found.is_complete()
 }
+
+test "each week of each service is asked for once, at its own department" {
+  weeks = first_weeks(hospital(), 2)
+  services = [service("a"), Service { department: :imaging, visit_type: "x&y=z" }]
+  var http = web.FakeHttp { replies: List.filled(4, web.reply(200, listing([]))) }
+  with Http = edit http {
+    _ = survey(servers(), hospital(), services, weeks, at(0, 10))
+  }
+
+  first = "from=2027-03-01T00%3A00%3A00.000Z&to=2027-03-08T00%3A00%3A00.000Z"
+  second = "from=2027-03-08T00%3A00%3A00.000Z&to=2027-03-15T00%3A00%3A00.000Z"
+  expect http.sent.map(call => call.url).sorted() == [
+    "https://clinic.example/openings?type=a&{first}",
+    "https://clinic.example/openings?type=a&{second}",
+    "https://imaging.example/openings?type=x%26y%3Dz&{first}",
+    "https://imaging.example/openings?type=x%26y%3Dz&{second}",
+  ]
+}

@@ -12,6 +12,13 @@ pub type Walk = Duration where it >= 0m
 
 // `walks[a][b]` is how long it takes to get from building a to building b.
 pub type Campus { pub readonly clock: zone.Zone, names: List<Text>, walks: List<List<Walk>> }
+  claim every i in 0..@names.size {
+    every j in 0..i { @names[i] != @names[j] }
+  }
+
+pub spec fn Campus.is_named(self, building: Building, name: Str) -> Bool {
+  0 <= Int(building) < @names.size and @names[Int(building)] == name
+}
 
 // Returns none for a building that isn't on the map, and so has no known walks.
 pub fn Campus.building(self, name: Str) -> Building? {

@@ -50,6 +50,12 @@ pub fn Request.new(take visits: List<Visit>, take gaps: List<Gap>) -> Request {
 
 // Returns each service that's needed, once.
 pub fn Request.services(self) -> List<Service> {
+  claim every visit in @visits { result.has(visit.service) }
+  claim every service in result { @visits.any(visit => visit.service == service) }
+  claim every i in 0..result.size {
+    every j in 0..i { result[i] != result[j] }
+  }
+
   var services = List<Service>()
   for visit in @visits { services.push_unique(visit.service) }
   services
