@@ -29,9 +29,11 @@ spec fn respects_walks(map: Campus, openings: [Opening]) -> Bool {
   every i in 0..openings.size {
     every j in 0..openings.size {
       if i != j and openings[i].start <= openings[j].start {
-        0m
-          <= map.walk(openings[i].building, openings[j].building)
-          <= openings[j].start - openings[i].end
+        map.can_walk(
+          openings[i].building,
+          openings[j].building,
+          openings[j].start - openings[i].end,
+        )
       }
     }
   }

@@ -84,8 +84,42 @@ data GapEntry { first: Label, then: Label, min_minutes: u32 = 0, max_minutes: u3
 
 GapEntry is Json
 
+// Whether the request has the file's visits and gaps, and no others. No two visits share a name, so
+// a gap can only be between the visits that the file means.
+spec fn is_as_written(request: Request, file: RequestFile) -> Bool {
+  request.visits.size == file.visits.size
+    and request.gaps.size == file.gaps.size
+    and (every i, visit in request.visits { is_visit_as_written(visit, file.visits[i]) })
+    and (every i, gap in request.gaps { is_gap_as_written(request.visits, gap, file.gaps[i]) })
+    and every i, visit in request.visits {
+      every j in 0..i { request.visits[j].name != visit.name }
+    }
+}
+
+spec fn is_visit_as_written(visit: Visit, entry: VisitEntry) -> Bool {
+  visit.service.department == entry.department
+    and visit.service.visit_type == entry.visit_type
+    and visit.name == if entry.name is some(name) { name } else { entry.visit_type }
+}
+
+spec fn is_gap_as_written(visits: [Visit], gap: Gap, entry: GapEntry) -> Bool {
+  gap.first < visits.size
+    and gap.then < visits.size
+    and visits[gap.first].name == entry.first
+    and visits[gap.then].name == entry.then
+    and gap.least.micros() == 60_000_000 * entry.min_minutes
+    and match entry.max_minutes {
+      some(minutes) => gap.most is some(most) and most.micros() == 60_000_000 * minutes
+      none => gap.most is none
+    }
+}
+
 // An unknown field is refused, since it's either a misspelled limit or a detail about the person.
 pub fn parse(source: [u8]) -> Request {
+  claim if succeeds {
+    json.decode_strict<RequestFile>(source) returns written and is_as_written(result, written)
+  }
+
   file = json.decode_strict<RequestFile>(source)
 
   var visits = List<Visit>()
