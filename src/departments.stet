@@ -91,11 +91,25 @@ pub fn Departments.list(self, service: Service, from: Moment, to: Moment) -> Lis
 
 // Returns what the server now says of one opening, or none if it's no longer open.
 pub fn Departments.look_up(self, department: Department, id: Str) -> Listed? {
-  listed = @get(department, "/openings/{id}").parse_json<Listed>() catch e {
+  claim if succeeds and result is some(listed) {
+    listed.id == id
+      and last Departments.get(_, asked, _) returned response
+      and asked == department
+      and last web.Response.parse_json<Listed>(parsed) returned reply
+      and identical(parsed, response)
+      and reply == listed
+  }
+
+  claim if succeeds and result is none {
+    any Departments.get(_, _, _) failed error.Error(e) { e.code is "404" | "410" }
+  }
+
+  response = @get(department, "/openings/{id}") catch e {
     if e.code is "404" | "410" { return none }
     fail e
   }
 
+  listed = response.parse_json<Listed>()
   if listed.id != id {
     fail error.other("the server answered about another opening")
   }

@@ -39,6 +39,13 @@ spec fn respects_walks(map: Campus, openings: [Opening]) -> Bool {
   }
 }
 
+// An Itinerary doesn't say what it was checked against, so its users claim this of it.
+pub spec fn is_valid_for(asked: Request, map: Campus, plan: Itinerary) -> Bool {
+  has_each_visit_once(asked, plan.openings)
+    and respects_gaps(asked, plan.openings)
+    and respects_walks(map, plan.openings)
+}
+
 // Returns the itinerary that these openings make, or none if they break a rule.
 pub fn checked(asked: Request, map: Campus, openings: [Opening]) -> Itinerary? {
   claim (result is not none)

@@ -1,9 +1,9 @@
 // Asks the departments again about the chosen openings, and searches again without any that fail.
 import tasks
-import ./availability { to_opening }
+import ./availability { is_same_opening, to_opening }
 import ./campus { Campus }
 import ./departments { Departments }
-import ./itinerary { Itinerary, Opening }
+import ./itinerary { Itinerary, Opening, is_valid_for }
 import ./request { Request }
 import ./search
 
@@ -21,9 +21,20 @@ fn recheck(servers: Departments, map: Campus, opening: Opening) -> Answer {
       department == opening.service.department
         and id == opening.id
         and found is some(listed)
-        and to_opening(map, department, listed) == opening
+        and is_same_opening(map, department, listed, opening)
     }
   }
+
+  // It's only said to be gone on its own server's word.
+  claim if result is :vanished {
+    any Departments.look_up(_, department, id) returned found {
+      department == opening.service.department
+        and id == opening.id
+        and not (found is some(listed) and is_same_opening(map, department, listed, opening))
+    }
+  }
+
+  claim (Departments.look_up failed _) == (result is :unanswered(_))
 
   department = opening.service.department
   found = servers.look_up(department, opening.id) catch e {
@@ -62,10 +73,36 @@ pub fn suggest(
     answer is :still_open or result.dropped.has(Checked { opening: asked_about, answer })
   }
 
+  claim every plan in result.itineraries { is_valid_for(asked, map, plan) }
+  claim every plan in result.itineraries {
+    every opening in plan.openings { (old openings).has(opening) }
+  }
+
+  // Nothing is held back. An opening is only dropped if its recheck failed, and what's suggested is
+  // all that the search finds without those, unless it gave up on a server that wasn't answering.
+  claim every lost in result.dropped {
+    lost.answer is not :still_open
+      and any recheck(_, _, opening) returned answer { lost == Checked { opening, answer } }
+  }
+
+  claim result.gave_up
+    or result.itineraries
+      == search.best_itineraries(asked, map, without(result.dropped, old openings), 3)
+  claim if result.gave_up {
+    result.dropped.count(lost => lost.answer is :unanswered(_)) >= 5
+  }
+
   var dropped = List<Checked>(), unanswered_rounds = 0
   loop {
+    invariant openings == without(dropped, old openings)
+    invariant unanswered_rounds <= dropped.count(lost => lost.answer is :unanswered(_))
+    invariant every recheck(_, _, asked_about) returned answer {
+      answer is :still_open or dropped.has(Checked { opening: asked_about, answer })
+    }
+
     plans = search.best_itineraries(asked, map, openings, itinerary_count)
     failures = recheck_all(servers, map, plans)
+    proof without_both(dropped, failures, old openings)
     dropped.extend(failures)
     if failures.any(failure => failure.answer is :unanswered(_)) { unanswered_rounds += 1 }
 
@@ -90,10 +127,23 @@ fn recheck_all(servers: Departments, map: Campus, plans: [Itinerary]) -> List<Ch
     }
   }
 
+  claim every lost in result {
+    lost.answer is not :still_open
+      and any recheck(_, _, opening) returned answer { lost == Checked { opening, answer } }
+  }
+
   chosen = Set.of(plans.flat_map(plan => plan.openings)).keys()
   tasks
     .map(chosen, opening => Checked { opening, answer: recheck(servers, map, opening) })
     .filter(checked => checked.answer is not :still_open)
+}
+
+spec fn without(dropped: [Checked], openings: [Opening]) -> [Opening] {
+  openings.filter(opening => dropped.all(lost => lost.opening != opening))
+}
+
+proof fn without_both(earlier: [Checked], later: [Checked], openings: [Opening]) {
+  claim without(earlier + later, openings) == without(later, without(earlier, openings))
 }
 
 fn avoiding(dropped: [Checked], plans: [Itinerary]) -> List<Itinerary> {

@@ -3,7 +3,7 @@
 // trips. That gives a floor for every way of splitting the visits among days, and only the splits
 // that could make the shortlist are timetabled.
 import ./campus { Campus }
-import ./itinerary { Itinerary, Opening, Score, checked, no_trips }
+import ./itinerary { Itinerary, Opening, Score, checked, is_valid_for, no_trips }
 import ./request { Request }
 import ./shortlist { Entry, Shortlist, looks_the_same }
 import ./timetable { Trip }
@@ -16,6 +16,11 @@ pub fn best_itineraries(
   openings: [Opening],
   count: Size,
 ) -> List<Itinerary> {
+  claim every plan in result { is_valid_for(asked, map, plan) }
+  claim every plan in result {
+    every opening in plan.openings { openings.has(opening) }
+  }
+
   offered =
     asked.visits.map(visit => choices(openings.filter(opening => opening.service == visit.service)))
   var options = List<Window>()
@@ -36,7 +41,7 @@ pub fn best_itineraries(
     )
   }
 
-  best.entries.map(entry => to_itinerary(asked, map, entry))
+  best.entries.map(entry => to_itinerary(asked, map, openings, entry))
 }
 
 // Sorts one service's openings by time, and keeps one of any that look the same.
@@ -50,8 +55,15 @@ fn choices(take openings: List<Opening>) -> List<Opening> {
   kept
 }
 
-fn to_itinerary(asked: Request, map: Campus, entry: Entry) -> Itinerary {
+fn to_itinerary(asked: Request, map: Campus, offered: [Opening], entry: Entry) -> Itinerary {
+  claim is_valid_for(asked, map, result)
+  claim every opening in result.openings { offered.has(opening) }
+
   openings = entry.stops.sorted_by(stop => stop.visit).map(stop => stop.opening)
+  if not openings.all(opening => offered.has(opening)) {
+    panic("the search only proposes openings that it was given")
+  }
+
   checked(asked, map, openings) else panic("the search only proposes valid itineraries")
 }
 
