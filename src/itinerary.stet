@@ -96,12 +96,28 @@ pub fn can_reach(map: Campus, from: Opening, to: Opening) -> Bool {
 
 pub data Stop { visit: Size, opening: Opening }
 
-// Returns the stops of each day, in order of time.
-pub fn Itinerary.trips(self, map: Campus) -> List<List<Stop>> {
+// Whether these are the itinerary's visits, each once and with its own opening, in order of time.
+pub spec fn are_stops_of(plan: Itinerary, stops: [Stop]) -> Bool {
+  stops.size == plan.openings.size
+    and (every visit, opening in plan.openings {
+      any stop in stops { stop.visit == visit and stop.opening == opening }
+    })
+    and (every stop in stops { plan.openings.get(stop.visit) == stop.opening })
+    and every i in 1..stops.size { stops[i - 1].opening.start <= stops[i].opening.start }
+}
+
+pub fn Itinerary.stops(self) -> List<Stop> {
+  claim are_stops_of(self, result)
+
   var stops = List<Stop>()
   for visit, opening in @openings { stops.push(Stop { visit, opening }) }
   stops.sort_by(stop => stop.opening.start)
-  stops.chunks_by(stop => map.date_at(stop.opening.start)).map(trip => copy trip)
+  stops
+}
+
+// Returns the stops of each day, in order of time.
+pub fn Itinerary.trips(self, map: Campus) -> List<List<Stop>> {
+  @stops().chunks_by(stop => map.date_at(stop.opening.start)).map(trip => copy trip)
 }
 
 // A lower score is better, and the fields count in this order.

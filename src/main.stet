@@ -8,11 +8,12 @@ import io
 import settings
 import time { Date }
 import web
-import ./availability { Week }
+import ./availability { Survey, Week }
 import ./campus { Campus }
 import ./departments { Departments }
-import ./recheck
-import ./report
+import ./itinerary { is_valid_for }
+import ./recheck { Suggestions }
+import ./report { missed_nothing }
 import ./request { Request }
 
 // Nothing is booked, since every call to a server is a GET.
@@ -38,6 +39,16 @@ const bad_input: u8 = 2
 data Inputs { asked: Request, map: Campus, weeks: List<Week>, servers: Departments }
 
 fn read_inputs(options: Options, now: Moment) -> Inputs {
+  claim if succeeds {
+    (any request.parse(_) returned asked { identical(asked, result.asked) })
+      and (any campus.parse(_) returned map { identical(map, result.map) })
+      and availability.weeks_from(
+        result.map,
+        options.from else result.map.date_at(now),
+        options.weeks,
+      ) == result.weeks
+  }
+
   asked = request.parse(io.reader_or_stdin(options.request.path()).read_all()) catch e {
     fail error.other("can't use the request: {e}")
   }
@@ -58,7 +69,52 @@ fn read_inputs(options: Options, now: Moment) -> Inputs {
   Inputs { asked, map, weeks, servers: Departments(clinic, imaging) }
 }
 
+// Whether the report is about this request: every visit's weeks were read, and each itinerary fits
+// the request and the campus, using openings from those weeks.
+spec fn answers(inputs: Inputs, survey: Survey, suggestions: Suggestions) -> Bool {
+  (every visit in inputs.asked.visits {
+    every week in inputs.weeks {
+      any reading in survey.readings { reading.service == visit.service and reading.week == week }
+    }
+  })
+    and every plan in suggestions.itineraries {
+      is_valid_for(inputs.asked, inputs.map, plan)
+        and every opening in plan.openings { survey.openings.has(opening) }
+    }
+}
+
 fn main() -> u8 {
+  claim before report.text(asked, map, survey, suggestions) {
+    any read_inputs(_, _) returned inputs {
+      identical(asked, inputs.asked)
+        and identical(map, inputs.map)
+        and answers(inputs, survey, suggestions)
+    }
+  }
+
+  // What's reported is just what was read and rechecked, and every opening was searched.
+  claim before report.text(asked, map, survey, suggestions) {
+    (any availability.survey(_, on_map, _, _, _) returned found {
+      identical(on_map, map) and identical(found, survey)
+    })
+      and any recheck.suggest(_, for_request, on_map, openings) returned found {
+        identical(for_request, asked)
+          and identical(on_map, map)
+          and openings == survey.openings
+          and identical(found, suggestions)
+      }
+  }
+
+  // Given good input, it prints that report and nothing else, and its exit code agrees.
+  claim after read_inputs(_, _) returned _ { report.text called }
+  claim if report.text called {
+    any report.text(_, _, survey, suggestions) returned text {
+      io.printed() == "{text}\n"
+        and (result == 0) == (suggestions.itineraries.size > 0)
+        and (result == 0 or result == if missed_nothing(survey, suggestions) { 1 } else { 3 })
+    }
+  }
+
   options = cli.read<Options>("onetrip") catch e { return cli.report(e) }
   now = Clock.now()
   Inputs { asked, map, weeks, servers } = read_inputs(options, now) catch e {

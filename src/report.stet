@@ -1,9 +1,9 @@
 // Words the itineraries, and says what they couldn't take into account.
 import time { Date }
 import zone
-import ./availability { Reading, Survey }
+import ./availability { Reading, Survey, Week }
 import ./campus { Campus }
-import ./itinerary { Itinerary, Opening, Stop }
+import ./itinerary { Itinerary, Opening, Score, Stop, are_stops_of }
 import ./recheck { Suggestions }
 import ./request { Request, Service }
 
@@ -13,32 +13,78 @@ pub table Outcome | exit_code: u8 {
   cannot_tell     | 3
 }
 
+pub spec fn missed_nothing(survey: Survey, suggestions: Suggestions) -> Bool {
+  survey.unmapped_buildings.is_empty()
+    and (every reading in survey.readings { reading.status is not :unknown(_) })
+    and every lost in suggestions.dropped { lost.answer is not :unanswered(_) }
+}
+
 // It's only said that nothing fits if nothing was missed.
 pub fn outcome(survey: Survey, suggestions: Suggestions) -> Outcome {
   claim (result is :found) == (suggestions.itineraries.size > 0)
-  claim if result is :nothing_fits {
-    survey.unmapped_buildings.is_empty()
-      and every reading in survey.readings { reading.status is not :unknown(_) }
-      and every lost in suggestions.dropped { lost.answer is not :unanswered(_) }
-  }
+  claim (result is :nothing_fits)
+    == (suggestions.itineraries.is_empty() and missed_nothing(survey, suggestions))
 
   if not suggestions.itineraries.is_empty() { return :found }
   if survey.is_complete() and suggestions.is_complete() { :nothing_fits } else { :cannot_tell }
 }
 
 pub fn text(asked: Request, map: Campus, survey: Survey, suggestions: Suggestions) -> Text {
-  var paragraphs = List<Text>()
-  for index, plan in suggestions.itineraries {
-    paragraphs.push(describe(asked, map, index + 1, plan))
+  // It has the words for each of the layout's lines, and nothing else.
+  claim result
+    == layout(map, survey, suggestions)
+      .map(lines => lines.map(line => words_for(asked, map, line)).join("\n"))
+      .join("\n\n")
+
+  paragraphs = layout(map, survey, suggestions)
+  paragraphs.map(lines => lines.map(line => words_for(asked, map, line)).join("\n")).join("\n\n")
+}
+
+// ## What's said
+
+// A line before it's put into words, so that claims can say which lines there are.
+type Line =
+  | title(number: Int, score: Score)
+  | date(Date)
+  | stop(Stop)
+  | between(Text)
+  | fully_booked(Service, Week)
+  | unknown(Service, Week, reason: Text)
+  | remark(Text)
+
+// Returns the report's paragraphs.
+fn layout(map: Campus, survey: Survey, suggestions: Suggestions) -> List<List<Line>> {
+  // Each itinerary has a paragraph, and no other paragraph shows an opening.
+  claim result.size > suggestions.itineraries.size
+  claim every i, plan in suggestions.itineraries { shows(map, plan, result[i]) }
+  claim every i in suggestions.itineraries.size..result.size {
+    every line in result[i] { is_true_note(survey, line) }
   }
 
+  claim every reading in survey.readings {
+    reading.status is :open(_)
+      or any line in result[suggestions.itineraries.size] { reports(reading, line) }
+  }
+
+  claim result[result.size - 1] == [:remark(conclusion(survey, suggestions))]
+
+  var paragraphs = List<List<Line>>()
+  for index, plan in suggestions.itineraries { paragraphs.push(describe(map, index + 1, plan)) }
+
   notes = survey_notes(survey) + recheck_notes(suggestions)
-  if not notes.is_empty() { paragraphs.push(notes.join("\n")) }
-  paragraphs.push(conclusion(survey, suggestions))
-  paragraphs.join("\n\n")
+  if not notes.is_empty() { paragraphs.push(notes) }
+  paragraphs.push([:remark(conclusion(survey, suggestions))])
+  paragraphs
 }
 
 fn conclusion(survey: Survey, suggestions: Suggestions) -> Text {
+  claim (result == "No itinerary fits in these weeks.")
+    == (outcome(survey, suggestions) is :nothing_fits)
+  claim if not missed_nothing(survey, suggestions) {
+    result.starts_with("There may be better ones")
+      or result.starts_with("No itinerary was found, but one may exist")
+  }
+
   match outcome(survey, suggestions) {
     :nothing_fits => "No itinerary fits in these weeks."
     :cannot_tell => "No itinerary was found, but one may exist among what's unknown or left out."
@@ -58,35 +104,51 @@ fn conclusion(survey: Survey, suggestions: Suggestions) -> Text {
 
 // ## An itinerary
 
-fn describe(asked: Request, map: Campus, number: Int, plan: Itinerary) -> Text {
-  score = plan.score(map)
-  waiting = if score.waiting == 0m {
-    "no waiting"
-  } else {
-    "{length(score.waiting)} between visits"
-  }
-
-  var lines: List<Text> = [
-    "Itinerary {number}: {score.trips.with_noun("trip", "trips")}, {waiting}",
-  ]
-  for trip in plan.trips(map) {
-    lines.push("  {day(map.date_at(trip[0].opening.start))}")
-    for index, stop in trip {
-      if index > 0 and between(map, trip[index - 1].opening, stop.opening) is some(line) {
-        lines.push("      {line}")
-      }
-
-      lines.push("    {stop_line(asked, map, stop)}")
-    }
-  }
-
-  lines.join("\n")
+// Whether the lines have the itinerary's stops and no others, each under its own date.
+spec fn shows(map: Campus, plan: Itinerary, lines: [Line]) -> Bool {
+  are_stops_of(plan, stops_in(lines))
+    and (every line in lines { line is :title(_, _) | :date(_) | :stop(_) | :between(_) })
+    and are_dated(map, lines)
 }
 
-fn stop_line(asked: Request, map: Campus, stop: Stop) -> Text {
-  opening = stop.opening
-  place = "{asked.visits[stop.visit].name} at {map.name_of(opening.building)}"
-  "{times(map, opening)}  {place} ({opening.service.department.name} opening {opening.id})"
+spec fn stops_in(lines: [Line]) -> [Stop] {
+  lines.filter_map(line => if line is :stop(stop) { some(stop) } else { none })
+}
+
+spec fn are_dated(map: Campus, lines: [Line]) -> Bool {
+  line = lines.last() else return true
+  above = lines[..lines.size - 1]
+  are_dated(map, above)
+    and if line is :stop(stop) { last_date(above) == map.date_at(stop.opening.start) }
+}
+
+spec fn last_date(lines: [Line]) -> Date? {
+  line = lines.last() else return none
+  if line is :date(date) { date } else { last_date(lines[..lines.size - 1]) }
+}
+
+fn describe(map: Campus, number: Int, plan: Itinerary) -> List<Line> {
+  claim shows(map, plan, result)
+
+  var lines: List<Line> = [:title(number, plan.score(map))]
+  stops = plan.stops()
+  for index, stop in stops {
+    invariant stops_in(lines) == stops[..index] and are_dated(map, lines)
+    invariant if index > 0 {
+      last_date(lines) == map.date_at(stops[index - 1].opening.start)
+    }
+
+    date = map.date_at(stop.opening.start)
+    if index == 0 or date != map.date_at(stops[index - 1].opening.start) {
+      lines.push(:date(date))
+    } else if between(map, stops[index - 1].opening, stop.opening) is some(steps) {
+      lines.push(:between(steps))
+    }
+
+    lines.push(:stop(stop))
+  }
+
+  lines
 }
 
 // Returns none if one visit runs straight into the next.
@@ -104,25 +166,52 @@ fn between(map: Campus, from: Opening, to: Opening) -> Text? {
 
 // ## Notes
 
-fn survey_notes(survey: Survey) -> List<Text> {
-  survey.readings.filter_map(reading => week_note(reading)) + survey.unmapped_buildings.map(
-    name => "Left out: openings at {name}, which isn't in the campus file"
-  )
-}
-
-fn week_note(reading: Reading) -> Text? {
-  week =
-    "{service_name(reading.service)}, {day(reading.week.first_day)} to {day(reading.week.last_day)}"
-  match reading.status {
-    :open(_) => none
-    :fully_booked => "Fully booked: {week}"
-    :unknown(reason) => "Unknown: {week}, couldn't be read: {reason}"
+// Whether the line gives this reading's own service, week and status.
+spec fn reports(reading: Reading, line: Line) -> Bool {
+  match line {
+    :fully_booked(service, week) =>
+      service == reading.service and week == reading.week and reading.status is :fully_booked
+    :unknown(service, week, _) =>
+      service == reading.service and week == reading.week and reading.status is :unknown(_)
+    else => false
   }
 }
 
+spec fn is_true_note(survey: Survey, line: Line) -> Bool {
+  is_plain_remark(line) or any reading in survey.readings { reports(reading, line) }
+}
+
+spec fn is_plain_remark(line: Line) -> Bool {
+  line is :remark(words) and not words.starts_with("Fully booked")
+}
+
+fn survey_notes(survey: Survey) -> List<Line> {
+  claim every line in result { is_true_note(survey, line) }
+  claim every reading in survey.readings {
+    reading.status is :open(_) or any line in result { reports(reading, line) }
+  }
+
+  var notes = List<Line>()
+  for reading in survey.readings {
+    match reading.status {
+      :open(_) => {}
+      :fully_booked => notes.push(:fully_booked(reading.service, reading.week))
+      :unknown(reason) => notes.push(:unknown(reading.service, reading.week, reason))
+    }
+  }
+
+  for name in survey.unmapped_buildings {
+    notes.push(:remark("Left out: openings at {name}, which isn't in the campus file"))
+  }
+
+  notes
+}
+
 // These only count the openings, since naming one would be showing it.
-fn recheck_notes(suggestions: Suggestions) -> List<Text> {
-  var notes = List<Text>(), vanished = 0, unanswered = Map<(request.Department, Text), Int>()
+fn recheck_notes(suggestions: Suggestions) -> List<Line> {
+  claim every line in result { is_plain_remark(line) }
+
+  var notes = List<Line>(), vanished = 0, unanswered = Map<(request.Department, Text), Int>()
   for lost in suggestions.dropped {
     if lost.answer is :unanswered(reason) {
       unanswered.increment((lost.opening.service.department, reason))
@@ -132,32 +221,86 @@ fn recheck_notes(suggestions: Suggestions) -> List<Text> {
   }
 
   if vanished > 0 {
-    notes.push("Gone on rechecking: {vanished.with_noun("opening", "openings")}")
+    notes.push(:remark("Gone on rechecking: {vanished.with_noun("opening", "openings")}"))
   }
 
   for (department, reason), count in unanswered {
     openings = count.with_noun("{department.name} opening", "{department.name} openings")
-    notes.push("Left out: {openings} that couldn't be rechecked: {reason}")
+    notes.push(:remark("Left out: {openings} that couldn't be rechecked: {reason}"))
   }
 
   if suggestions.gave_up {
-    notes.push("The search stopped early, because rechecks kept failing")
+    notes.push(:remark("The search stopped early, because rechecks kept failing"))
   }
 
   notes
 }
 
-// ## Words for values
+// ## How it's worded
 
-fn service_name(service: Service) -> Text { "{service.visit_type} ({service.department.name})" }
+fn words_for(asked: Request, map: Campus, line: Line) -> Text {
+  claim if line is :date(date) { result == "  {day(date)}" }
+  claim if line is :stop(stop) { result == "    {stop_line(asked, map, stop)}" }
+
+  claim result.starts_with("Fully booked") == (line is :fully_booked(_, _))
+    or (line is :remark(words) and result == words)
+  claim if line is :fully_booked(service, week) { result.ends_with(week_name(service, week)) }
+  claim if line is :unknown(service, week, _) {
+    result.starts_with("Unknown: {week_name(service, week)}")
+  }
+
+  match line {
+    :title(number, score) => title(number, score)
+    :date(date) => "  {day(date)}"
+    :stop(stop) => "    {stop_line(asked, map, stop)}"
+    :between(steps) => "      {steps}"
+    :fully_booked(service, week) => "Fully booked: {week_name(service, week)}"
+    :unknown(service, week, reason) =>
+      "Unknown: {week_name(service, week)}, couldn't be read: {reason}"
+    :remark(words) => words
+  }
+}
+
+fn title(number: Int, score: Score) -> Text {
+  waiting = if score.waiting == 0m {
+    "no waiting"
+  } else {
+    "{length(score.waiting)} between visits"
+  }
+
+  "Itinerary {number}: {score.trips.with_noun("trip", "trips")}, {waiting}"
+}
+
+fn stop_line(asked: Request, map: Campus, stop: Stop) -> Text {
+  // The times, place and id are the opening's own, and the times are on the hospital's clocks.
+  spec own = stop.opening
+  claim result.starts_with(map.clock.format("%H:%M", own.start))
+  claim result.ends_with(
+    "-{map.clock.format("%H:%M %Z", own.end)}  {asked.visits[stop.visit].name}"
+      + " at {map.name_of(own.building)} ({own.service.department.name} opening {own.id})"
+  )
+
+  opening = stop.opening
+  place = "{asked.visits[stop.visit].name} at {map.name_of(opening.building)}"
+  "{times(map, opening)}  {place} ({opening.service.department.name} opening {opening.id})"
+}
+
+fn week_name(service: Service, week: Week) -> Text {
+  claim result.starts_with("{service.visit_type} ({service.department.name})")
+  claim result.ends_with("{day(week.first_day)} to {day(week.last_day)}")
+
+  dates = "{day(week.first_day)} to {day(week.last_day)}"
+  "{service.visit_type} ({service.department.name}), {dates}"
+}
 
 fn day(date: Date) -> Text { zone.format("%a %-d %b %Y", date.start_of_day()) }
 
 // The zone's name tells apart the two hours that look alike when the clocks go back.
 fn times(map: Campus, opening: Opening) -> Text {
   is_one_offset = map.clock.offset_at(opening.start) == map.clock.offset_at(opening.end)
-  start = map.clock.format(if is_one_offset { "%H:%M" } else { "%H:%M %Z" }, opening.start)
-  "{start}-{map.clock.format("%H:%M %Z", opening.end)}"
+  start = map.clock.format("%H:%M", opening.start)
+  start_zone = if is_one_offset { Text("") } else { map.clock.format(" %Z", opening.start) }
+  "{start}{start_zone}-{map.clock.format("%H:%M %Z", opening.end)}"
 }
 
 fn length(duration: Duration) -> Text {
