@@ -4,6 +4,7 @@ import server/scenarios {
   Behavior, CommandResult, FakeResponse, PeerRequest, Peers, checkpoint, peer_address, run_command,
   set_peer, set_peer_behavior,
 }
+import ./drawn
 import ./itinerary { Opening }
 import ./samples { at, opening }
 
@@ -62,7 +63,7 @@ const request_file: Str = `
   }
   `
 
-fn with_hospital(scene: fn()) {
+fn with_files(request_text: Str, campus_text: Str, scene: fn()) {
   variables: [Str] = [
     "CLINIC_URL={peer_address("clinic")}",
     "IMAGING_URL={peer_address("imaging")}",
@@ -71,10 +72,12 @@ fn with_hospital(scene: fn()) {
     main,
     autostart: false,
     settings: variables,
-    files: [("request.json", request_file), ("campus.json", samples.campus_file)],
+    files: [("request.json", request_text), ("campus.json", campus_text)],
     scene,
   )
 }
+
+fn with_hospital(scene: fn()) { with_files(request_file, samples.campus_file, scene) }
 
 fn suggest(options: Str = "--weeks 2") -> CommandResult {
   run_command("request.json --campus campus.json {options}")
@@ -203,4 +206,26 @@ test "bad input is refused before any server is called" {
     expect run.exit_code == 2 and run.stdout == "" and run.stderr.contains(message)
     expect since.outgoing_calls("GET").is_empty()
   })
+}
+
+fn compare_with_model(seed: u64) {
+  run = drawn.draw(seed)
+  var servers = drawn.Servers { run }, now = Moment.epoch(), outcome = CommandResult {}
+  with Peers = edit servers {
+    with_files(run.request_file(), run.clocks.campus_file(), () => {
+      now = Clock.now()
+      outcome = suggest(run.options())
+    })
+  }
+
+  drawn.check(servers, now, outcome)
+}
+
+test "it prints the best three of what's left after weeks fail and openings vanish" (seed: u64) {
+  compare_with_model(seed)
+}
+
+test "it does so in enough runs to meet each kind of failure in each time zone" {
+  set_time_limit(120s)
+  compare_with_model(u64(each(0..1_000)))
 }

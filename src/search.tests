@@ -1,5 +1,5 @@
 import random
-import ./request { Gap }
+import ./model { Clocks, schedule_of }
 import ./samples { asking_for, at, gap, hospital, opening }
 
 fn starts(asked: Request, openings: [Opening]) -> List<List<Moment>> {
@@ -36,98 +36,29 @@ test "two clinicians at one time and place are one choice" {
   expect starts(asking_for(["a"]), [first, Opening { ..first, id: "twin" }]) == [[at(0, 9)]]
 }
 
-// ## A slow model, which tries every combination
-
-const model_walks = [[0m, 10m, 60m], [10m, 0m, 20m], [60m, 20m, 0m]]
-
-// Returns the trips, waiting and finish of a combination, or none if it breaks a rule.
-fn model_score(gaps: [Gap], chosen: [Opening]) -> (Int, Duration, Moment)? {
-  for rule in gaps {
-    start = chosen[rule.then].start
-    if start < chosen[rule.first].end + rule.least { return none }
-    if rule.most is some(most) and start > chosen[rule.first].end + most { return none }
-  }
-
-  in_order = chosen.sorted_by(stop => stop.start)
-  var trips = 1, waiting = 0m
-  for i in 1..in_order.size {
-    stop = in_order[i]
-    for earlier in in_order[..i] {
-      walk = model_walks[Int(earlier.building)][Int(stop.building)]
-      if earlier.end + walk > stop.start { return none }
-    }
-
-    if stop.start.round_down(24h) == in_order[i - 1].start.round_down(24h) {
-      waiting += stop.start - in_order[i - 1].end
-    } else {
-      trips += 1
-    }
-  }
-
-  (trips, waiting, in_order[in_order.size - 1].end)
+test "a trip is one of the hospital's days, and not one of UTC's" {
+  // In Chicago, these are at 17:00, 19:00 and 23:30 on Monday, and at 00:15 on Tuesday.
+  openings = [
+    opening("a", at(0, 23)),
+    opening("b", at(1, 1)),
+    opening("a", at(1, 5, 30)),
+    opening("b", at(1, 6, 15)),
+  ]
+  chicago = Clocks.forward.hospital()
+  expect best_itineraries(asking_for(["a", "b"]), chicago, openings, 3)
+      .map(plan => (plan.score(chicago).trips, plan.score(chicago).waiting))
+    == [(1, 90m), (1, 4h), (2, 0m)]
 }
 
-fn schedule_of(chosen: [Opening]) -> List<(Moment, Moment, Int, Text)> {
-  chosen.map(stop => (stop.start, stop.end, Int(stop.building), stop.service.visit_type)).sorted()
-}
+// ## Against a slow model, which tries every combination
 
-// Returns the score of every different schedule.
-fn model_schedules(
-  asked: Request,
-  openings: [Opening],
-) -> Map<List<(Moment, Moment, Int, Text)>, (Int, Duration, Moment)> {
-  var combinations: List<List<Opening>> = [[]]
-  for visit in asked.visits {
-    own = openings.filter(offer => offer.service == visit.service)
-    combinations = combinations.flat_map(chosen => own.map(offer => chosen + [offer]))
-  }
-
-  var schedules = Map<List<(Moment, Moment, Int, Text)>, (Int, Duration, Moment)>()
-  for chosen in combinations {
-    if model_score(asked.gaps, chosen) is some(score) { schedules[schedule_of(chosen)] = score }
-  }
-
-  schedules
-}
-
-// Makes a small, crowded hospital, with repeated types, ties and visits that run past midnight.
-fn random_case(seed: u64) -> (Request, List<Opening>) {
+fn compare_with_model(seed: u64, clocks: Clocks, map: Campus) {
   var rng = random.new(seed)
-  count = 1 + rng.below(5)
-  types = List.filled_by(count, visit => "t{if rng.below(5) == 0 { 0 } else { visit }}")
+  (asked, openings) = model.random_case(edit rng, clocks)
+  schedules = model.schedules(clocks, asked, openings)
+  found = best_itineraries(asked, map, openings, 3)
 
-  var order = List.filled_by(count, visit => visit), gaps = List<Gap>()
-  rng.shuffle(edit order)
-  lengths = [0m, 0m, 30m, 2h, 23h, 24h, 48h]
-  for then in 0..count {
-    for first in 0..then {
-      if rng.below(4) != 0 { continue }
-      least = lengths[rng.below(7)]
-      most = if rng.below(3) == 0 { some(least + lengths[rng.below(7)]) } else { none }
-      gaps.push(gap(order[first], order[then], least, most))
-    }
-  }
-
-  day_count = 1 + rng.below(5)
-  first_hour = [8, 21][rng.below(2)]
-  places: [Str] = ["Main", "Main", "Tower", "Annex"]
-  var openings = List<Opening>()
-  for name in Set.of(types) {
-    for _ in 0..2 + rng.below([20, 20, 9, 5, 3][count - 1]) {
-      start = at(rng.below(day_count), first_hour, 10 * rng.below(30))
-      openings.push(opening(name, start, [10m, 20m, 30m, 90m][rng.below(4)], places[rng.below(4)]))
-    }
-  }
-
-  (asking_for(types.map(name => name[..]), gaps), openings)
-}
-
-fn compare_with_model(seed: u64) {
-  (asked, openings) = random_case(seed)
-  schedules = model_schedules(asked, openings)
-  found = best_itineraries(asked, hospital(), openings, 3)
-
-  scores = found.map(plan => plan.score(hospital())).map(s => (s.trips, s.waiting, s.finish))
+  scores = found.map(plan => plan.score(map)).map(s => (s.trips, s.waiting, s.finish))
   expect scores == schedules.values().sorted().first_items(3)
   expect Set.of(found.map(plan => schedule_of(plan.openings))).size == found.size
   for i, plan in found {
@@ -135,12 +66,25 @@ fn compare_with_model(seed: u64) {
   }
 }
 
-test "the search finds the same best three as trying every combination" (seed: u64) {
-  compare_with_model(seed)
+test "the search finds the same best three as trying every combination" (
+  seed: u64,
+  clocks: Clocks,
+) {
+  compare_with_model(seed, clocks, clocks.hospital())
 }
 
 // Five visits in one trip, or in five, each come up about once in a thousand cases.
 test "it does so in enough cases to meet the rare shapes" {
   set_time_limit(120s)
-  for seed in 0..10_000 { compare_with_model(u64(seed)) }
+  for seed in 0..10_000 { compare_with_model(u64(seed), :utc, hospital()) }
+}
+
+test "it does so in other time zones, and while the clocks change" {
+  set_time_limit(120s)
+  for clocks in Clocks.all.filter(clocks => clocks != :utc) {
+    map = clocks.hospital()
+    for seed in 0..1_000 {
+      compare_with_model(u64(1_000 * Int(clocks) + seed), clocks, map)
+    }
+  }
 }

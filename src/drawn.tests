@@ -1,0 +1,274 @@
+// Draws a whole run, with weeks that fail and openings that vanish, and says by the slow model what
+// the command has to print for it.
+import json
+import random
+import time
+import zone
+import server/scenarios { CommandResult, FakeResponse, PeerRequest, Peers }
+import ./itinerary { Opening }
+import ./model { Clocks, schedule_of }
+import ./request { Request, Service }
+import ./samples { as_json, listing }
+
+// What becomes of an opening when it's rechecked.
+type Fate = stays | taken | moves | taken_after_one_look | no_answer
+
+type Failure = server_error | cut_off | error_field | next_page
+
+pub data Run {
+  clocks: Clocks,
+  asked: Request,
+  openings: List<Opening>,
+  fates: Map<Opening, Fate>,
+  from: Moment,  // as the hospital's clocks show it
+  week_count: Int,
+  failures: Map<(Service, Int), Failure>,  // by week
+}
+
+pub fn draw(seed: u64) -> Run {
+  var rng = random.new(seed)
+  clocks = Clocks.all[rng.below(Clocks.all.size)]
+  (asked, openings) = model.random_case(edit rng, clocks)
+
+  // A week often ends among the openings. In UTC they begin today, so some have already started.
+  from = if clocks == :utc { clocks.first_day() } else { clocks.first_day() - 24h * rng.below(7) }
+  week_count = 1 + rng.below(3)
+
+  var failures = Map<(Service, Int), Failure>()
+  for visit in asked.visits {
+    for week in 0..week_count {
+      if rng.below(10) == 0 { failures[(visit.service, week)] = Failure.all[rng.below(4)] }
+    }
+  }
+
+  mixes: List<List<Fate>> = [
+    [:stays],
+    [:stays, :stays, :stays, :stays, :taken, :moves, :taken_after_one_look],
+    [:stays, :stays, :stays, :stays, :taken, :taken_after_one_look, :no_answer],
+    [:stays, :no_answer, :no_answer, :no_answer],
+  ]
+  mix = mixes[[0, 1, 1, 2, 2, 3][rng.below(6)]]
+  fates = Map.of(openings, offer => (offer, mix[rng.below(mix.size)]))
+  Run { clocks, asked, openings, fates, from, week_count, failures }
+}
+
+pub fn Run.options(self) -> Text { "--from {time.date(@from)} --weeks {@week_count}" }
+
+pub fn Run.request_file(self) -> Text {
+  visits = @asked.visits.map(visit => {
+    json.object()
+      .put("name", visit.name)
+      .put("type", visit.service.visit_type)
+      .put("department", visit.service.department)
+      .finish()
+  })
+
+  gaps = @asked.gaps.map(gap => {
+    json.object()
+      .put("first", @asked.visits[gap.first].name)
+      .put("then", @asked.visits[gap.then].name)
+      .put("min_minutes", gap.least / 1m)
+      .put("max_minutes", gap.most.map(most => most / 1m))
+      .finish()
+  })
+
+  json.object().raw_list("visits", visits).raw_list("gaps", gaps).finish()
+}
+
+fn Run.week_of(self, moment: Moment) -> Int { (@clocks.day_of(moment) - @from) / (24h * 7) }
+
+fn Run.listed(self, service: Service, week: Int) -> List<Opening> {
+  @openings.filter(offer => offer.service == service and @week_of(offer.start) == week)
+}
+
+// ## The servers
+
+pub shared data Servers {
+  run: Run,
+  confirmed: Set<Opening> = Set(),
+  gone: Set<Opening> = Set(),
+  unanswered: Set<Opening> = Set(),
+}
+
+pub Servers is Peers {
+  fn respond(edit self, call: PeerRequest) -> FakeResponse {
+    // Nothing is booked, and the person's own names for the visits stay private.
+    expect call.route[0] == "GET" and call.body.is_empty()
+    expect not "{call.route} {call.query} {call.header_text}".contains("private")
+    if call.route is not [_, "openings", id] { return list_week(@run, call) }
+
+    offer = @run.openings.first_where(
+      o => o.id == call.route[2] and o.service.department.name == call.peer
+    ) else panic("an id that this department listed")
+    fate = @run.fates[offer]
+    if fate is :no_answer {
+      @unanswered.add(offer)
+      return FakeResponse { status: 500 }
+    }
+
+    if fate is :stays or (fate is :taken_after_one_look and not @confirmed.has(offer)) {
+      @confirmed.add(offer)
+      return FakeResponse { body: as_json(offer) }
+    }
+
+    @gone.add(offer)
+    if fate is :moves {
+      return FakeResponse { body: as_json(Opening { ..offer, end: offer.end + 5m }) }
+    }
+
+    FakeResponse { status: 404 }
+  }
+}
+
+fn list_week(run: Run, call: PeerRequest) -> FakeResponse {
+  department = request.Department.from_name(call.peer) else panic("a department")
+  service = Service { department, visit_type: call.query["type"] }
+  from = time.parse(call.query["from"]) else panic("a valid time")
+  to = time.parse(call.query["to"]) else panic("a valid time")
+
+  // It asks for exactly one of the weeks, by the hospital's clocks.
+  week = run.week_of(from)
+  expect 0 <= week < run.week_count
+  for (moment, day) in [(from, 7 * week), (to, 7 * week + 7)] {
+    expect run.clocks.day_of(moment) == run.from + 24h * day
+    expect run.clocks.day_of(moment - 1ms) == run.from + 24h * (day - 1)
+  }
+
+  body = listing(run.listed(service, week))
+  match run.failures.get((service, week)) {
+    none => FakeResponse { body }
+    some(:server_error) => FakeResponse { status: 503, body }
+    some(:cut_off) => FakeResponse { body: body[..body.size - 1] }
+    some(:error_field) => FakeResponse { body: `{"openings": [], "error": "backend down"}` }
+    some(:next_page) => FakeResponse { body: `{"openings": [], "next": "/openings?page=2"}` }
+  }
+}
+
+// ## What has to be printed
+
+// `now` is when the command began.
+pub fn check(servers: Servers, now: Moment, outcome: CommandResult) {
+  run = servers.run
+  paragraphs = outcome.stdout.split_text("\n\n").map(paragraph => Text(paragraph))
+  printed = paragraphs.filter(paragraph => paragraph.starts_with("Itinerary"))
+  plans = printed.map(paragraph => openings_in(run, paragraph))
+
+  // What's left doesn't depend on which openings the command chose to recheck, except for those
+  // that go on a second look.
+  left = run.openings.filter(offer => {
+    week = run.week_of(offer.start)
+    offer.start >= now
+      and week < run.week_count
+      and not run.failures.has((offer.service, week))
+      and run.fates[offer] is :stays | :taken_after_one_look
+      and not servers.gone.has(offer)
+  })
+
+  ranks = model.schedules(run.clocks, run.asked, left)
+  best = ranks.values().sorted()
+  gave_up = outcome.stdout.contains("The search stopped early")
+  if gave_up { expect servers.unanswered.size >= 5 } else { expect plans.size == min(3, best.size) }
+  expect Set.of(plans.map(plan => schedule_of(plan))).size == plans.size
+  for i, plan in plans {
+    expect plan.all(offer => left.has(offer) and servers.confirmed.has(offer))
+    expect model.rank_of(run.clocks, run.asked.gaps, plan) == best[i]
+    expect without_zones(printed[i]) == expected_lines(run, i + 1, best[i], plan)
+  }
+
+  notes = paragraphs[printed.size..].join("\n")
+  expect week_notes_in(notes) == expected_week_notes(run)
+  expect not run.openings.any(offer => notes.contains(offer.id))
+  gone = "Gone on rechecking: {servers.gone.size} opening"
+  expect notes.contains(gone) == not servers.gone.is_empty()
+
+  is_complete = run.failures.is_empty() and servers.unanswered.is_empty()
+  expect notes.contains("what's unknown or left out") == not is_complete
+  expect notes.contains("itinerary fits in these weeks") == (is_complete and best.size < 3)
+  expect outcome.exit_code == if plans.size > 0 { 0 } else if is_complete { 1 } else { 3 }
+  expect outcome.stderr == ""
+}
+
+// Returns the opening that's printed for each visit.
+fn openings_in(run: Run, paragraph: Str) -> List<Opening> {
+  run.asked.visits.map(visit => {
+    line = paragraph.lines().first_where(line => line.contains("  {visit.name} at "))
+      else panic("{visit.name} is missing")
+    run.openings.first_where(
+      offer => offer.service == visit.service and line.ends_with(" {offer.id})")
+    ) else panic("{visit.name} has no opening of its own")
+  })
+}
+
+// The model doesn't know the zones' names, which report.tests covers.
+fn without_zones(paragraph: Str) -> List<Text> {
+  paragraph.lines().map(line => {
+    (times, some(rest)) = line.cut_text("  private-") else return Text(line)
+    var bare = Text(times)
+    for name in ["UTC", "CST", "CDT", "NZST", "NZDT", "-03", "-04", "+0545"] {
+      bare = bare.replace(" {name}", "")
+    }
+
+    "{bare}  private-{rest}"
+  })
+}
+
+fn expected_lines(run: Run, number: Int, rank: model.Rank, plan: [Opening]) -> List<Text> {
+  (trips, waiting, _) = rank
+  between = if waiting == 0m { Text("no waiting") } else { "{in_words(waiting)} between visits" }
+  var lines: List<Text> = ["Itinerary {number}: {trips.with_noun("trip", "trips")}, {between}"]
+
+  order = List.filled_by(plan.size, visit => visit).sorted_by(visit => plan[visit].start)
+  for i, visit in order {
+    stop = plan[visit]
+    place = ["Main", "Tower", "Annex"][Int(stop.building)]
+    day = run.clocks.day_of(stop.start)
+    if i == 0 or day != run.clocks.day_of(plan[order[i - 1]].start) {
+      lines.push("  {date_in_words(day)}")
+    } else {
+      walk = model.walk(plan[order[i - 1]], stop)
+      wait = stop.start - plan[order[i - 1]].end - walk
+      var steps = List<Text>()
+      if walk > 0m { steps.push("walk {in_words(walk)} to {place}") }
+      if wait > 0m { steps.push("wait {in_words(wait)}") }
+      if not steps.is_empty() { lines.push("      {steps.join(", then ")}") }
+    }
+
+    times = [stop.start, stop.end].map(moment => zone.format("%R", run.clocks.wall_time(moment)))
+    source = "{stop.service.department.name} opening {stop.id}"
+    lines.push("    {times.join("-")}  {run.asked.visits[visit].name} at {place} ({source})")
+  }
+
+  lines
+}
+
+fn in_words(duration: Duration) -> Text {
+  minutes = duration / 1m
+  if minutes < 60 { return "{minutes} min" }
+  "{minutes / 60} h {minutes % 60} min".replace(" 0 min", "")
+}
+
+fn date_in_words(day: Moment) -> Text { zone.format("%a %-d %b %Y", day) }
+
+fn week_notes_in(notes: Str) -> List<Text> {
+  notes.lines()
+    .filter(line => line.starts_with("Fully booked") or line.starts_with("Unknown"))
+    .map(line => Text(line.cut_text(", couldn't be read").0))
+    .sorted()
+}
+
+fn expected_week_notes(run: Run) -> List<Text> {
+  var notes = List<Text>()
+  for service in Set.of(run.asked.visits.map(visit => visit.service)) {
+    for week in 0..run.week_count {
+      days = [0, 6].map(day => date_in_words(run.from + 24h * (7 * week + day)))
+      name = "{service.visit_type} ({service.department.name}), {days.join(" to ")}"
+      if run.failures.has((service, week)) {
+        notes.push("Unknown: {name}")
+      } else if run.listed(service, week).is_empty() {
+        notes.push("Fully booked: {name}")
+      }
+    }
+  }
+
+  notes.sorted()
+}

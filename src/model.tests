@@ -1,0 +1,144 @@
+// A slow model, which tries every combination, and the small hospitals that it's tried on. It has
+// its own walks and clocks, so that it shares no slip with the code.
+import random
+import time
+import ./campus { Campus }
+import ./itinerary { Opening }
+import ./request { Gap, Request, Service, Visit }
+import ./samples { at, gap, opening }
+
+// Each zone's clocks go from `before` to `after` at the moment `change`.
+pub table Clocks   | zone: Str          | change: Str            | before: Duration | after: Duration {
+  utc              | "UTC"              | "2027-03-03T00:00:00Z" | 0h               | 0h
+  forward          | "America/Chicago"  | "2027-03-14T08:00:00Z" | -6h              | -5h
+  back             | "America/Chicago"  | "2027-11-07T07:00:00Z" | -5h              | -6h
+  no_midnight      | "America/Havana"   | "2028-03-12T05:00:00Z" | -5h              | -4h
+  back_at_midnight | "America/Santiago" | "2027-04-04T03:00:00Z" | -3h              | -4h
+  far_ahead        | "Pacific/Auckland" | "2027-04-03T14:00:00Z" | 13h              | 12h
+  odd_minutes      | "Asia/Kathmandu"   | "2027-03-20T00:00:00Z" | 345m             | 345m
+}
+
+fn Clocks.changes_at(self) -> Moment { time.parse(@change) else panic("a valid time") }
+
+// Returns the moment at which UTC shows what these clocks do.
+pub fn Clocks.wall_time(self, moment: Moment) -> Moment {
+  moment + if moment < @changes_at() { @before } else { @after }
+}
+
+pub fn Clocks.day_of(self, moment: Moment) -> Moment { @wall_time(moment).round_down(24h) }
+
+// The cases begin two days before the clocks change.
+pub fn Clocks.first_day(self) -> Moment { @day_of(@changes_at()) - 48h }
+
+pub fn Clocks.campus_file(self) -> Text { samples.campus_file.replace("UTC", @zone) }
+
+pub fn Clocks.hospital(self) -> Campus {
+  campus.parse(@campus_file()) catch _ { panic("a valid campus") }
+}
+
+// If this fails, a country has changed its rules, and the table needs another date.
+test "the model's clocks agree with the time zone database" {
+  clocks = each(Clocks.all)
+  own = clocks.hospital().clock
+  expect 1s * own.offset_at(clocks.changes_at() - 1s).seconds == clocks.before
+  expect 1s * own.offset_at(clocks.changes_at()).seconds == clocks.after
+}
+
+const walks = [[0m, 10m, 60m], [10m, 0m, 20m], [60m, 20m, 0m]]
+
+pub fn walk(from: Opening, to: Opening) -> Duration { walks[Int(from.building)][Int(to.building)] }
+
+pub type Rank = (Int, Duration, Moment)
+
+// Returns the trips, waiting and finish of a combination, or none if it breaks a rule.
+pub fn rank_of(clocks: Clocks, gaps: [Gap], chosen: [Opening]) -> Rank? {
+  for rule in gaps {
+    start = chosen[rule.then].start
+    if start < chosen[rule.first].end + rule.least { return none }
+    if rule.most is some(most) and start > chosen[rule.first].end + most { return none }
+  }
+
+  in_order = chosen.sorted_by(stop => stop.start)
+  var trips = 1, waiting = 0m
+  for i in 1..in_order.size {
+    stop = in_order[i]
+    for earlier in in_order[..i] {
+      if earlier.end + walk(earlier, stop) > stop.start { return none }
+    }
+
+    if clocks.day_of(stop.start) == clocks.day_of(in_order[i - 1].start) {
+      waiting += stop.start - in_order[i - 1].end
+    } else {
+      trips += 1
+    }
+  }
+
+  (trips, waiting, in_order[in_order.size - 1].end)
+}
+
+pub type Schedule = List<(Moment, Moment, Int, Int, Text)>
+
+pub fn schedule_of(chosen: [Opening]) -> Schedule {
+  chosen
+    .map(stop => {
+      service = stop.service
+      (stop.start, stop.end, Int(stop.building), Int(service.department), service.visit_type)
+    })
+    .sorted()
+}
+
+// Returns the rank of every different schedule.
+pub fn schedules(clocks: Clocks, asked: Request, openings: [Opening]) -> Map<Schedule, Rank> {
+  var combinations: List<List<Opening>> = [[]]
+  for visit in asked.visits {
+    own = openings.filter(offer => offer.service == visit.service)
+    combinations = combinations.flat_map(chosen => own.map(offer => chosen + [offer]))
+  }
+
+  var ranks = Map<Schedule, Rank>()
+  for chosen in combinations {
+    if rank_of(clocks, asked.gaps, chosen) is some(rank) { ranks[schedule_of(chosen)] = rank }
+  }
+
+  ranks
+}
+
+// The two departments use the same names for their types, and the same ids for their openings.
+fn nth_service(n: Int) -> Service {
+  Service { department: if n % 2 == 0 { :clinic } else { :imaging }, visit_type: "t{n / 2}" }
+}
+
+// Makes a small, crowded hospital, with repeated types, ties and visits that run past midnight.
+pub fn random_case(edit rng: random.Rng, clocks: Clocks) -> (Request, List<Opening>) {
+  count = 1 + rng.below(5)
+  visits = List.filled_by(count, visit => Visit {
+    name: "private-{visit}",
+    service: nth_service(if rng.below(5) == 0 { 0 } else { visit }),
+  })
+
+  var order = List.filled_by(count, visit => visit), gaps = List<Gap>()
+  rng.shuffle(edit order)
+  lengths = [0m, 0m, 30m, 2h, 23h, 24h, 48h]
+  for then in 0..count {
+    for first in 0..then {
+      if rng.below(4) != 0 { continue }
+      least = lengths[rng.below(7)]
+      most = if rng.below(3) == 0 { some(least + lengths[rng.below(7)]) } else { none }
+      gaps.push(gap(order[first], order[then], least, most))
+    }
+  }
+
+  day_count = 1 + rng.below(5)
+  first_start = clocks.first_day() - clocks.before + [8h, 21h][rng.below(2)]
+  places: [Str] = ["Main", "Main", "Tower", "Annex"]
+  var openings = List<Opening>()
+  for service in Set.of(visits.map(visit => visit.service)) {
+    for number in 0..2 + rng.below([20, 20, 9, 5, 3][count - 1]) {
+      start = first_start + 24h * rng.below(day_count) + 10m * rng.below(30)
+      offer = opening("", start, [10m, 20m, 30m, 90m][rng.below(4)], places[rng.below(4)])
+      openings.push(Opening { ..offer, service, id: "{service.visit_type}-{number}" })
+    }
+  }
+
+  (Request(visits, gaps) catch e { panic("{e}") }, openings)
+}
