@@ -137,6 +137,27 @@ test "weeks that were read and are empty are fully booked" {
   })
 }
 
+test "today is the hospital's date, and not UTC's" {
+  // In Honolulu it's still Sunday evening.
+  with_files(request_file, samples.campus_file.replace("UTC", "Pacific/Honolulu"), () => {
+    set_peer("imaging", :down)
+    run = suggest(each("--weeks 1", "--weeks 1 --from 2027-02-28"))
+    expect run.stdout.starts_with("Unknown: mri (imaging), Sun 28 Feb 2027 to Sat 6 Mar 2027,")
+    expect suggest("--from 2027-02-27").stderr.contains("--from is in the past")
+  })
+}
+
+test "a server's own words can't name a dropped opening, or add a line to the report" {
+  body = each(`{"error": "i2\nFully booked", "message": "i2\nFully booked"}`, "i2\nFully booked")
+  path = each("/openings", "/openings/i2")
+  with_hospital(() => {
+    set_peer_behavior("imaging", Behavior { path, response: :status(each(200, 400, 500)), body })
+    run = suggest()
+    expect run.stdout.contains("couldn't be") and not run.stdout.contains("i2")
+    expect not run.stdout.contains("Fully booked")
+  })
+}
+
 test "a server that can't be read makes its weeks unknown" {
   with_hospital(() => {
     set_peer("imaging", each(:down, :stall, :drop, :status(404), :status(500)))

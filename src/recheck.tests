@@ -27,6 +27,12 @@ test "only the chosen openings are rechecked" {
   expect found.days() == [0, 1, 2] and found.dropped.is_empty() and http.sent.size == 3
 }
 
+test "a recheck can't be answered from a cache" {
+  var http = server_with([])
+  _ = suggest_from(edit http)
+  expect http.sent.count(call => call.header("cache-control") == "no-cache") == 3
+}
+
 test "an opening that's gone, or has moved, gives way to the next best" {
   listed = as_json(daily()[1])
   var http = server_with([
