@@ -8,6 +8,8 @@ SPEC.md is a brief. These are the guesses that its owner should look at first.
 - **May a week's reply have fields beside `openings`?** Only if they're null. Any other might be an
   error or another page, so it makes the week unknown, even if it's a harmless `request_id`. Pages
   aren't followed. If a real server sends a harmless field, add it to `Listing`.
+- **Could a server say that an opening is taken by a field, such as `"status": "booked"`?** The API
+  says it by 404 or 410, so an opening's other fields are ignored, and it would count as open.
 - **What is a trip?** All the visits that start on one calendar day in the hospital's time zone,
   however far apart. Visits at 23:30 and 00:15 are two trips.
 - **Does walking count as waiting?** Yes: waiting is all the time between the visits of a trip.
@@ -39,4 +41,5 @@ SPEC.md is a brief. These are the guesses that its owner should look at first.
 - After a recheck drops an opening, it searches again and rechecks all of the new choices. It stops
   early after five rounds in which a recheck went unanswered, says so, and shows only those of the
   last round's itineraries that passed.
+- Times are compared exactly, but are printed without their seconds.
 - Dropped openings are counted, but never named.

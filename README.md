@@ -56,23 +56,46 @@ An OPENING is `{"id": "i7", "type": "mri", "building": "Main", "start": "2027-03
 "end": "2027-03-01T09:45:00-06:00"}`. Any other fields in it are ignored.
 
 ## How sure it is
-**Checked on every run.** Each itinerary passes a check before it can be shown. That check is proved
-to accept exactly those that have each visit once and respect every gap and walk, and never to accept
-visits that overlap or are out of order.
+The proofs are about runs that finish. None says that it can't panic, or how long it takes.
+
+**Checked on every run.** Each itinerary that the search proposes has to pass a check, and to use
+only openings that the search was given, or the command panics and prints nothing. The check is
+proved to accept exactly those that have each visit once and respect every gap and walk, and never
+to accept visits that overlap or are out of order.
 
 **Proved.**
-- Every opening in a suggested itinerary was rechecked, and passed each time. A recheck only passes
-  if looking up that id at that department returned a matching opening. Converting a server's
-  opening for that comparison is only tested.
-- A week is only marked fully booked if the call for it returned an empty list. If the call failed,
-  it's marked unknown.
-- The outcome is only that nothing fits if no week is marked unknown, no building is marked as
-  missing from the map, and no recheck went unanswered.
-- The only calls that it makes are GETs.
+- The visits, gaps and walks that the check goes by are those in the two files, as the JSON library
+  decodes them. Every printed itinerary passed it for that request and that campus.
+- The weeks are as many as were asked for, seven days each from the first day, with no time between
+  them. Each is read for every requested type.
+- A week is only marked fully booked if its own call returned 200 and an empty list, with no other
+  field that isn't null. If the call failed, it's marked unknown. Each such week gets a line with
+  its own type, dates and status, and "Fully booked" begins the note of no other week.
+- Every opening in a week that was read is searched, unless it has started or its building is marked
+  as missing from the map. No other opening is printed.
+- Every printed opening was rechecked, and each time its department returned the same id, type,
+  building and times.
+- An opening is only dropped if its recheck failed. What's suggested is all that the search finds
+  without those, unless it gave up after at least five unanswered rechecks.
+- Each itinerary is printed with one line for each visit, under its date. The line has that
+  opening's own times, building and id. Given good input, it prints only the report.
+- It exits with 0 if it printed an itinerary. If not, it says that nothing fits and exits with 1
+  just when no week is unknown, no building is missing from the map and no recheck went unanswered.
+  If one of those did happen, its last line says that something may have been missed.
+- The only calls that it makes are GETs with no body.
 
 **Only tested.**
-- That the three are the best, and that none is missed. The search is compared with trying every
-  combination, on more than 10,000 small hospitals.
-- Reading the two files, looking up walks, the weeks' dates, the calls' addresses and replies, and
-  the printed text. The whole command runs against servers that fail, stall and lose openings.
-- That the servers are sent only visit types, dates and their own ids.
+- That the three are the best, and that none is missed. A search that found nothing would meet every
+  claim. It's compared with trying every combination on 16,000 small hospitals, of which 6,000 are
+  outside UTC, most in the days around a change of the clocks. The whole command's output is
+  compared too, in 1,000 drawn runs in which weeks fail and openings vanish.
+- Reading the options, the files' bytes and the present time. So are the names of the JSON fields,
+  that valid files are accepted, and that bad ones are refused.
+- Which date and time a moment is at the hospital, and how those are written. The proofs take both
+  from a time zone database that's built in, so build it again when the local rules change.
+- The calls' addresses, which setting is whose server, that a good reply is accepted, and that a
+  Link to a next page makes a week unknown. The whole command runs against servers that fail, stall
+  and lose openings.
+- The rest of the text: the counts of trips and waiting, the lines about walks and the other notes.
+- That the servers are sent only visit types, dates and their own ids, and that a recheck asks not
+  to be answered from a cache.

@@ -30,7 +30,12 @@ fn Departments.server(self, department: Department) -> read web.Client {
 
 // Any other 2xx, such as 202 or 206, has no answer yet or only a part of one.
 fn Departments.get(self, department: Department, path: Url) -> web.Response {
-  claim if succeeds { result.status == 200 }
+  claim if succeeds {
+    result.status == 200
+      and last web.Client.request(server, _, _) returned response
+      and identical(server, if department is :clinic { @clinic } else { @imaging })
+      and identical(response, result)
+  }
 
   response = @server(department).request(path, web.Request { decompress: true })
   if response.status != 200 {

@@ -18,7 +18,10 @@ import ./request { Request }
 
 // Nothing is booked, since every call to a server is a GET.
 claim never uses network except [web.Client.request]
-claim before web.Client.request(_, _, call) { call.method == "GET" and call.body is :empty }
+
+claim before web.Client.request(_, _, call) {
+  call.method == "GET" and call.body is :empty and call.headers.is_empty()
+}
 
 // Suggests three ways to fit several hospital visits into few trips. It books nothing.
 data Options {
