@@ -86,6 +86,7 @@ fn suggest(options: Str = "--weeks 2") -> CommandResult {
 // Returns the ids of the openings that were printed, in order.
 fn ids_in(run: CommandResult) -> List<Text> {
   run.stdout.lines()
+    .filter(line => line.starts_with(" "))  // A note's reason may end with a bracket too.
     .filter_map(line => Text(try (try line.strip_suffix(")")).cut_text(" opening ").1))
 }
 
@@ -200,6 +201,20 @@ test "whatever fails, only confirmed openings are shown and no week is wrongly c
     if run.exit_code == 0 and ids_in(run) != ["i2", "c2", "i1", "c2"] {
       expect run.stdout.contains("There may be better ones")
     }
+  })
+}
+
+test "a recheck whose reply breaks off in its headers is left out" {
+  Peers.taken.add("c1")
+  with_hospital(() => {
+    set_peer("clinic", :flaky(50))
+    set_peer("imaging", :flaky(50))
+    run = simulate(
+      replay: "short_reads(connection, 13), lost_reply(clinic_reply, 8), order(3335595932), dice(410205954964)",
+      () => suggest(),
+    )
+    expect run.stdout.contains("1 clinic opening that couldn't be rechecked")
+    expect run.exit_code == 3 and ids_in(run).is_empty()
   })
 }
 
