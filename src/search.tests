@@ -7,6 +7,16 @@ fn starts(asked: Request, openings: [Opening]) -> List<List<Moment>> {
     .map(found => found.openings.map(chosen => chosen.start))
 }
 
+fn each_day(
+  day_count: Size,
+  visit_type: Str,
+  time: Duration,
+  length: Duration = 30m,
+  place: Str = "Main",
+) -> List<Opening> {
+  List.filled_by(day_count, day => opening(visit_type, at(day, 0) + time, length, place))
+}
+
 test "one long trip beats two short ones, which fill the list if they have to" {
   openings = [
     opening("a", at(0, 9)),
@@ -48,6 +58,15 @@ test "a trip is one of the hospital's days, and not one of UTC's" {
   expect best_itineraries(asking_for(["a", "b"]), chicago, openings, 3)
       .map(plan => (plan.score(chicago).trips, plan.score(chicago).waiting))
     == [(1, 90m), (1, 4h), (2, 0m)]
+}
+
+test "a gap that's shorter than its walk is soon ruled out, even over a year" {
+  openings = each_day(364, "a", 9h)
+    + each_day(364, "b", 9h + 30m, place: "Tower")
+    + each_day(364, "c", 11h)
+    + each_day(364, "d", 12h)
+    + each_day(364, "e", 13h)
+  expect starts(asking_for(["a", "b", "c", "d", "e"], [gap(0, 1, most: 5m)]), openings).is_empty()
 }
 
 // ## Against a slow model, which tries every combination
