@@ -107,3 +107,24 @@ test "it does so in other time zones, and while the clocks change" {
     }
   }
 }
+
+// Every day is alike, and the gaps only join three visits, so four days settle whether those fit.
+// The other two can always go on other days, and mustn't make the search slow.
+test "a year is searched in time, whether or not its tight gaps can be met" {
+  var rng = random.new(u64(each(0..100)))
+  types: [Str] = ["a", "b", "c", "d", "e"]
+  places: [Str] = ["Main", "Main", "Tower", "Annex"]
+  openings = types.flat_map(name => {
+    each_day(364, name, 9h + 30m * rng.below(3), place: places[rng.below(4)])
+  })
+
+  var gaps = List<request.Gap>()
+  for (first, then) in [(0, 1), (0, 2), (1, 2)] {
+    least = [0h, 0h, 23h][rng.below(3)]
+    if rng.below(2) == 0 { gaps.push(gap(first, then, least, least + 30m)) }
+  }
+
+  first_days = openings.filter(offer => offer.start < at(4, 0))
+  can_fit = not model.schedules(:utc, asking_for(types[..3], gaps), first_days).is_empty()
+  expect starts(asking_for(types, gaps), openings).size == if can_fit { 3 } else { 0 }
+}
