@@ -30,18 +30,14 @@ pub fn best_itineraries(
   var search = Search { asked, map, days: days_of(map, options) }
   search.find_floors(options)
 
-  var best = Shortlist(count)
-  for trip_count in 1..=asked.visits.size {
-    if best.is_full() { break }
-    search.split(
-      options,
-      Rest { group: search.everyone(), trip_count, first_day: 0 },
-      [],
-      edit best,
-    )
+  // If some of the visits can't be made together, the whole search would find that out again for
+  // each way of placing the others. A group's parts come before it.
+  for group in 1..search.everyone() {
+    if search.best_for(options, group, 1).is_empty() { return [] }
   }
 
-  best.entries.map(entry => to_itinerary(asked, map, openings, entry))
+  search.best_for(options, search.everyone(), count)
+    .map(entry => to_itinerary(asked, map, openings, entry))
 }
 
 // Sorts one service's openings by time, and keeps one of any that look the same.
@@ -167,6 +163,18 @@ fn Search.rest_floor(self, rest: Rest) -> Score? {
 fn Search.floor_with_trip(self, rest: Rest, group: Group, day: Size) -> Score? {
   if not is_within(group, rest.group) { return none }
   (try @trip_floors.get((day, group))).plus(try @rest_floor(rest.after_trip(group, day)))
+}
+
+// Returns the best ways to make this group's visits. Any other visit only has to be left an
+// opening.
+fn Search.best_for(self, options: [Window], group: Group, count: Size) -> List<Entry> {
+  var best = Shortlist(count)
+  for trip_count in 1..=members(group).size {
+    if best.is_full() { break }
+    @split(options, Rest { group, trip_count, first_day: 0 }, [], edit best)
+  }
+
+  best.entries
 }
 
 // Tries each way of following the trips that are `planned` with trips for the rest.
