@@ -69,6 +69,21 @@ test "a gap that's shorter than its walk is soon ruled out, even over a year" {
   expect starts(asking_for(["a", "b", "c", "d", "e"], [gap(0, 1, most: 5m)]), openings).is_empty()
 }
 
+test "the one day that fits is soon found, though a type's openings have two lengths" {
+  // Both b and c have to start 24 h to 24 h 30 min after a, which leaves no time to walk.
+  var openings: List<Opening> = [opening("c", at(90, 10, 30))]
+  for quarter in 0..36 {
+    time = 8h + 15m * quarter
+    openings += each_day(91, "a", time) + each_day(91, "a", time, 90m) + each_day(91, "b", time)
+    openings += each_day(91, "c", time, place: "Tower")
+    openings += each_day(91, "d", time, place: "Annex") + each_day(91, "e", time)
+  }
+
+  gaps = [gap(0, 1, 24h, 24h + 30m), gap(0, 2, 24h, 24h + 30m)]
+  found = starts(asking_for(["a", "b", "c", "d", "e"], gaps), openings)
+  expect found.map(times => times[2]) == List.filled(3, at(90, 10, 30))
+}
+
 // ## Against a slow model, which tries every combination
 
 fn compare_with_model(seed: u64, clocks: Clocks, map: Campus) {
