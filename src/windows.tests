@@ -1,3 +1,4 @@
+import random
 import ./samples { at, gap, opening }
 
 test "gaps narrow a whole chain of visits, from both ends" {
@@ -37,4 +38,15 @@ test "no pair that respects a gap is dropped" (
       }
     }
   }
+}
+
+// The search takes a window that's left as a sign that something fits, and is slow if nothing does.
+test "once the later visits are placed, an earlier one is left an opening only if one fits" {
+  var rng = random.new(u64(each(0..1_000)))
+  before = openings_of(List.filled_by(6, _ => (Hours(rng.below(9)), Hours(rng.below(9)))))
+  placed = List.filled_by(2, _ => opening("b", at(0, 4 + rng.below(12))))
+  slack = 1h * rng.below(3)
+  var windows = [Window(before), Window(placed[..1]), Window(placed[1..])]
+  expect narrow(edit windows, [gap(0, 1, 1h, 1h + slack), gap(0, 2, 1h, 1h + slack)])
+    == before.any(first => placed.all(then => 1h <= then.start - first.end <= 1h + slack))
 }
