@@ -51,14 +51,16 @@ pub fn Window.start_by(edit self, latest: Moment) {
   @openings = @openings[..@openings.partition_point(opening => opening.start <= latest)]
 }
 
-fn Window.end_from(edit self, earliest: Moment) {
+// Both the first and the last opening are held to both limits. Otherwise a long opening could meet
+// one and a short opening the other, and a window with nothing that fits would seem to have some.
+fn Window.end_between(edit self, earliest: Moment, latest: Moment) {
   @start_from(earliest - @longest)
-  while @openings.first() is some(first) and first.end < earliest { @openings = @openings[1..] }
-}
-
-fn Window.end_by(edit self, latest: Moment) {
   @start_by(latest)
-  while @openings.last() is some(last) and last.end > latest {
+  while @openings.first() is some(first) and not (earliest <= first.end <= latest) {
+    @openings = @openings[1..]
+  }
+
+  while @openings.last() is some(last) and not (earliest <= last.end <= latest) {
     @openings = @openings[..@openings.size - 1]
   }
 }
@@ -77,11 +79,12 @@ pub fn narrow(edit windows: [Window], gaps: [Gap]) -> Bool {
 
       if windows[gap.then].is_empty() { return false }
 
-      windows[gap.first].end_by(windows[gap.then].last_start() - gap.least)
-      if gap.most is some(most) {
-        windows[gap.first].end_from(windows[gap.then].first_start() - most)
+      earliest_end = match gap.most {
+        some(most) => windows[gap.then].first_start() - most
+        none => windows[gap.first].first_start()
       }
 
+      windows[gap.first].end_between(earliest_end, windows[gap.then].last_start() - gap.least)
       if windows[gap.first].is_empty() { return false }
     }
 
