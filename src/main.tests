@@ -265,3 +265,46 @@ test "it does so in enough runs to meet each kind of failure in each time zone" 
   set_time_limit(120s)
   compare_with_model(u64(each(0..1_000)))
 }
+
+// ## Listings that are out of date
+
+// It lists an MRI for every five minutes of six days, but only those in `open` pass a recheck.
+shared type StaleHospital { open: Set<Text>, delay_ms: Int }
+
+fn stale_listing() -> List<Opening> {
+  List.filled_by(6 * 288, i => offer("{i}", "mri", at(1, 0) + 5m * i, "Tower"))
+}
+
+StaleHospital is Peers {
+  fn respond(edit self, call: PeerRequest) -> FakeResponse {
+    [_, "openings", id] = call.route
+      else return FakeResponse { body: samples.listing(stale_listing()) }
+    if not @open.has(id) { return FakeResponse { status: 404, delay_ms: @delay_ms } }
+    listed = stale_listing().filter(listed => listed.id == id)
+    FakeResponse { body: samples.as_json(listed[0]), delay_ms: @delay_ms }
+  }
+}
+
+// Asks for one MRI, and also returns how long that took.
+fn suggest_at(take hospital: StaleHospital) -> (CommandResult, Duration) {
+  var run = CommandResult {}, length = 0s
+  with Peers = take hospital {
+    with_files(
+      `{"visits": [{"type": "mri", "department": "imaging"}]}`,
+      samples.campus_file,
+      () => {
+        began = Clock.monotonic()
+        run = suggest("--weeks 1")
+        length = Clock.monotonic() - began
+      },
+    )
+  }
+
+  (run, length)
+}
+
+test "it doesn't work through a whole listing whose openings have all gone" {
+  (run, length) = suggest_at(StaleHospital { open: Set(), delay_ms: 1_000 })
+  expect length < 3m
+  expect run.exit_code == 3 and run.stdout.contains("The search stopped early")
+}
