@@ -1,4 +1,5 @@
 // These run the real main against two fake servers. Each begins on day 0 at 09:00 UTC.
+import random
 import time
 import server/scenarios {
   Behavior, CommandResult, FakeResponse, PeerRequest, Peers, checkpoint, peer_address, run_command,
@@ -307,4 +308,23 @@ test "it doesn't work through a whole listing whose openings have all gone" {
   (run, length) = suggest_at(StaleHospital { open: Set(), delay_ms: 1_000 })
   expect length < 3m
   expect run.exit_code == 3 and run.stdout.contains("The search stopped early")
+}
+
+test "however stale the listing and slow the server, it ends in time and says what it knows" {
+  var rng = random.new(u64(each(0..40)))
+  first = rng.below([30, 300, 1_500][rng.below(3)])
+  open = List.filled_by(rng.below(4), i => Text("{first + 20 * i}"))
+  delay_ms = 500 + rng.below(4_000)
+  (run, length) = suggest_at(StaleHospital { open: Set.of(open), delay_ms })
+
+  // It has two minutes, and then finishes the round that it's in.
+  expect length < 2m + 10s
+  shown = ids_in(run)
+  if run.stdout.contains("The search stopped early") {
+    expect length >= 2m and shown == open.first_items(shown.size)
+    expect run.exit_code == if shown.is_empty() { 3 } else { 0 }
+    expect run.stdout.contains("what's unknown or left out")
+  } else {
+    expect run.exit_code == 0 and shown == open
+  }
 }
