@@ -39,7 +39,8 @@ SPEC.md is a brief. These are the guesses that its owner should look at first.
 - An opening whose time, building or type has changed on rechecking counts as gone. Its week isn't
   read again.
 - After a recheck drops an opening, it searches again and rechecks all of the new choices. It stops
-  early after five rounds in which a recheck went unanswered, says so, and shows only those of the
-  last round's itineraries that passed.
+  early after five rounds in which a recheck went unanswered, or if a round drops an opening two
+  minutes or more after the first search began. It then says so, and shows only those of the last
+  round's itineraries that passed.
 - Times are compared exactly, but are printed without their seconds.
 - Dropped openings are counted, but never named.

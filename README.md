@@ -31,7 +31,7 @@ over a year, with 110,000 openings, take a few seconds and about 70 MB.
 | 0 | It printed one to three itineraries. |
 | 1 | Everything was read, and no itinerary fits. |
 | 2 | An option, a file or a setting is wrong. |
-| 3 | It found none, but a week is unknown or some openings had to be left out. |
+| 3 | It found none, but a week is unknown, some openings had to be left out or it stopped early. |
 
 **The request** ([example](example/request.json)) is a file, or `-` for standard input. Each of its
 `visits` has a `type` and a `department`, which is `clinic` or `imaging`. A visit is known by its
@@ -76,12 +76,12 @@ to accept visits that overlap or are out of order.
 - Every printed opening was rechecked, and each time its department returned the same id, type,
   building and times.
 - An opening is only dropped if its recheck failed. What's suggested is all that the search finds
-  without those, unless it gave up after at least five unanswered rechecks.
+  without those, unless it gave up after at least five unanswered rechecks or two minutes.
 - Each itinerary is printed with one line for each visit, under its date. The line has that
   opening's own times, building and id. Given good input, it prints only the report.
 - It exits with 0 if it printed an itinerary. If not, it says that nothing fits and exits with 1
-  just when no week is unknown, no building is missing from the map and no recheck went unanswered.
-  If one of those did happen, its last line says that something may have been missed.
+  just when no week is unknown, no building is missing from the map, no recheck went unanswered and
+  it didn't give up. Otherwise its last line says that something may have been missed.
 - The only calls that it makes are GETs with no body.
 
 **Only tested.**

@@ -12,6 +12,9 @@ pub const itinerary_count = 3
 // Without this, a server that went down would be asked about every opening that it had listed.
 const max_unanswered_rounds = 5
 
+// So would one whose listed openings have all gone, with a whole search for every few of them.
+const time_limit = 2m
+
 pub type Answer = still_open | vanished | unanswered(reason: Text)
 
 // An opening whose time or place has changed isn't the one that was planned for.
@@ -79,7 +82,7 @@ pub fn suggest(
   }
 
   // Nothing is held back. An opening is only dropped if its recheck failed, and what's suggested is
-  // all that the search finds without those, unless it gave up on a server that wasn't answering.
+  // all that the search finds without those, unless it gave up on a server or ran out of time.
   claim every lost in result.dropped {
     lost.answer is not :still_open
       and any recheck(_, _, opening) returned answer { lost == Checked { opening, answer } }
@@ -90,8 +93,12 @@ pub fn suggest(
       == search.best_itineraries(asked, map, without(result.dropped, old openings), 3)
   claim if result.gave_up {
     result.dropped.count(lost => lost.answer is :unanswered(_)) >= 5
+      or any Clock.monotonic() returned first {
+        any Clock.monotonic() returned later { later - first >= 2m }
+      }
   }
 
+  began = Clock.monotonic()
   var dropped = List<Checked>(), unanswered_rounds = 0
   loop {
     invariant openings == without(dropped, old openings)
@@ -106,7 +113,8 @@ pub fn suggest(
     dropped.extend(failures)
     if failures.any(failure => failure.answer is :unanswered(_)) { unanswered_rounds += 1 }
 
-    gave_up = unanswered_rounds == max_unanswered_rounds
+    is_late = Clock.monotonic() - began >= time_limit
+    gave_up = not failures.is_empty() and (is_late or unanswered_rounds == max_unanswered_rounds)
     if failures.is_empty() or gave_up {
       return Suggestions { itineraries: avoiding(dropped, plans), dropped, gave_up }
     }
@@ -151,5 +159,5 @@ fn avoiding(dropped: [Checked], plans: [Itinerary]) -> List<Itinerary> {
 }
 
 pub fn Suggestions.is_complete(self) -> Bool {
-  not @dropped.any(lost => lost.answer is :unanswered(_))
+  not @gave_up and not @dropped.any(lost => lost.answer is :unanswered(_))
 }

@@ -15,6 +15,7 @@ pub table Outcome | exit_code: u8 {
 
 pub spec fn missed_nothing(survey: Survey, suggestions: Suggestions) -> Bool {
   survey.unmapped_buildings.is_empty()
+    and not suggestions.gave_up
     and (every reading in survey.readings { reading.status is not :unknown(_) })
     and every lost in suggestions.dropped { lost.answer is not :unanswered(_) }
 }
