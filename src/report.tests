@@ -76,3 +76,9 @@ test "a visit during which the clocks go back names both zones" {
   start = time.parse("2027-11-07T01:45:00-05:00") else panic("a valid time")
   expect times(chicago, opening("a", start)) == "01:45 CDT-01:15 CST"
 }
+
+test "a visit that ends on a later day says which" {
+  stop = Stop { visit: 0, opening: Opening { ..opening("eeg", at(0, 9), 48h + 30m), id: "e1" } }
+  expect stop_line(asking_for(["eeg"]), hospital(), stop)
+    == "09:00-09:30 UTC (ends Wed 3 Mar 2027)  eeg at Main (clinic opening e1)"
+}
