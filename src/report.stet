@@ -281,6 +281,9 @@ fn stop_line(asked: Request, map: Campus, stop: Stop) -> Text {
       + " at {map.name_of(own.building)} ({own.service.department.name} opening {own.id})"
   )
 
+  // The line is under the date that it starts, so it has to name any other on which it ends.
+  claim map.date_at(own.end) == map.date_at(own.start) or result.contains(day(map.date_at(own.end)))
+
   opening = stop.opening
   place = "{asked.visits[stop.visit].name} at {map.name_of(opening.building)}"
   "{times(map, opening)}  {place} ({opening.service.department.name} opening {opening.id})"
