@@ -78,7 +78,8 @@ to accept visits that overlap or are out of order.
 - An opening is only dropped if its recheck failed. What's suggested is all that the search finds
   without those, unless it gave up after at least five unanswered rechecks or two minutes.
 - Each itinerary is printed with one line for each visit, under its date. The line has that
-  opening's own times, building and id. Given good input, it prints only the report.
+  opening's own times, building and id, and the date on which it ends if that's another. Given good
+  input, it prints only the report.
 - It exits with 0 if it printed an itinerary. If not, it says that nothing fits and exits with 1
   just when no week is unknown, no building is missing from the map, no recheck went unanswered and
   it didn't give up. Otherwise its last line says that something may have been missed.

@@ -235,7 +235,9 @@ fn expected_lines(run: Run, number: Int, rank: model.Rank, plan: [Opening]) -> L
 
     times = [stop.start, stop.end].map(moment => zone.format("%R", run.clocks.wall_time(moment)))
     source = "{stop.service.department.name} opening {stop.id}"
-    lines.push("    {times.join("-")}  {run.asked.visits[visit].name} at {place} ({source})")
+    last_day = run.clocks.day_of(stop.end)
+    ends = if last_day == day { Text("") } else { " (ends {date_in_words(last_day)})" }
+    lines.push("    {times.join("-")}{ends}  {run.asked.visits[visit].name} at {place} ({source})")
   }
 
   lines

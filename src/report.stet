@@ -276,17 +276,25 @@ fn stop_line(asked: Request, map: Campus, stop: Stop) -> Text {
   // The times, place and id are the opening's own, and the times are on the hospital's clocks.
   spec own = stop.opening
   claim result.starts_with(map.clock.format("%H:%M", own.start))
-  claim result.ends_with(
-    "-{map.clock.format("%H:%M %Z", own.end)}  {asked.visits[stop.visit].name}"
-      + " at {map.name_of(own.building)} ({own.service.department.name} opening {own.id})"
-  )
 
   // The line is under the date that it starts, so it has to name any other on which it ends.
-  claim map.date_at(own.end) == map.date_at(own.start) or result.contains(day(map.date_at(own.end)))
+  spec last_day = map.date_at(own.end)
+  claim result.ends_with(
+    "-{map.clock.format("%H:%M %Z", own.end)}"
+      + (if last_day == map.date_at(own.start) { Text("") } else { " (ends {day(last_day)})" })
+      + "  {asked.visits[stop.visit].name} at {map.name_of(own.building)}"
+      + " ({own.service.department.name} opening {own.id})"
+  )
 
   opening = stop.opening
   place = "{asked.visits[stop.visit].name} at {map.name_of(opening.building)}"
-  "{times(map, opening)}  {place} ({opening.service.department.name} opening {opening.id})"
+  source = "{opening.service.department.name} opening {opening.id}"
+  "{times(map, opening)}{end_date(map, opening)}  {place} ({source})"
+}
+
+fn end_date(map: Campus, opening: Opening) -> Text {
+  date = map.date_at(opening.end)
+  if date == map.date_at(opening.start) { "" } else { " (ends {day(date)})" }
 }
 
 fn week_name(service: Service, week: Week) -> Text {
