@@ -71,8 +71,8 @@ to accept visits that overlap or are out of order.
 - A week is only marked fully booked if its own call returned 200 and an empty list, with no other
   field that isn't null. If the call failed, it's marked unknown. Each such week gets a line with
   its own type, dates and status, and "Fully booked" begins the note of no other week.
-- Every opening in a week that was read is searched, unless it has started or its building is marked
-  as missing from the map. No other opening is printed.
+- Every opening in a week that was read is searched, unless it has started or its building isn't on
+  the map. No other opening is printed.
 - Every printed opening was rechecked, and each time its department returned the same id, type,
   building and times.
 - An opening is only dropped if its recheck failed. What's suggested is all that the search finds

@@ -154,6 +154,11 @@ fn gather(map: Campus, take readings: List<Reading>, now: Moment) -> Survey {
     }
   }
 
+  // Only a building that isn't on the map is marked as missing from it.
+  claim every name in result.unmapped_buildings {
+    every building: campus.Building { not map.is_named(building, name) }
+  }
+
   // None is made up, or has started.
   claim every opening in result.openings {
     opening.start >= now and any reading in readings {

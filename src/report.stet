@@ -242,9 +242,9 @@ fn recheck_notes(suggestions: Suggestions) -> List<Line> {
 fn words_for(asked: Request, map: Campus, line: Line) -> Text {
   claim if line is :date(date) { result == "  {day(date)}" }
   claim if line is :stop(stop) { result == "    {stop_line(asked, map, stop)}" }
+  claim if line is :remark(words) { result == words }
 
-  claim result.starts_with("Fully booked") == (line is :fully_booked(_, _))
-    or (line is :remark(words) and result == words)
+  claim result.starts_with("Fully booked") == (line is :fully_booked(_, _)) or line is :remark(_)
   claim if line is :fully_booked(service, week) { result.ends_with(week_name(service, week)) }
   claim if line is :unknown(service, week, _) {
     result.starts_with("Unknown: {week_name(service, week)}")
