@@ -10,8 +10,17 @@ SPEC.md is a brief. These are the guesses that its owner should look at first.
   aren't followed. If a real server sends a harmless field, add it to `Listing`.
 - **Could a server say that an opening is taken by a field, such as `"status": "booked"`?** The API
   says it by 404 or 410, so an opening's other fields are ignored, and it would count as open.
+  The alternative is to distrust any field that isn't known, even a harmless `room`.
+- **Should an opening that has moved be offered at its new time?** It counts as gone, so the command
+  can say that nothing fits when the new time would. The alternative is to search with that time.
+- **How much notice does someone need?** None is allowed for. An opening that starts a second after
+  the command does can be suggested, and may have started by the time that it's printed.
+- **How long may rechecking take?** No new round starts after two minutes, so a very stale listing
+  can hide an itinerary. With no limit, a year of openings that have all gone would take hours.
 - **What is a trip?** All the visits that start on one calendar day in the hospital's time zone,
-  however far apart. Visits at 23:30 and 00:15 are two trips.
+  however far apart. Visits at 23:30 and 00:15 are two trips, and the walk between them is allowed
+  for but not printed. So an overnight study with a test 15 minutes after it ranks below one with a
+  test 12 hours before it. The alternative is to end a trip only at a long enough break.
 - **Does walking count as waiting?** Yes: waiting is all the time between the visits of a trip.
   Otherwise a far building would beat a near one at the same times.
 - **Should the three itineraries be varied?** They are simply the best three, so they may share

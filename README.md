@@ -24,7 +24,8 @@ It prints three itineraries like this one, and then any weeks that are fully boo
         16:55-17:25 CST  cardiology at Heart Center (clinic opening cardiology.2027-01-28.107)
 
 It searches four weeks from today, unless you pass `--weeks N` or `--from YYYY-MM-DD`. Five visits
-over a year, with 110,000 openings, take a few seconds and about 70 MB.
+over a year, with 110,000 openings, take a few seconds and about 70 MB. If all five have an opening
+every five minutes, each in its own building, a search takes about a second for each week.
 
 | Exit code | Meaning |
 |-|-|
@@ -32,6 +33,7 @@ over a year, with 110,000 openings, take a few seconds and about 70 MB.
 | 1 | Everything was read, and no itinerary fits. |
 | 2 | An option, a file or a setting is wrong. |
 | 3 | It found none, but a week is unknown, some openings had to be left out or it stopped early. |
+| 101 | Its output couldn't be written, or it panicked. |
 
 **The request** ([example](example/request.json)) is a file, or `-` for standard input. Each of its
 `visits` has a `type` and a `department`, which is `clinic` or `imaging`. A visit is known by its
@@ -97,6 +99,7 @@ to accept visits that overlap or are out of order.
 - The calls' addresses, which setting is whose server, that a good reply is accepted, and that a
   Link to a next page makes a week unknown. The whole command runs against servers that fail, stall
   and lose openings.
+- That the last round rechecks every printed opening again, and that it stops in time.
 - The rest of the text: the counts of trips and waiting, the lines about walks and the other notes.
 - That the servers are sent only visit types, dates and their own ids, and that a recheck asks not
   to be answered from a cache.
