@@ -72,6 +72,12 @@ test "a reply that may not be the whole list leaves the week unknown" {
   expect found.openings.is_empty() and not found.is_complete()
 }
 
+test "a link to a next page counts even if it isn't UTF-8" {
+  headers = web.Headers { head: concat(["Link: </2>; rel=next; title=", [u8(0xe9)], "\r\n"]) }
+  reply = web.Response { status: 200, headers, body: copy listing([]).bytes }
+  expect not survey_with(:response(reply)).is_complete()
+}
+
 test "a null field, another kind of link or a detail of an opening doesn't spoil a week" {
   empty = `{"openings": [], "error": null, "next": null}`
   found = survey_with(web.reply(200, empty, [("Link", `</help>; rel="help"`)]))

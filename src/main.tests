@@ -1,4 +1,5 @@
 // These run the real main against two fake servers. Each begins on day 0 at 09:00 UTC.
+import json
 import random
 import time
 import server/scenarios {
@@ -327,4 +328,62 @@ test "however stale the listing and slow the server, it ends in time and says wh
   } else {
     expect run.exit_code == 0 and shown == open
   }
+}
+
+// ## A blood test and an MRI, on Monday 6 January 2031 in Chicago
+
+fn listed(id: Str, visit_type: Str, building: Str, start: Str, end: Str) -> Text {
+  json.object()
+    .put("id", id)
+    .put("type", visit_type)
+    .put("building", building)
+    .put("start", "2031-01-06T{start}:00-06:00")
+    .put("end", "2031-01-06T{end}:00-06:00")
+    .finish()
+}
+
+fn b1() -> Text { listed("b1", "blood", "Main", "09:00", "09:10") }
+
+fn week_of(openings: [Text]) -> FakeResponse {
+  FakeResponse { body: json.object().raw_list("openings", openings).finish() }
+}
+
+// Imaging gives these replies, and the clinic lists and confirms b1.
+shared type Monday { week: FakeResponse }
+
+Monday is Peers {
+  fn respond(edit self, call: PeerRequest) -> FakeResponse {
+    if call.peer == "imaging" { return @week }
+    if call.route is [_, "openings", _] { FakeResponse { body: b1() } } else { week_of([b1()]) }
+  }
+}
+
+fn suggest_on(edit monday: Monday) -> CommandResult {
+  visits = `
+    {"visits": [{"type": "blood", "department": "clinic"}, {"type": "mri", "department": "imaging"}]}
+    `
+  chicago = `
+    {
+      "time_zone": "America/Chicago",
+      "buildings": ["Main", "Pavilion"],
+      "walks": [{"between": ["Main", "Pavilion"], "minutes": 12}]
+    }
+    `
+  var run = CommandResult {}
+  with Peers = edit monday {
+    with_files(visits, chicago, () => { run = suggest("--from 2031-01-06 --weeks 1") })
+  }
+
+  run
+}
+
+const unknown_week: Str = "Unknown: mri (imaging), Mon 6 Jan 2031 to Sun 12 Jan 2031"
+
+test "an empty page with a Content-Range header isn't a fully booked week" {
+  var monday = Monday {
+    week: FakeResponse { ..week_of([]), headers: [("Content-Range", "items */40")] },
+  }
+
+  run = suggest_on(edit monday)
+  expect run.exit_code == 3 and run.stdout.starts_with(unknown_week)
 }
