@@ -1,3 +1,4 @@
+import json
 import web
 import ./samples { at, hospital, listing, opening, servers, service }
 
@@ -76,6 +77,52 @@ test "a link to a next page counts even if it isn't UTF-8" {
   headers = web.Headers { head: concat(["Link: </2>; rel=next; title=", [u8(0xe9)], "\r\n"]) }
   reply = web.Response { status: 200, headers, body: copy listing([]).bytes }
   expect not survey_with(:response(reply)).is_complete()
+}
+
+// What a reply may have beside its list.
+type Extra = field | null_field | next_link | help_link | content_range | other_header
+
+// Header names are in either case, and their values end with `tail`, which needn't be UTF-8.
+fn reply_with(offers: [Opening], extras: [Extra], is_upper: Bool, tail: [u8]) -> web.SendResult {
+  var body = json.object().raw_list("openings", offers.map(offer => samples.as_json(offer)))
+  var head = List<u8>()
+  for i, extra in extras {
+    if extra is :field | :null_field {
+      value: Str = if extra is :null_field { "null" } else { [`"r7"`, "false", "0", "[]"][i % 4] }
+      body = body.raw("field{i}", value)
+      continue
+    }
+
+    line: Str = match extra {
+      :next_link => "link: </2>; rel=next; title="
+      :help_link => "link: </help>; rel=help; title="
+      :content_range => "content-range:"
+      else => "x-next-content-range: next"
+    }
+
+    head.extend(if is_upper { line.upper_ascii() } else { Text(line) })
+    head.extend(tail.filter(byte => byte >= ' ' and not byte.is_letter()))
+    head.extend("\r\n")
+  }
+
+  :response(web.Response {
+    status: 200,
+    headers: web.Headers { head },
+    body: body.finish().into_bytes(),
+  })
+}
+
+test "a week is known just if its reply has no sign of more" (
+  is_empty: Bool,
+  extras: List<Extra>,
+  is_upper: Bool,
+  tail: List<u8>,
+) {
+  offers: List<Opening> = if is_empty { [] } else { [opening("a", at(1, 9))] }
+  found = survey_with(reply_with(offers, extras, is_upper, tail))
+  is_whole = extras.all(extra => extra is :null_field | :help_link | :other_header)
+  expect found.is_complete() == is_whole
+  expect (found.readings[0].status is :fully_booked) == (is_whole and is_empty)
 }
 
 test "a null field, another kind of link or a detail of an opening doesn't spoil a week" {
