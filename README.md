@@ -52,7 +52,7 @@ and one walk for each pair of them. Openings in any other building are left out,
 | `GET /openings/ID` | The OPENING if it's still open, or else 404 or 410. |
 
 An answer has to have the status 200. A week is unknown if its answer has any other field that isn't
-null, such as `error` or `next`, or a Link header that mentions `next`.
+null, such as `error` or `next`, a Link header that mentions `next`, or any Content-Range header.
 
 An OPENING is `{"id": "i7", "type": "mri", "building": "Main", "start": "2027-03-01T09:00:00-06:00",
 "end": "2027-03-01T09:45:00-06:00"}`. Any other fields in it are ignored.

@@ -80,8 +80,9 @@ pub fn Departments.list(self, service: Service, from: Moment, to: Moment) -> Lis
     fail error.other("the reply has more than a list of openings, such as an error or a next page")
   }
 
-  if response.headers.all("link").any(link => link.lower_ascii().contains("next")) {
-    fail error.other("the reply links to a next page")
+  if links_to_next(response.headers) { fail error.other("the reply links to a next page") }
+  if response.headers.has("content-range") {
+    fail error.other("the reply has a Content-Range header")
   }
 
   // Filtering these out would make the answer to some other question look like a full week.
@@ -92,6 +93,13 @@ pub fn Departments.list(self, service: Service, from: Moment, to: Moment) -> Lis
   }
 
   listing.openings
+}
+
+// This reads the bytes, since `Headers.all` leaves out a value that isn't UTF-8.
+fn links_to_next(headers: web.Headers) -> Bool {
+  headers.raw().any(((name, value)) => {
+    name.equals_no_case_ascii("link") and value.lower_ascii().contains("next")
+  })
 }
 
 // Returns what the server now says of one opening, or none if it's no longer open.
