@@ -343,18 +343,25 @@ fn listed(id: Str, visit_type: Str, building: Str, start: Str, end: Str) -> Text
 }
 
 fn b1() -> Text { listed("b1", "blood", "Main", "09:00", "09:10") }
+fn m1() -> Text { listed("m1", "mri", "Pavilion", "09:30", "10:15") }
 
 fn week_of(openings: [Text]) -> FakeResponse {
   FakeResponse { body: json.object().raw_list("openings", openings).finish() }
 }
 
 // Imaging gives these replies, and the clinic lists and confirms b1.
-shared type Monday { week: FakeResponse }
+shared type Monday {
+  week: FakeResponse = week_of([m1()]),
+  rechecks: Map<Text, FakeResponse> = Map.of_pairs([(Text("m1"), FakeResponse { body: m1() })]),
+  rechecked: Set<Text> = Set(),
+}
 
 Monday is Peers {
   fn respond(edit self, call: PeerRequest) -> FakeResponse {
-    if call.peer == "imaging" { return @week }
-    if call.route is [_, "openings", _] { FakeResponse { body: b1() } } else { week_of([b1()]) }
+    [_, "openings", id] = call.route
+      else return if call.peer == "imaging" { @week } else { week_of([b1()]) }
+    @rechecked.add(id)
+    if call.peer == "imaging" { @rechecks[id] } else { FakeResponse { body: b1() } }
   }
 }
 
@@ -379,11 +386,62 @@ fn suggest_on(edit monday: Monday) -> CommandResult {
 
 const unknown_week: Str = "Unknown: mri (imaging), Mon 6 Jan 2031 to Sun 12 Jan 2031"
 
+const better: Str =
+  "There may be better ones among what's unknown or left out. Nothing has been booked."
+
+fn nothing_found(notes: [Str]) -> CommandResult {
+  maybe = "No itinerary was found, but one may exist among what's unknown or left out."
+  CommandResult { exit_code: 3, stdout: "{notes.join("\n")}\n\n{maybe}\n" }
+}
+
 test "an empty page with a Content-Range header isn't a fully booked week" {
   var monday = Monday {
     week: FakeResponse { ..week_of([]), headers: [("Content-Range", "items */40")] },
   }
 
+  note = "{unknown_week}, may have been read only in part: the reply has a Content-Range header"
+  expect suggest_on(edit monday) == nothing_found([note])
+}
+
+fn with_request_id(openings: [Text]) -> FakeResponse {
+  FakeResponse {
+    body: json.object().raw_list("openings", openings).put("request_id", "r7").finish(),
+  }
+}
+
+fn field_note() -> Text {
+  "{unknown_week}, may have been read only in part: "
+    + "the reply has more than a list of openings, such as an error or a next page"
+}
+
+test "an opening is offered even if there's a field beside its list" {
+  var monday = Monday { week: with_request_id([m1()]) }
+  expect suggest_on(edit monday) == CommandResult {
+    stdout: """
+      Itinerary 1: 1 trip, 20 min between visits
+        Mon 6 Jan 2031
+          09:00-09:10 CST  blood at Main (clinic opening b1)
+            walk 12 min to Pavilion, then wait 8 min
+          09:30-10:15 CST  mri at Pavilion (imaging opening m1)
+
+      {field_note()}
+
+      {better}
+
+      """,
+  }
+}
+
+test "an opening from a week that was read in part is rechecked like any other" {
+  var monday = Monday { week: with_request_id([m1()]) }
+  monday.rechecks["m1"] = FakeResponse { status: 404 }
+  expect suggest_on(edit monday) == nothing_found([field_note(), "Gone on rechecking: 1 opening"])
+}
+
+test "a malformed opening loses the whole week, whatever is beside the list" {
+  var monday = Monday { week: with_request_id([m1(), `{"id": "x"}`]) }
   run = suggest_on(edit monday)
-  expect run.exit_code == 3 and run.stdout.starts_with(unknown_week)
+  note = run.stdout.lines()[0]
+  expect note.starts_with("{unknown_week}, couldn't be read: ") and run == nothing_found([note])
+  expect not monday.rechecked.has("m1")
 }
