@@ -8,12 +8,21 @@ import server/scenarios { CommandResult, FakeResponse, PeerRequest, Peers }
 import ./itinerary { Opening }
 import ./model { Clocks, schedule_of }
 import ./request { Request, Service }
-import ./samples { as_json, listing }
+import ./samples { as_json, listing, with_request_id }
 
 // What becomes of an opening when it's rechecked.
 type Fate = stays | taken | moves | taken_after_one_look | no_answer
 
-type Failure = server_error | cut_off | error_field | next_page
+// What's wrong with a week's reply.
+type Failure =
+  | server_error
+  | cut_off
+  | bad_opening
+  | error_field
+  | next_page
+  | request_id
+  | next_link
+  | content_range
 
 pub data Run {
   clocks: Clocks,
@@ -37,7 +46,8 @@ pub fn draw(seed: u64) -> Run {
   var failures = Map<(Service, Int), Failure>()
   for visit in asked.visits {
     for week in 0..week_count {
-      if rng.below(10) == 0 { failures[(visit.service, week)] = Failure.all[rng.below(4)] }
+      if rng.below(10) != 0 { continue }
+      failures[(visit.service, week)] = Failure.all[rng.below(Failure.all.size)]
     }
   }
 
@@ -79,6 +89,16 @@ fn Run.week_of(self, moment: Moment) -> Int { (@clocks.day_of(moment) - @from) /
 
 fn Run.listed(self, service: Service, week: Int) -> List<Opening> {
   @openings.filter(offer => offer.service == service and @week_of(offer.start) == week)
+}
+
+// Returns those of a week's openings that reach the command in a sound list.
+fn Run.delivered(self, service: Service, week: Int) -> List<Opening> {
+  offers = @listed(service, week)
+  match @failures.get((service, week)) {
+    none | some(:request_id) => offers
+    some(:next_link | :content_range) => copy offers[..offers.size / 2]
+    else => []
+  }
 }
 
 // ## The servers
@@ -135,12 +155,18 @@ fn list_week(run: Run, call: PeerRequest) -> FakeResponse {
   }
 
   body = listing(run.listed(service, week))
+  page = listing(run.delivered(service, week))
+  entries = run.listed(service, week).map(offer => as_json(offer))
   match run.failures.get((service, week)) {
     none => FakeResponse { body }
     some(:server_error) => FakeResponse { status: 503, body }
     some(:cut_off) => FakeResponse { body: body[..body.size - 1] }
+    some(:bad_opening) => FakeResponse { body: with_request_id(entries + [Text(`{"id": "x"}`)]) }
     some(:error_field) => FakeResponse { body: `{"openings": [], "error": "backend down"}` }
     some(:next_page) => FakeResponse { body: `{"openings": [], "next": "/openings?page=2"}` }
+    some(:request_id) => FakeResponse { body: with_request_id(entries) }
+    some(:next_link) => FakeResponse { body: page, headers: [("Link", "</2>; rel=next")] }
+    some(:content_range) => FakeResponse { body: page, headers: [("Content-Range", "items */40")] }
   }
 }
 
@@ -159,7 +185,7 @@ pub fn check(servers: Servers, now: Moment, outcome: CommandResult) {
     week = run.week_of(offer.start)
     offer.start >= now
       and week < run.week_count
-      and not run.failures.has((offer.service, week))
+      and run.delivered(offer.service, week).has(offer)
       and run.fates[offer] is :stays | :taken_after_one_look
       and not servers.gone.has(offer)
   })
@@ -254,7 +280,7 @@ fn date_in_words(day: Moment) -> Text { zone.format("%a %-d %b %Y", day) }
 fn week_notes_in(notes: Str) -> List<Text> {
   notes.lines()
     .filter(line => line.starts_with("Fully booked") or line.starts_with("Unknown"))
-    .map(line => Text(line.cut_text(", couldn't be read").0))
+    .map(line => Text(line.trim_suffix(line.cut_text(", couldn't be read").1 else "")))
     .sorted()
 }
 
@@ -264,8 +290,8 @@ fn expected_week_notes(run: Run) -> List<Text> {
     for week in 0..run.week_count {
       days = [0, 6].map(day => date_in_words(run.from + 24h * (7 * week + day)))
       name = "{service.visit_type} ({service.department.name}), {days.join(" to ")}"
-      if run.failures.has((service, week)) {
-        notes.push("Unknown: {name}")
+      if run.failures.get((service, week)) is some(failure) {
+        notes.push("Unknown: {name}, {expected_reason(failure)}")
       } else if run.listed(service, week).is_empty() {
         notes.push("Fully booked: {name}")
       }
@@ -273,4 +299,15 @@ fn expected_week_notes(run: Run) -> List<Text> {
   }
 
   notes.sorted()
+}
+
+fn expected_reason(failure: Failure) -> Text {
+  in_part = "may have been read only in part: the reply"
+  match failure {
+    :server_error | :cut_off | :bad_opening => "couldn't be read"
+    :error_field | :next_page | :request_id =>
+      "{in_part} has more than a list of openings, such as an error or a next page"
+    :next_link => "{in_part} links to a next page"
+    :content_range => "{in_part} has a Content-Range header"
+  }
 }

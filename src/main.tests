@@ -8,7 +8,7 @@ import server/scenarios {
 }
 import ./drawn
 import ./itinerary { Opening }
-import ./samples { at, opening }
+import ./samples { at, opening, with_request_id }
 
 with scenarios
 
@@ -403,19 +403,13 @@ test "an empty page with a Content-Range header isn't a fully booked week" {
   expect suggest_on(edit monday) == nothing_found([note])
 }
 
-fn with_request_id(openings: [Text]) -> FakeResponse {
-  FakeResponse {
-    body: json.object().raw_list("openings", openings).put("request_id", "r7").finish(),
-  }
-}
-
 fn field_note() -> Text {
   "{unknown_week}, may have been read only in part: "
     + "the reply has more than a list of openings, such as an error or a next page"
 }
 
 test "an opening is offered even if there's a field beside its list" {
-  var monday = Monday { week: with_request_id([m1()]) }
+  var monday = Monday { week: FakeResponse { body: with_request_id([m1()]) } }
   expect suggest_on(edit monday) == CommandResult {
     stdout: """
       Itinerary 1: 1 trip, 20 min between visits
@@ -433,13 +427,13 @@ test "an opening is offered even if there's a field beside its list" {
 }
 
 test "an opening from a week that was read in part is rechecked like any other" {
-  var monday = Monday { week: with_request_id([m1()]) }
+  var monday = Monday { week: FakeResponse { body: with_request_id([m1()]) } }
   monday.rechecks["m1"] = FakeResponse { status: 404 }
   expect suggest_on(edit monday) == nothing_found([field_note(), "Gone on rechecking: 1 opening"])
 }
 
 test "a malformed opening loses the whole week, whatever is beside the list" {
-  var monday = Monday { week: with_request_id([m1(), `{"id": "x"}`]) }
+  var monday = Monday { week: FakeResponse { body: with_request_id([m1(), `{"id": "x"}`]) } }
   run = suggest_on(edit monday)
   note = run.stdout.lines()[0]
   expect note.starts_with("{unknown_week}, couldn't be read: ") and run == nothing_found([note])

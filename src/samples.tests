@@ -71,3 +71,7 @@ pub fn as_json(offer: Opening) -> Text {
 pub fn listing(offers: [Opening]) -> Text {
   json.object().raw_list("openings", offers.map(offer => as_json(offer))).finish()
 }
+
+pub fn with_request_id(openings: [Text]) -> Text {
+  json.object().raw_list("openings", openings).put("request_id", "r7").finish()
+}
