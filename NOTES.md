@@ -5,9 +5,6 @@ SPEC.md is a brief. These are the guesses that its owner should look at first.
 
 - **What do the departments' servers speak?** The brief names no API, so README.md defines a small
   one. Only src/departments.stet knows it.
-- **May a week's reply have fields beside `openings`?** Only if they're null. Any other might be an
-  error or another page, so it makes the week unknown, even if it's a harmless `request_id`. Pages
-  aren't followed. If a real server sends a harmless field, add it to `Listing`.
 - **Could a server say that an opening is taken by a field, such as `"status": "booked"`?** The API
   says it by 404 or 410, so an opening's other fields are ignored, and it would count as open.
   The alternative is to distrust any field that isn't known, even a harmless `room`.
@@ -31,7 +28,8 @@ SPEC.md is a brief. These are the guesses that its owner should look at first.
 2. My visits are in the order that I need, with the gaps that I need.
 3. I'm never due in two places at once, and I always have time to walk between buildings.
 4. I'm never shown an opening that vanished on rechecking, or that couldn't be rechecked.
-5. A week that couldn't be read is called unknown, never fully booked.
+5. A week that couldn't be read, or may have been read only in part, is called unknown, never fully
+   booked.
 6. No itinerary with fewer trips, or with as many and less waiting, is passed over.
 7. Nothing is booked, and the servers learn nothing about who I am.
 
@@ -43,7 +41,10 @@ SPEC.md is a brief. These are the guesses that its owner should look at first.
 - A walk takes as long each way, and none is needed inside a building. The direct walk has to fit
   between any two visits, even on different days or with a third visit between them.
 - Itineraries with the same types, times and buildings count as one, whichever clinician they use.
-- One malformed opening, or one of another type or week, makes its whole week unknown.
+- One malformed opening, or one of another type or week, loses its whole week, which "couldn't be
+  read" even if the reply also has a sign of more.
+- A week that "may have been read only in part" gives the first reason that applies: a field, a Link,
+  and then Content-Range.
 - A call is tried up to three times, for 5 s each, with no more than 20 s in all.
 - An opening whose time, building or type has changed on rechecking counts as gone. Its week isn't
   read again.

@@ -51,8 +51,10 @@ and one walk for each pair of them. Openings in any other building are left out,
 | `GET /openings?type=T&from=A&to=B` | `{"openings": [OPENING, …]}`, with all of that type that start at A or later and before B. An empty list means fully booked, so send 404 for a type that isn't offered. |
 | `GET /openings/ID` | The OPENING if it's still open, or else 404 or 410. |
 
-An answer has to have the status 200. A week is unknown if its answer has any other field that isn't
-null, such as `error` or `next`, a Link header that mentions `next`, or any Content-Range header.
+An answer has to have the status 200. A week's answer may be only a part if it has any other field
+that isn't null, such as `error` or `request_id`, a Link header that mentions `next`, or any
+Content-Range header. Its openings are searched, but the week is unknown, even if the list is empty.
+Pages aren't followed.
 
 An OPENING is `{"id": "i7", "type": "mri", "building": "Main", "start": "2027-03-01T09:00:00-06:00",
 "end": "2027-03-01T09:45:00-06:00"}`. Any other fields in it are ignored.

@@ -2,7 +2,7 @@
 import tasks
 import time { Date }
 import ./campus { Campus }
-import ./departments { Departments }
+import ./departments { Departments, Sign }
 import ./itinerary { Opening }
 import ./request { Service }
 
@@ -51,34 +51,37 @@ pub fn weeks_from(map: Campus, start: Date, count: Int) -> List<Week>? {
   weeks
 }
 
-pub type Status = open(List<departments.Listed>) | fully_booked | unknown(reason: Text)
+// A week is unknown if it's `read_in_part` or `unread`.
+pub type Status =
+  | open(List<departments.Listed>)
+  | fully_booked
+  | read_in_part(List<departments.Listed>, Sign)
+  | unread(reason: Text)
 
 pub data Reading { service: Service, week: Week, status: Status }
 
 fn read_week(servers: Departments, service: Service, week: Week) -> Status {
-  claim if result is :fully_booked {
-    any Departments.list(_, asked, from, to) returned listed {
-      listed.is_empty() and asked == service and from == week.from and to == week.to
+  claim (Departments.list failed _) == (result is :unread(_))
+  claim result is :unread(_)
+    or any Departments.list(_, asked, from, to) returned page {
+      asked == service and from == week.from and to == week.to and says_just(result, page)
     }
+
+  page = servers.list(service, week.from, week.to) catch e { return :unread(e.operator_message()) }
+
+  if page.sign_of_more is some(sign) { return :read_in_part(page.openings, sign) }
+  if page.openings.is_empty() { :fully_booked } else { :open(page.openings) }
+}
+
+// Whether the status has all of the page's openings, and only calls it the whole week if it is.
+spec fn says_just(status: Status, page: departments.Page) -> Bool {
+  match status {
+    :open(openings) =>
+      openings == page.openings and not openings.is_empty() and page.sign_of_more is none
+    :fully_booked => page.openings.is_empty() and page.sign_of_more is none
+    :read_in_part(openings, sign) => openings == page.openings and page.sign_of_more == sign
+    :unread(_) => false
   }
-
-  claim if result is :open(openings) {
-    any Departments.list(_, asked, from, to) returned listed {
-      listed == openings
-        and not listed.is_empty()
-        and asked == service
-        and from == week.from
-        and to == week.to
-    }
-  }
-
-  claim (Departments.list failed _) == (result is :unknown(_))
-
-  listed = servers.list(service, week.from, week.to) catch e {
-    return :unknown(e.operator_message())
-  }
-
-  if listed.is_empty() { :fully_booked } else { :open(listed) }
 }
 
 pub data Survey {
@@ -143,7 +146,7 @@ fn gather(map: Campus, take readings: List<Reading>, now: Moment) -> Survey {
 
   // No listed opening is lost without a word, unless it has started.
   claim every reading in readings {
-    if reading.status is :open(listing) {
+    if reading.status is :open(listing) | :read_in_part(listing, _) {
       every listed in listing {
         listed.start < now
           or result.unmapped_buildings.has(listed.building)
@@ -162,7 +165,7 @@ fn gather(map: Campus, take readings: List<Reading>, now: Moment) -> Survey {
   // None is made up, or has started.
   claim every opening in result.openings {
     opening.start >= now and any reading in readings {
-      reading.status is :open(listing) and any listed in listing {
+      reading.status is :open(listing) | :read_in_part(listing, _) and any listed in listing {
         is_same_opening(map, reading.service.department, listed, opening)
       }
     }
@@ -170,7 +173,7 @@ fn gather(map: Campus, take readings: List<Reading>, now: Moment) -> Survey {
 
   var openings = List<Opening>(), unmapped_buildings = Set<Text>()
   for reading in readings {
-    :open(listing) = reading.status else continue
+    :open(listing) | :read_in_part(listing, _) = reading.status else continue
     for listed in listing {
       if listed.start < now { continue }
       if to_opening(map, reading.service.department, listed) is some(opening) {
@@ -221,5 +224,6 @@ pub fn to_opening(
 
 // Whether every opening that the departments have in these weeks was taken into account.
 pub fn Survey.is_complete(self) -> Bool {
-  @unmapped_buildings.is_empty() and not @readings.any(reading => reading.status is :unknown(_))
+  @unmapped_buildings.is_empty()
+    and @readings.all(reading => reading.status is :open(_) | :fully_booked)
 }

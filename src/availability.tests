@@ -51,25 +51,44 @@ test "any other reply leaves the week unknown" {
       web.reply(200, listing([opening("a", at(1, 9)), opening("a", at(7, 0))])),
     )
   )
-  expect found.readings[0].status is :unknown(_)
+  expect found.readings[0].status is :unread(_)
   expect found.openings.is_empty() and not found.is_complete()
 }
 
-test "a reply that may not be the whole list leaves the week unknown" {
-  openings = each(`{"openings": []}`, listing([opening("a", at(1, 9))]))
-  unclosed = openings[..openings.size - 1]
-  found = survey_with(
-    each(
-      web.reply(200, unclosed + `, "error": "backend down"}`),
-      web.reply(200, unclosed + `, "next": "/openings?page=2"}`),
-      web.reply(200, unclosed + `, "error": null, "has_more": true}`),
-      web.reply(200, openings, [("Link", `</openings?page=2>; rel="next"`)]),
-      web.reply(200, openings, [("Link", `</help>; rel=help`), ("Link", `</2>; rel=next`)]),
-      web.reply(202, openings),
-      web.reply(206, openings),
-    )
+test "a reply that may not be the whole list leaves the week unknown, and its openings are kept" {
+  offers = each<List<Opening>>([], [opening("a", at(1, 9))])
+  body = listing(offers)
+  unclosed = body[..body.size - 1]
+  next: (Str, Str) = ("Link", `</openings?page=2>; rel="next"`)
+  range: (Str, Str) = ("Content-Range", "items 0-0/1")
+  (reply, sign) = each<(web.SendResult, Sign)>(
+    (web.reply(200, unclosed + `, "error": "backend down"}`), :field),
+    (web.reply(200, unclosed + `, "next": "/openings?page=2"}`, [range, next]), :field),
+    (web.reply(200, unclosed + `, "error": null, "has_more": true}`), :field),
+    (web.reply(200, body, [range, next]), :next_link),
+    (web.reply(200, body, [next]), :next_link),
+    (web.reply(200, body, [("Link", `</help>; rel=help`), ("Link", `</2>; rel=next`)]), :next_link),
+    (web.reply(200, body, [range]), :content_range),
   )
-  expect found.readings[0].status is :unknown(_)
+  found = survey_with(reply)
+  expect found.readings[0].status is :read_in_part(_, seen) and seen == sign
+  expect found.openings == offers and not found.is_complete()
+}
+
+test "a sign of more doesn't save a reply that's wrong in another way" {
+  good = opening("a", at(1, 9))
+  (status, body) = each<(u16, Text)>(
+    (202, listing([])),
+    (202, listing([good])),
+    (206, listing([])),
+    (206, listing([good])),
+    (200, `{"request_id": "r7"}`),
+    (200, listing([good, opening("b", at(1, 9))])),
+    (200, listing([good, opening("a", at(7, 0))])),
+  )
+  found =
+    survey_with(web.reply(status, body, [(each<Str>("Content-Range", "Link", "Other"), "next")]))
+  expect found.readings[0].status is :unread(_)
   expect found.openings.is_empty() and not found.is_complete()
 }
 
@@ -121,7 +140,7 @@ test "a week is known just if its reply has no sign of more" (
   offers: List<Opening> = if is_empty { [] } else { [opening("a", at(1, 9))] }
   found = survey_with(reply_with(offers, extras, is_upper, tail))
   is_whole = extras.all(extra => extra is :null_field | :help_link | :other_header)
-  expect found.is_complete() == is_whole
+  expect found.openings == offers and found.is_complete() == is_whole
   expect (found.readings[0].status is :fully_booked) == (is_whole and is_empty)
 }
 

@@ -54,36 +54,38 @@ pub Listed is Json { visit_type as "type" }
 // `openings` has no default, or a reply of {} or null would look like a full week.
 data Listing is Json { openings: List<Listed>, other_fields: format.Flat<Map<Text, json.Tree>> }
 
+// What shows that a server may have more openings than it listed.
+pub table Sign  | reason: Str {
+  field         | "the reply has more than a list of openings, such as an error or a next page"
+  next_link     | "the reply links to a next page"
+  content_range | "the reply has a Content-Range header"
+}
+
+pub data Page { openings: List<Listed>, sign_of_more: Sign? }
+
 // Returns the openings that start at `from` or later, and before `to`.
-pub fn Departments.list(self, service: Service, from: Moment, to: Moment) -> List<Listed> {
-  // A failed call never passes for an empty list, and nor does a reply that says anything more.
+pub fn Departments.list(self, service: Service, from: Moment, to: Moment) -> Page {
+  // A failed call never passes for an empty list, nor a reply that says more for a whole one.
   claim if succeeds {
     last Departments.get(_, department, _) returned response
       and department == service.department
       and last web.Response.parse_json<Listing>(parsed) returned reply
       and identical(parsed, response)
-      and reply.openings == result
-      and every _, value in reply.other_fields.value { value is :null }
+      and reply.openings == result.openings
+      and (result.sign_of_more is none)
+        == ((every _, value in reply.other_fields.value { value is :null })
+          and not links_to_next(response.headers)
+          and not response.headers.has("content-range"))
   }
 
   claim if succeeds {
-    every listed in result {
+    every listed in result.openings {
       listed.visit_type == service.visit_type and from <= listed.start < to
     }
   }
 
   response = @get(service.department, "/openings?type={service.visit_type}&from={from}&to={to}")
   listing = response.parse_json<Listing>()
-
-  // There are too many names for an error or another page to look for each one.
-  if listing.other_fields.value.any((_, value) => value is not :null) {
-    fail error.other("the reply has more than a list of openings, such as an error or a next page")
-  }
-
-  if links_to_next(response.headers) { fail error.other("the reply links to a next page") }
-  if response.headers.has("content-range") {
-    fail error.other("the reply has a Content-Range header")
-  }
 
   // Filtering these out would make the answer to some other question look like a full week.
   for listed in listing.openings {
@@ -92,7 +94,16 @@ pub fn Departments.list(self, service: Service, from: Moment, to: Moment) -> Lis
     }
   }
 
-  listing.openings
+  sign_of_more = first_sign(listing, response.headers)
+  Page { openings: listing.openings, sign_of_more }
+}
+
+fn first_sign(listing: Listing, headers: web.Headers) -> Sign? {
+  // There are too many names for an error or another page to look for each one.
+  if listing.other_fields.value.any((_, value) => value is not :null) { return :field }
+  if links_to_next(headers) { return :next_link }
+  if headers.has("content-range") { return :content_range }
+  none
 }
 
 // This reads the bytes, since `Headers.all` leaves out a value that isn't UTF-8.

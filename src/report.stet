@@ -3,6 +3,7 @@ import time { Date }
 import zone
 import ./availability { Reading, Survey, Week }
 import ./campus { Campus }
+import ./departments { Sign }
 import ./itinerary { Itinerary, Opening, Score, Stop, are_stops_of }
 import ./recheck { Suggestions }
 import ./request { Request, Service }
@@ -16,7 +17,7 @@ pub table Outcome | exit_code: u8 {
 pub spec fn missed_nothing(survey: Survey, suggestions: Suggestions) -> Bool {
   survey.unmapped_buildings.is_empty()
     and not suggestions.gave_up
-    and (every reading in survey.readings { reading.status is not :unknown(_) })
+    and (every reading in survey.readings { reading.status is :open(_) | :fully_booked })
     and every lost in suggestions.dropped { lost.answer is not :unanswered(_) }
 }
 
@@ -50,7 +51,8 @@ type Line =
   | stop(Stop)
   | between(Text)
   | fully_booked(Service, Week)
-  | unknown(Service, Week, reason: Text)
+  | read_in_part(Service, Week, Sign)
+  | unread(Service, Week, reason: Text)
   | remark(Text)
 
 // Returns the report's paragraphs.
@@ -172,8 +174,12 @@ spec fn reports(reading: Reading, line: Line) -> Bool {
   match line {
     :fully_booked(service, week) =>
       service == reading.service and week == reading.week and reading.status is :fully_booked
-    :unknown(service, week, _) =>
-      service == reading.service and week == reading.week and reading.status is :unknown(_)
+    :read_in_part(service, week, sign) => service == reading.service
+      and week == reading.week
+      and reading.status is :read_in_part(_, seen)
+      and sign == seen
+    :unread(service, week, _) =>
+      service == reading.service and week == reading.week and reading.status is :unread(_)
     else => false
   }
 }
@@ -197,7 +203,8 @@ fn survey_notes(survey: Survey) -> List<Line> {
     match reading.status {
       :open(_) => {}
       :fully_booked => notes.push(:fully_booked(reading.service, reading.week))
-      :unknown(reason) => notes.push(:unknown(reading.service, reading.week, reason))
+      :read_in_part(_, sign) => notes.push(:read_in_part(reading.service, reading.week, sign))
+      :unread(reason) => notes.push(:unread(reading.service, reading.week, reason))
     }
   }
 
@@ -246,7 +253,7 @@ fn words_for(asked: Request, map: Campus, line: Line) -> Text {
 
   claim result.starts_with("Fully booked") == (line is :fully_booked(_, _)) or line is :remark(_)
   claim if line is :fully_booked(service, week) { result.ends_with(week_name(service, week)) }
-  claim if line is :unknown(service, week, _) {
+  claim if line is :read_in_part(service, week, _) | :unread(service, week, _) {
     result.starts_with("Unknown: {week_name(service, week)}")
   }
 
@@ -256,7 +263,9 @@ fn words_for(asked: Request, map: Campus, line: Line) -> Text {
     :stop(stop) => "    {stop_line(asked, map, stop)}"
     :between(steps) => "      {steps}"
     :fully_booked(service, week) => "Fully booked: {week_name(service, week)}"
-    :unknown(service, week, reason) =>
+    :read_in_part(service, week, sign) =>
+      "Unknown: {week_name(service, week)}, may have been read only in part: {sign.reason}"
+    :unread(service, week, reason) =>
       "Unknown: {week_name(service, week)}, couldn't be read: {reason}"
     :remark(words) => words
   }

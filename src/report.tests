@@ -44,7 +44,7 @@ test "an itinerary shows its trips in order, with the walks and waits" {
 }
 
 test "an unknown week and a full one are told apart" {
-  survey = survey_of([:fully_booked, :unknown("no reply")])
+  survey = survey_of([:fully_booked, :unread("no reply")])
   expect text(asking_for(["a"]), hospital(), survey, nothing_found()) == """
     Fully booked: a (clinic), Mon 1 Mar 2027 to Sun 7 Mar 2027
     Unknown: a (clinic), Mon 8 Mar 2027 to Sun 14 Mar 2027, couldn't be read: no reply
