@@ -439,3 +439,36 @@ test "a malformed opening loses the whole week, whatever is beside the list" {
   expect note.starts_with("{unknown_week}, couldn't be read: ") and run == nothing_found([note])
   expect not monday.rechecked.has("m1")
 }
+
+test "an opening that has moved isn't shown, but nor is it said that nothing fits" {
+  var monday = Monday {}
+  monday.rechecks["m1"] = FakeResponse { body: listed("m1", "mri", "Pavilion", "09:45", "10:30") }
+  expect suggest_on(edit monday)
+    == nothing_found(["Changed on rechecking, and left out: 1 opening"])
+}
+
+test "openings that changed are counted after those that are gone" {
+  m2 = listed("m2", "mri", "Pavilion", "11:00", "11:45")
+  m3 = listed("m3", "mri", "Pavilion", "12:00", "12:45")
+  m4 = listed("m4", "mri", "Pavilion", "13:00", "13:45")
+  var monday = Monday { week: week_of([m1(), m2, m3, m4]) }
+  monday.rechecks["m1"] = FakeResponse { body: m1().replace("Pavilion", "Main") }
+  monday.rechecks["m2"] = FakeResponse { body: m2 }
+  monday.rechecks["m3"] = FakeResponse { status: 410 }
+  monday.rechecks["m4"] = FakeResponse { body: m4.replace("13:45", "14:00") }
+  expect suggest_on(edit monday) == CommandResult {
+    stdout: """
+      Itinerary 1: 1 trip, 1 h 50 min between visits
+        Mon 6 Jan 2031
+          09:00-09:10 CST  blood at Main (clinic opening b1)
+            walk 12 min to Pavilion, then wait 1 h 38 min
+          11:00-11:45 CST  mri at Pavilion (imaging opening m2)
+
+      Gone on rechecking: 1 opening
+      Changed on rechecking, and left out: 2 openings
+
+      {better}
+
+      """,
+  }
+}
