@@ -11,7 +11,7 @@ import ./request { Request, Service }
 import ./samples { as_json, listing, with_request_id }
 
 // What becomes of an opening when it's rechecked.
-type Fate = stays | taken | moves | taken_after_one_look | no_answer
+type Fate = stays | taken | changes | taken_after_one_look | no_answer
 
 // What's wrong with a week's reply.
 type Failure =
@@ -53,7 +53,7 @@ pub fn draw(seed: u64) -> Run {
 
   mixes: List<List<Fate>> = [
     [:stays],
-    [:stays, :stays, :stays, :stays, :taken, :moves, :taken_after_one_look],
+    [:stays, :stays, :stays, :stays, :taken, :changes, :taken_after_one_look],
     [:stays, :stays, :stays, :stays, :taken, :taken_after_one_look, :no_answer],
     [:stays, :no_answer, :no_answer, :no_answer],
   ]
@@ -107,6 +107,7 @@ pub shared data Servers {
   run: Run,
   confirmed: Set<Opening> = Set(),
   gone: Set<Opening> = Set(),
+  changed: Set<Opening> = Set(),
   unanswered: Set<Opening> = Set(),
 }
 
@@ -131,12 +132,23 @@ pub Servers is Peers {
       return FakeResponse { body: as_json(offer) }
     }
 
-    @gone.add(offer)
-    if fate is :moves {
-      return FakeResponse { body: as_json(Opening { ..offer, end: offer.end + 5m }) }
+    if fate is :changes {
+      @changed.add(offer)
+      return FakeResponse { body: with_a_change(offer, @changed.size) }
     }
 
+    @gone.add(offer)
     FakeResponse { status: 404 }
+  }
+}
+
+// The kinds of change take turns.
+fn with_a_change(offer: Opening, turn: Int) -> Text {
+  match turn % 4 {
+    0 => as_json(Opening { ..offer, service: Service { ..offer.service, visit_type: "other" } })
+    1 => as_json(Opening { ..offer, end: offer.end + 5m })
+    2 => as_json(Opening { ..offer, start: offer.start - 5m })
+    else => as_json(offer).replace(`"building":"`, `"building":"New `)
   }
 }
 
@@ -206,8 +218,10 @@ pub fn check(servers: Servers, now: Moment, outcome: CommandResult) {
   expect not run.openings.any(offer => notes.contains(offer.id))
   gone = "Gone on rechecking: {servers.gone.size} opening"
   expect notes.contains(gone) == not servers.gone.is_empty()
+  changed = "Changed on rechecking, and left out: {servers.changed.size} opening"
+  expect notes.contains(changed) == not servers.changed.is_empty()
 
-  is_complete = run.failures.is_empty() and servers.unanswered.is_empty()
+  is_complete = run.failures.is_empty() and servers.unanswered.is_empty() and servers.changed.is_empty()
   expect notes.contains("what's unknown or left out") == not is_complete
   expect notes.contains("itinerary fits in these weeks") == (is_complete and best.size < 3)
   expect outcome.exit_code == if plans.size > 0 { 0 } else if is_complete { 1 } else { 3 }

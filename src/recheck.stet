@@ -28,12 +28,10 @@ fn recheck(servers: Departments, map: Campus, opening: Opening) -> Answer {
     }
   }
 
-  // It's only said to be gone on its own server's word.
+  // It's only said to be gone if its own server says that it's no longer open.
   claim if result is :vanished {
     any Departments.look_up(_, department, id) returned found {
-      department == opening.service.department
-        and id == opening.id
-        and not (found is some(listed) and is_same_opening(map, department, listed, opening))
+      department == opening.service.department and id == opening.id and found is none
     }
   }
 
