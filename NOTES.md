@@ -8,8 +8,6 @@ SPEC.md is a brief. These are the guesses that its owner should look at first.
 - **Could a server say that an opening is taken by a field, such as `"status": "booked"`?** The API
   says it by 404 or 410, so an opening's other fields are ignored, and it would count as open.
   The alternative is to distrust any field that isn't known, even a harmless `room`.
-- **Should an opening that has moved be offered at its new time?** It counts as gone, so the command
-  can say that nothing fits when the new time would. The alternative is to search with that time.
 - **How much notice does someone need?** None is allowed for. An opening that starts a second after
   the command does can be suggested, and may have started by the time that it's printed.
 - **How long may rechecking take?** No new round starts after two minutes, so a very stale listing
@@ -27,11 +25,12 @@ SPEC.md is a brief. These are the guesses that its owner should look at first.
 1. Every itinerary has each visit that I asked for, exactly once.
 2. My visits are in the order that I need, with the gaps that I need.
 3. I'm never due in two places at once, and I always have time to walk between buildings.
-4. I'm never shown an opening that vanished on rechecking, or that couldn't be rechecked.
+4. I'm only shown openings that came back unchanged on rechecking.
 5. A week that couldn't be read, or may have been read only in part, is called unknown, never fully
    booked.
 6. No itinerary with fewer trips, or with as many and less waiting, is passed over.
 7. Nothing is booked, and the servers learn nothing about who I am.
+8. I'm told that nothing fits, or that nothing else does, only if nothing could have been missed.
 
 ## Other rules
 - A week is seven days from the first day searched, whichever weekday that is.
@@ -46,8 +45,9 @@ SPEC.md is a brief. These are the guesses that its owner should look at first.
 - A week that "may have been read only in part" gives the first reason that applies: a field, a Link,
   and then Content-Range.
 - A call is tried up to three times, for 5 s each, with no more than 20 s in all.
-- An opening whose time, building or type has changed on rechecking counts as gone. Its week isn't
-  read again.
+- An opening whose time, building or type has changed on rechecking is left out, and counted apart
+  from those that are gone. The run may then have missed something. Its week isn't read again, and a
+  change doesn't count toward the five rounds below.
 - After a recheck drops an opening, it searches again and rechecks all of the new choices. It stops
   early after five rounds in which a recheck went unanswered, or if a round drops an opening two
   minutes or more after the first search began. It then says so, and shows only those of the last

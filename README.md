@@ -57,7 +57,8 @@ Content-Range header. Its openings are searched, but the week is unknown, even i
 Pages aren't followed.
 
 An OPENING is `{"id": "i7", "type": "mri", "building": "Main", "start": "2027-03-01T09:00:00-06:00",
-"end": "2027-03-01T09:45:00-06:00"}`. Any other fields in it are ignored.
+"end": "2027-03-01T09:45:00-06:00"}`. Any other fields in it are ignored. If its time, building or
+type has changed on rechecking, it's left out, and the last line says that something may be missed.
 
 ## How sure it is
 The proofs are about runs that finish. None says that it can't panic, or how long it takes.
@@ -85,8 +86,9 @@ to accept visits that overlap or are out of order.
   opening's own times, building and id, and the date on which it ends if that's another. Given good
   input, it prints only the report.
 - It exits with 0 if it printed an itinerary. If not, it says that nothing fits and exits with 1
-  just when no week is unknown, no building is missing from the map, no recheck went unanswered and
-  it didn't give up. Otherwise its last line says that something may have been missed.
+  just when no week is unknown, no building is missing from the map, no recheck went unanswered or
+  found a change, and it didn't give up. Otherwise, with or without an itinerary, its last line says
+  that something may have been missed, and not that nothing else fits.
 - The only calls that it makes are GETs with no body.
 
 **Only tested.**

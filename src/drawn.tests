@@ -221,7 +221,8 @@ pub fn check(servers: Servers, now: Moment, outcome: CommandResult) {
   changed = "Changed on rechecking, and left out: {servers.changed.size} opening"
   expect notes.contains(changed) == not servers.changed.is_empty()
 
-  is_complete = run.failures.is_empty() and servers.unanswered.is_empty() and servers.changed.is_empty()
+  is_complete =
+    run.failures.is_empty() and servers.unanswered.is_empty() and servers.changed.is_empty()
   expect notes.contains("what's unknown or left out") == not is_complete
   expect notes.contains("itinerary fits in these weeks") == (is_complete and best.size < 3)
   expect outcome.exit_code == if plans.size > 0 { 0 } else if is_complete { 1 } else { 3 }

@@ -15,9 +15,9 @@ const max_unanswered_rounds = 5
 // So would one whose listed openings have all gone, with a whole search for every few of them.
 const time_limit = 2m
 
-pub type Answer = still_open | vanished | unanswered(reason: Text)
+pub type Answer = still_open | vanished | changed | unanswered(reason: Text)
 
-// An opening whose time or place has changed isn't the one that was planned for.
+// An opening whose time, place or type has changed isn't the one that was planned for.
 fn recheck(servers: Departments, map: Campus, opening: Opening) -> Answer {
   claim if result is :still_open {
     any Departments.look_up(_, department, id) returned found {
@@ -35,6 +35,15 @@ fn recheck(servers: Departments, map: Campus, opening: Opening) -> Answer {
     }
   }
 
+  claim if result is :changed {
+    any Departments.look_up(_, department, id) returned found {
+      department == opening.service.department
+        and id == opening.id
+        and found is some(listed)
+        and not is_same_opening(map, department, listed, opening)
+    }
+  }
+
   claim (Departments.look_up failed _) == (result is :unanswered(_))
 
   department = opening.service.department
@@ -43,14 +52,14 @@ fn recheck(servers: Departments, map: Campus, opening: Opening) -> Answer {
   }
 
   listed = found else return :vanished
-  if to_opening(map, department, listed) == opening { :still_open } else { :vanished }
+  if to_opening(map, department, listed) == opening { :still_open } else { :changed }
 }
 
 pub data Checked { opening: Opening, answer: Answer }
 
 pub data Suggestions {
   itineraries: List<Itinerary>,
-  dropped: List<Checked>,  // the openings that vanished or went unanswered
+  dropped: List<Checked>,  // the openings that vanished, changed or went unanswered
   gave_up: Bool,
 }
 
@@ -156,6 +165,7 @@ fn avoiding(dropped: [Checked], plans: [Itinerary]) -> List<Itinerary> {
   plans.filter(plan => plan.openings.all(opening => dropped.all(lost => lost.opening != opening)))
 }
 
+// An opening that changed or went unanswered may still be open, and may fit.
 pub fn Suggestions.is_complete(self) -> Bool {
-  not @gave_up and not @dropped.any(lost => lost.answer is :unanswered(_))
+  not @gave_up and @dropped.all(lost => lost.answer is :vanished)
 }

@@ -33,24 +33,25 @@ test "a recheck can't be answered from a cache" {
   expect http.sent.count(call => call.header("cache-control") == "no-cache") == 3
 }
 
-test "an opening that's gone, or has moved, gives way to the next best" {
-  listed = as_json(daily()[1])
-  var http = server_with([
-    (
-      1,
-      each(
-        web.reply(404),
-        web.reply(410),
-        web.reply(200, listed.replace("09:00", "09:05")),
-        web.reply(200, listed.replace("09:30", "09:45")),
-        web.reply(200, listed.replace("Main", "Tower")),
-        web.reply(200, listed.replace(`"a"`, `"b"`)),
-      ),
-    ),
-  ])
+test "an opening that's gone gives way to the next best" {
+  var http = server_with([(1, web.reply(each<u16>(404, 410)))])
   found = suggest_from(edit http)
   expect found.days() == [0, 2, 3] and found.is_complete()
   expect found.dropped == [Checked { opening: daily()[1], answer: :vanished }]
+}
+
+test "so does one that has changed, but something may then have been missed" {
+  (was, now) = each<(Str, Str)>(
+    ("09:00", "09:05"),
+    ("09:30", "09:45"),
+    ("Main", "Tower"),
+    ("Main", "Van"),
+    (`"a"`, `"b"`),
+  )
+  var http = server_with([(1, web.reply(200, as_json(daily()[1]).replace(was, now)))])
+  found = suggest_from(edit http)
+  expect found.days() == [0, 2, 3] and not found.is_complete()
+  expect found.dropped == [Checked { opening: daily()[1], answer: :changed }]
 }
 
 test "an opening that can't be rechecked is left out, but isn't said to be gone" {
@@ -76,6 +77,14 @@ test "it carries on for as long as openings vanish" {
   var http = server_with(List.filled_by(39, day => (day, web.reply(404))))
   found = suggest_from(edit http)
   expect found.days() == [39] and found.is_complete()
+}
+
+test "changes don't count toward the five rounds" {
+  var http = server_with(
+    List.filled_by(39, day => (day, web.reply(200, as_json(daily()[day]).replace("Main", "Tower"))))
+  )
+  found = suggest_from(edit http)
+  expect found.days() == [39] and not found.gave_up and found.dropped.size == 39
 }
 
 test "it gives up on a server that keeps failing, and shows only what was confirmed" {

@@ -18,7 +18,7 @@ pub spec fn missed_nothing(survey: Survey, suggestions: Suggestions) -> Bool {
   survey.unmapped_buildings.is_empty()
     and not suggestions.gave_up
     and (every reading in survey.readings { reading.status is :open(_) | :fully_booked })
-    and every lost in suggestions.dropped { lost.answer is not :unanswered(_) }
+    and every lost in suggestions.dropped { lost.answer is :vanished }
 }
 
 // It's only said that nothing fits if nothing was missed.
@@ -84,8 +84,8 @@ fn conclusion(survey: Survey, suggestions: Suggestions) -> Text {
   claim (result == "No itinerary fits in these weeks.")
     == (outcome(survey, suggestions) is :nothing_fits)
   claim if not missed_nothing(survey, suggestions) {
-    result.starts_with("There may be better ones")
-      or result.starts_with("No itinerary was found, but one may exist")
+    result == "There may be better ones among what's unknown or left out. Nothing has been booked."
+      or result == "No itinerary was found, but one may exist among what's unknown or left out."
   }
 
   match outcome(survey, suggestions) {
@@ -219,17 +219,21 @@ fn survey_notes(survey: Survey) -> List<Line> {
 fn recheck_notes(suggestions: Suggestions) -> List<Line> {
   claim every line in result { is_plain_remark(line) }
 
-  var notes = List<Line>(), vanished = 0, unanswered = Map<(request.Department, Text), Int>()
-  for lost in suggestions.dropped {
-    if lost.answer is :unanswered(reason) {
-      unanswered.increment((lost.opening.service.department, reason))
-    } else {
-      vanished += 1
-    }
-  }
-
+  var notes = List<Line>(), unanswered = Map<(request.Department, Text), Int>()
+  vanished = suggestions.dropped.count(lost => lost.answer is :vanished)
   if vanished > 0 {
     notes.push(:remark("Gone on rechecking: {vanished.with_noun("opening", "openings")}"))
+  }
+
+  changed = suggestions.dropped.count(lost => lost.answer is :changed)
+  if changed > 0 {
+    openings = changed.with_noun("opening", "openings")
+    notes.push(:remark("Changed on rechecking, and left out: {openings}"))
+  }
+
+  for lost in suggestions.dropped {
+    :unanswered(reason) = lost.answer else continue
+    unanswered.increment((lost.opening.service.department, reason))
   }
 
   for (department, reason), count in unanswered {

@@ -57,6 +57,7 @@ test "an unknown week and a full one are told apart" {
 test "openings that were dropped are counted, and not shown" {
   survey = Survey { ..survey_of([]), unmapped_buildings: Set.of([Text("Van")]) }
   dropped = [
+    Checked { opening: opening("a", at(0, 8)), answer: :changed },
     Checked { opening: opening("a", at(0, 9)), answer: :vanished },
     Checked { opening: opening("a", at(1, 9)), answer: :unanswered("no reply") },
     Checked { opening: opening("a", at(2, 9)), answer: :unanswered("no reply") },
@@ -64,6 +65,7 @@ test "openings that were dropped are counted, and not shown" {
   expect text(asking_for(["a"]), hospital(), survey, nothing_found(dropped, gave_up: true)) == """
     Left out: openings at Van, which isn't in the campus file
     Gone on rechecking: 1 opening
+    Changed on rechecking, and left out: 1 opening
     Left out: 2 clinic openings that couldn't be rechecked: no reply
     The search stopped early, because rechecks kept failing
 
