@@ -472,3 +472,31 @@ test "openings that changed are counted after those that are gone" {
       """,
   }
 }
+
+test "a redirect is reported by its status" {
+  status = each(301, 302, 307)
+  redirect = FakeResponse { status, headers: [("Location", "/elsewhere")] }
+  reason = "the server responded with {status}, and not 200"
+  var monday = Monday { week: redirect }
+  expect suggest_on(edit monday) == nothing_found(["{unknown_week}, couldn't be read: {reason}"])
+
+  monday = Monday {}
+  monday.rechecks["m1"] = redirect
+  expect suggest_on(edit monday) == nothing_found([left_out(reason)])
+}
+
+fn left_out(reason: Str) -> Text {
+  "Left out: 1 imaging opening that couldn't be rechecked: {reason}"
+}
+
+test "an id that can't be sent is reported in plain words" {
+  id = each<Str>("..", ".", "a/../b", "%2e%2e")
+  var monday = Monday { week: week_of([listed(id, "mri", "Pavilion", "09:30", "10:15")]) }
+  expect suggest_on(edit monday) == nothing_found([left_out("the id can't be put in an address")])
+}
+
+test "so is an oversized reply" {
+  var monday = Monday { week: FakeResponse { body: " ".repeat(17 << 20) } }
+  note = "{unknown_week}, couldn't be read: the reply was too large"
+  expect suggest_on(edit monday) == nothing_found([note])
+}
