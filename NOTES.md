@@ -52,5 +52,9 @@ SPEC.md is a brief. These are the guesses that its owner should look at first.
   early after five rounds in which a recheck went unanswered, or if a round drops an opening two
   minutes or more after the first search began. It then says so, and shows only those of the last
   round's itineraries that passed.
+- No reason in a note names a setting or function of the code, or says how to mend it. Any 3xx reads
+  "the server responded with 302, and not 200", with its own status, and isn't followed. An id such
+  as `..` reads "the id can't be put in an address", and a 2xx of over 16 MiB "the reply was too
+  large". An error status is reported as that status, whatever its body.
 - Times are compared exactly, but are printed without their seconds.
 - Dropped openings are counted, but never named.

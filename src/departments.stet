@@ -28,21 +28,53 @@ fn Departments.server(self, department: Department) -> read web.Client {
   }
 }
 
-// Any other 2xx, such as 202 or 206, has no answer yet or only a part of one.
-fn Departments.get(self, department: Department, path: Url) -> web.Response {
+// Any other 2xx, such as 202 or 206, has no answer yet or only a part of one. `subject` names the
+// value that was put in the path.
+fn Departments.get(self, department: Department, path: Url, subject: Str) -> web.Response {
   claim if succeeds {
     result.status == 200
-      and last web.Client.request(server, _, _) returned response
+      and last web.Client.send(server, _, _) returned sent
       and identical(server, if department is :clinic { @clinic } else { @imaging })
+      and last web.SendResult.require_success(checked, _) returned response
+      and identical(checked, sent)
       and identical(response, result)
   }
 
-  response = @server(department).request(path, web.Request { decompress: true })
-  if response.status != 200 {
-    fail error.other("the server responded with {response.status}, and not 200")
-  }
-
+  call = web.Request { decompress: true }
+  sent = @server(department).send(path, call)
+  if own_reason(sent, subject) is some(reason) { fail error.other(reason) }
+  response = sent.require_success(call)
+  if response.status != 200 { fail error.other(wrong_status(response.status)) }
   response
+}
+
+fn wrong_status(status: u16) -> LogLine { "the server responded with {status}, and not 200" }
+
+// Patients read why a call failed. This words the failures for which the library would name its
+// settings or advise a programmer, and returns none for anything else.
+fn own_reason(sent: web.SendResult, subject: Str) -> LogLine? {
+  if sent.status() is some(status) and 300 <= status < 400 { return wrong_status(status) }
+  match sent {
+    :invalid(_) => "the {subject} can't be put in an address"
+    :too_large(200..=299, _) => "the reply was too large"
+    :truncated(200..=299, :timed_out | :stalled | :out_of_time) =>
+      "the reply didn't finish arriving in time"
+    :truncated(200..=299, :unmarked_end) => "the reply may have been cut short"
+    :not_sent(:timed_out) => "it wasn't sent, because no connection was made in time"
+    :not_sent(:peer_closed) => "it wasn't sent, because the server closed the connection"
+    :not_sent(:tls_unavailable | :proxy_refused(_) | :no_turn(_) | :not_granted)
+      | :lost(:redirect_not_sent(_)) => "it couldn't be sent"
+    :not_sent(cause) => "it wasn't sent, because {cause.reason()}"
+    else => none
+  }
+}
+
+// The library says plainly what's wrong with a field, but gives advice on syntax and compression.
+fn decode<T: Json + Owned>(response: web.Response) -> T {
+  response.parse_json<T>() catch e {
+    if error.field_of(e) != "" and not response.headers.has("content-encoding") { fail e }
+    fail error.other("the response isn't the expected JSON")
+  }
 }
 
 // An opening as a server describes it.
@@ -67,7 +99,7 @@ pub data Page { openings: List<Listed>, sign_of_more: Sign? }
 pub fn Departments.list(self, service: Service, from: Moment, to: Moment) -> Page {
   // A failed call never passes for an empty list, nor a reply that says more for a whole one.
   claim if succeeds {
-    last Departments.get(_, department, _) returned response
+    last Departments.get(_, department, _, _) returned response
       and department == service.department
       and last web.Response.parse_json<Listing>(parsed) returned reply
       and identical(parsed, response)
@@ -84,8 +116,9 @@ pub fn Departments.list(self, service: Service, from: Moment, to: Moment) -> Pag
     }
   }
 
-  response = @get(service.department, "/openings?type={service.visit_type}&from={from}&to={to}")
-  listing = response.parse_json<Listing>()
+  path: Url = "/openings?type={service.visit_type}&from={from}&to={to}"
+  response = @get(service.department, path, "type")
+  listing = decode<Listing>(response)
 
   // Filtering these out would make the answer to some other question look like a full week.
   for listed in listing.openings {
@@ -117,7 +150,7 @@ fn links_to_next(headers: web.Headers) -> Bool {
 pub fn Departments.look_up(self, department: Department, id: Str) -> Listed? {
   claim if succeeds and result is some(listed) {
     listed.id == id
-      and last Departments.get(_, asked, _) returned response
+      and last Departments.get(_, asked, _, _) returned response
       and asked == department
       and last web.Response.parse_json<Listed>(parsed) returned reply
       and identical(parsed, response)
@@ -125,15 +158,15 @@ pub fn Departments.look_up(self, department: Department, id: Str) -> Listed? {
   }
 
   claim if succeeds and result is none {
-    any Departments.get(_, _, _) failed error.Error(e) { e.code is "404" | "410" }
+    any Departments.get(_, _, _, _) failed error.Error(e) { e.code is "404" | "410" }
   }
 
-  response = @get(department, "/openings/{id}") catch e {
+  response = @get(department, "/openings/{id}", "id") catch e {
     if e.code is "404" | "410" { return none }
     fail e
   }
 
-  listed = response.parse_json<Listed>()
+  listed = decode<Listed>(response)
   if listed.id != id {
     fail error.other("the server answered about another opening")
   }

@@ -17,9 +17,9 @@ import ./report { missed_nothing }
 import ./request { Request }
 
 // Nothing is booked, since every call to a server is a GET.
-claim never uses network except [web.Client.request]
+claim never uses network except [web.Client.send]
 
-claim before web.Client.request(_, _, call) {
+claim before web.Client.send(_, _, call) {
   call.method == "GET" and call.body is :empty and call.headers.is_empty()
 }
 
