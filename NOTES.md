@@ -1,25 +1,9 @@
 # Notes
 
 ## Open questions
-SPEC.md is a brief. These are the guesses that its owner should look at first.
-
-- **What do the departments' servers speak?** The brief names no API, so README.md defines a small
-  one. Only src/departments.stet knows it.
-- **Could a server say that an opening is taken by a field, such as `"status": "booked"`?** The API
-  says it by 404 or 410, so an opening's other fields are ignored, and it would count as open.
-  The alternative is to distrust any field that isn't known, even a harmless `room`.
-- **How much notice does someone need?** None is allowed for. An opening that starts a second after
-  the command does can be suggested, and may have started by the time that it's printed.
-- **How long may rechecking take?** No new round starts after two minutes, so a very stale listing
-  can hide an itinerary. With no limit, a year of openings that have all gone would take hours.
-- **What is a trip?** All the visits that start on one calendar day in the hospital's time zone,
-  however far apart. Visits at 23:30 and 00:15 are two trips, and the walk between them is allowed
-  for but not printed. So an overnight study with a test 15 minutes after it ranks below one with a
-  test 12 hours before it. The alternative is to end a trip only at a long enough break.
-- **Does walking count as waiting?** Yes: waiting is all the time between the visits of a trip.
-  Otherwise a far building would beat a near one at the same times.
-- **Should the three itineraries be varied?** They are simply the best three, so they may share
-  openings, or differ by a few minutes.
+- **What if a server lists one id twice, with different times, buildings or types?** Each listing is
+  rechecked by itself. One that no longer matches counts as changed, but one that does can be shown,
+  since it came back as it was listed. The alternative is to leave out every listing of that id.
 
 ## Rules that must always hold
 1. Every itinerary has each visit that I asked for, exactly once.
@@ -35,15 +19,15 @@ SPEC.md is a brief. These are the guesses that its owner should look at first.
 ## Other rules
 - A week is seven days from the first day searched, whichever weekday that is.
 - `--from` can't be in the past, and openings that start before the command does are left out.
-- A gap's limits are inclusive, and are elapsed minutes, even when the clocks change. A request whose
-  order is a circle is refused. One whose gaps merely can't be met has no itinerary.
+- A gap's limits are inclusive, and are elapsed minutes, even when the clocks change. A request
+  whose order is a circle is refused. One whose gaps merely can't be met has no itinerary.
 - A walk takes as long each way, and none is needed inside a building. The direct walk has to fit
   between any two visits, even on different days or with a third visit between them.
 - Itineraries with the same types, times and buildings count as one, whichever clinician they use.
 - One malformed opening, or one of another type or week, loses its whole week, which "couldn't be
   read" even if the reply also has a sign of more.
-- A week that "may have been read only in part" gives the first reason that applies: a field, a Link,
-  and then Content-Range.
+- A week that "may have been read only in part" gives the first reason that applies: a field, a
+  Link, and then Content-Range.
 - A call is tried up to three times, for 5 s each, with no more than 20 s in all.
 - An opening whose time, building or type has changed on rechecking is left out, and counted apart
   from those that are gone. The run may then have missed something. Its week isn't read again, and a

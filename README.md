@@ -60,6 +60,18 @@ An OPENING is `{"id": "i7", "type": "mri", "building": "Main", "start": "2027-03
 "end": "2027-03-01T09:45:00-06:00"}`. Any other fields in it are ignored. If its time, building or
 type has changed on rechecking, it's left out, and the last line says that something may be missed.
 
+## Limits
+- It only speaks the API above. Only 404 or 410 says that an opening is taken, so one that comes
+  back with a field such as `"status": "booked"` counts as open.
+- A trip is the visits that start on one calendar day at the hospital, however far apart. So an
+  overnight study and a test the next morning are two trips. A walk between two trips is allowed
+  for, but isn't printed.
+- Waiting is all the time between the visits of a trip, so walking counts as waiting.
+- No notice is allowed for. An opening may have started by the time that it's printed.
+- Rechecking stops after two minutes, once the round that it's in has ended. So a very stale listing
+  can hide an itinerary, and it then says that it stopped early.
+- The three itineraries are the best three, even if they share openings or differ by a few minutes.
+
 ## How sure it is
 The proofs are about runs that finish. None says that it can't panic, or how long it takes.
 
@@ -74,12 +86,15 @@ to accept visits that overlap or are out of order.
 - The weeks are as many as were asked for, seven days each from the first day, with no time between
   them. Each is read for every requested type.
 - A week is only marked fully booked if its own call returned 200 and an empty list, with no other
-  field that isn't null. If the call failed, it's marked unknown. Each such week gets a line with
-  its own type, dates and status, and "Fully booked" begins the note of no other week.
-- Every opening in a week that was read is searched, unless it has started or its building isn't on
-  the map. No other opening is printed.
+  field that isn't null, no Content-Range header and no Link that was seen to mention `next`. If the
+  call failed or has one of those signs, it's marked unknown. Each such week gets a line with its
+  own type, dates and status, and "Fully booked" begins the note of no other week.
+- Every opening in a week that was read, wholly or in part, is searched, unless it has started or
+  its building isn't on the map. No other opening is printed.
 - Every printed opening was rechecked, and each time its department returned the same id, type,
   building and times.
+- An opening is only marked as gone if the HTTP library reported 404 or 410 for its recheck, and
+  only as changed if its department described it differently.
 - An opening is only dropped if its recheck failed. What's suggested is all that the search finds
   without those, unless it gave up after at least five unanswered rechecks or two minutes.
 - Each itinerary is printed with one line for each visit, under its date. The line has that
@@ -95,14 +110,17 @@ to accept visits that overlap or are out of order.
 - That the three are the best, and that none is missed. A search that found nothing would meet every
   claim. It's compared with trying every combination on 16,000 small hospitals, of which 6,000 are
   outside UTC, most in the days around a change of the clocks. The whole command's output is
-  compared too, in 1,000 drawn runs in which weeks fail and openings vanish.
+  compared too, in 1,000 drawn runs in which weeks fail or come in part, and openings vanish or
+  change.
 - Reading the options, the files' bytes and the present time. So are the names of the JSON fields,
   that valid files are accepted, and that bad ones are refused.
 - Which date and time a moment is at the hospital, and how those are written. The proofs take both
   from a time zone database that's built in, so build it again when the local rules change.
-- The calls' addresses, which setting is whose server, that a good reply is accepted, and that a
-  Link to a next page makes a week unknown. The whole command runs against servers that fail, stall
-  and lose openings.
+- The calls' addresses, which setting is whose server, that a good reply is accepted, and finding
+  `next` in a Link header. The whole command runs against servers that fail, stall and lose
+  openings.
+- Which reason a note gives, and that it's in plain words. Some reasons are the HTTP and JSON
+  libraries' own, so the tests try every status, drawn breakdowns of a call and damaged bodies.
 - That the last round rechecks every printed opening again, and that it stops in time.
 - The rest of the text: the counts of trips and waiting, the lines about walks and the other notes.
 - That the servers are sent only visit types, dates and their own ids, and that a recheck asks not
