@@ -1,9 +1,9 @@
 # Notes
 
 ## Open questions
-- **What if a server lists one id twice, with different times, buildings or types?** Each listing is
-  rechecked by itself. One that no longer matches counts as changed, but one that does can be shown,
-  since it came back as it was listed. The alternative is to leave out every listing of that id.
+- **Without `notice_minutes`, are the hours that have already passed today among my times?** They
+  aren't, as if the notice were 0. So if my only hours in an unknown week were earlier today, it
+  hides nothing. The alternative is to count them, and exit with 3.
 
 ## Rules that must always hold
 1. Every itinerary has each visit that I asked for, exactly once.
@@ -12,15 +12,25 @@
 4. I'm only shown openings that came back unchanged on rechecking.
 5. A week that couldn't be read, or may have been read only in part, is called unknown, never fully
    booked.
-6. No itinerary with fewer trips, or with as many and less waiting, is passed over.
+6. No itinerary that fits my times and has fewer trips, or as many and less waiting, is passed over.
 7. Nothing is booked, and the servers learn nothing about who I am.
 8. I'm told that nothing fits, or that nothing else does, only if nothing could have been missed.
+9. No part of any trip is outside my times, and no trip is longer than I allow.
+10. A week whose openings merely don't suit me is never called fully booked.
+11. The weeks that are asked for don't depend on my times.
 
 ## Other rules
 - A week is seven days from the first day searched, whichever weekday that is.
 - `--from` can't be in the past, and openings that start before the command does are left out.
 - A gap's limits are inclusive, and are elapsed minutes, even when the clocks change. A request
   whose order is a circle is refused. One whose gaps merely can't be met has no itinerary.
+- When the clocks go back, my hours and away periods apply both times that the clocks read them.
+  Those that the clocks skip cover no moment, so they neither offer time nor break a trip.
+- A visit that runs past the last week searched has to lie in my times to its end.
+- Minutes in `can_come` are written as a gap's are, so `60.0` is refused. A null `can_come`, `hours`
+  or `longest_trip_minutes` counts as left out.
+- "Outside your times" goes by type and department, so two visits of one type share a note. An
+  opening that suits me prevents it, even if its building is unknown or it fails its recheck.
 - A walk takes as long each way, and none is needed inside a building. The direct walk has to fit
   between any two visits, even on different days or with a third visit between them.
 - Itineraries with the same types, times and buildings count as one, whichever clinician they use.
@@ -32,6 +42,8 @@
 - An opening whose time, building or type has changed on rechecking is left out, and counted apart
   from those that are gone. The run may then have missed something. Its week isn't read again, and a
   change doesn't count toward the five rounds below.
+- If a server lists one id twice with different details, each listing is rechecked by itself. The
+  one that comes back unchanged may be shown, and one that doesn't counts as changed.
 - After a recheck drops an opening, it searches again and rechecks all of the new choices. It stops
   early after five rounds in which a recheck went unanswered, or if a round drops an opening two
   minutes or more after the first search began. It then says so, and shows only those of the last
