@@ -2,8 +2,10 @@
 import json
 import time
 import ./campus { Campus }
+import ./can_come { CanCome }
 import ./departments { Departments }
 import ./itinerary { Opening }
+import ./my_times { MyTimes }
 import ./request { Gap, Request, Service, Visit }
 
 // The direct walk from Main to Annex is longer than the two by way of Tower.
@@ -52,6 +54,13 @@ pub fn asking_for(types: [Str], gaps: [Gap] = []) -> Request {
 pub fn gap(first: Size, then: Size, least: Duration = 0m, most: Duration? = none) -> Gap {
   Gap { first, then, least, most }
 }
+
+// Returns the times of someone who gives this `can_come`.
+pub fn times_of(source: Str, map: Campus = sample_campus, now: Moment = Moment.epoch()) -> MyTimes {
+  MyTimes(json.decode_strict<CanCome>(source) catch e { panic("{e}") }, map.clock, now)
+}
+
+pub fn any_time() -> MyTimes { MyTimes(none, sample_campus.clock, Moment.epoch()) }
 
 pub fn servers() -> Departments {
   Departments("https://clinic.example", "https://imaging.example") catch e { panic("{e}") }
