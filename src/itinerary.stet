@@ -1,5 +1,6 @@
 // What makes a set of openings a valid itinerary, and what makes one better than another.
 import ./campus { Building, Campus }
+import ./my_times { MyTimes }
 import ./request { Gap, Request, Service }
 
 // A time at which a department can see someone.
@@ -39,19 +40,32 @@ spec fn respects_walks(map: Campus, openings: [Opening]) -> Bool {
   }
 }
 
+// A trip runs from the first start on a day to the last end of the visits that start on that day.
+spec fn respects_times(map: Campus, times: MyTimes, openings: [Opening]) -> Bool {
+  every first in openings {
+    every last in openings {
+      if first.start <= last.start and map.date_at(first.start) == map.date_at(last.start) {
+        times.allows(first.start, last.end)
+      }
+    }
+  }
+}
+
 // An Itinerary doesn't say what it was checked against, so its users claim this of it.
-pub spec fn is_valid_for(asked: Request, map: Campus, plan: Itinerary) -> Bool {
+pub spec fn is_valid_for(asked: Request, map: Campus, times: MyTimes, plan: Itinerary) -> Bool {
   has_each_visit_once(asked, plan.openings)
     and respects_gaps(asked, plan.openings)
     and respects_walks(map, plan.openings)
+    and respects_times(map, times, plan.openings)
 }
 
 // Returns the itinerary that these openings make, or none if they break a rule.
-pub fn checked(asked: Request, map: Campus, openings: [Opening]) -> Itinerary? {
+pub fn checked(asked: Request, map: Campus, times: MyTimes, openings: [Opening]) -> Itinerary? {
   claim (result is not none)
     == (has_each_visit_once(asked, openings)
       and respects_gaps(asked, openings)
-      and respects_walks(map, openings))
+      and respects_walks(map, openings)
+      and respects_times(map, times, openings))
   claim if result is some(itinerary) { itinerary.openings == openings }
 
   // Nobody is due in two places at once, or has a visit before one that has to come first.
@@ -67,6 +81,15 @@ pub fn checked(asked: Request, map: Campus, openings: [Opening]) -> Itinerary? {
     every gap in asked.gaps { openings[gap.first].end <= openings[gap.then].start }
   }
 
+  // Nobody is in a visit at a moment when they can't come.
+  claim if result is not none {
+    every opening in openings {
+      every moment: Moment {
+        if opening.start <= moment < opening.end { times.includes(moment) }
+      }
+    }
+  }
+
   if openings.size != asked.visits.size { return none }
   for i, opening in openings {
     if opening.service != asked.visits[i].service { return none }
@@ -79,6 +102,16 @@ pub fn checked(asked: Request, map: Campus, openings: [Opening]) -> Itinerary? {
   for i, from in openings {
     for j, to in openings {
       if i != j and from.start <= to.start and not can_reach(map, from, to) { return none }
+    }
+  }
+
+  for first in openings {
+    for last in openings {
+      if first.start > last.start or map.date_at(first.start) != map.date_at(last.start) {
+        continue
+      }
+
+      if not times.allows_trip(first.start, last.end) { return none }
     }
   }
 

@@ -1,7 +1,7 @@
-import ./samples { asking_for, at, gap, hospital, opening }
+import ./samples { any_time, asking_for, at, gap, hospital, opening, times_of }
 
 fn is_valid(asked: Request, openings: [Opening]) -> Bool {
-  checked(asked, hospital(), openings) is not none
+  checked(asked, hospital(), any_time(), openings) is not none
 }
 
 test "each visit needs one opening of its own type" {
@@ -35,13 +35,34 @@ test "there's time to walk, in either order and even past midnight" {
   expect is_valid(asked, [a, opening("b", a.end)])
 }
 
+test "a trip's waits have to be in my times too, but not the time between trips" {
+  times = times_of(`{"away": [{"from": "2027-03-01T12:00", "to": "2027-03-01T13:00"}]}`)
+  allowed = [at(0, 11, 30), at(0, 11, 31), at(0, 13), at(1, 13)].map(start => {
+    openings = [opening("a", start), opening("b", at(0, 9))]
+    checked(asking_for(["a", "b"]), hospital(), times, openings) is not none
+  })
+
+  expect allowed == [true, false, false, true]
+}
+
+test "a trip lasts from its first start to its last end, even past midnight" {
+  times = times_of(`{"longest_trip_minutes": 75}`)
+  allowed = [at(0, 23, 45), at(0, 23, 46), at(1, 0)].map(start => {
+    openings = [opening("a", at(0, 23)), opening("b", start)]
+    checked(asking_for(["a", "b"]), hospital(), times, openings) is not none
+  })
+
+  expect allowed == [true, false, true]
+}
+
 test "a score counts days, and the time between visits on the same day" {
   openings = [
     opening("a", at(2, 9)),
     opening("b", at(0, 11), place: "Tower"),
     opening("c", at(0, 9)),
   ]
-  itinerary = checked(asking_for(["a", "b", "c"]), hospital(), openings) else panic("it's valid")
+  itinerary =
+    checked(asking_for(["a", "b", "c"]), hospital(), any_time(), openings) else panic("it's valid")
   expect itinerary.trips(hospital()).map(trip => trip.map(stop => stop.visit)) == [[2, 1], [0]]
   expect itinerary.score(hospital()) == Score { trips: 2, waiting: 90m, finish: at(2, 9, 30) }
 }

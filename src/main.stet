@@ -12,6 +12,7 @@ import ./availability { Survey, Week }
 import ./campus { Campus }
 import ./departments { Departments }
 import ./itinerary { is_valid_for }
+import ./my_times { MyTimes }
 import ./recheck { Suggestions }
 import ./report { missed_nothing }
 import ./request { Request }
@@ -39,7 +40,7 @@ type WeekCount = Int where it >= 1, "must be at least 1"
 
 const bad_input: u8 = 2
 
-data Inputs { asked: Request, map: Campus, weeks: List<Week>, servers: Departments }
+data Inputs { asked: Request, map: Campus, times: MyTimes, weeks: List<Week>, servers: Departments }
 
 fn read_inputs(options: Options, now: Moment) -> Inputs {
   claim if succeeds {
@@ -69,7 +70,8 @@ fn read_inputs(options: Options, now: Moment) -> Inputs {
 
   clinic = settings.url("CLINIC_URL") else fail error.other("CLINIC_URL isn't set")
   imaging = settings.url("IMAGING_URL") else fail error.other("IMAGING_URL isn't set")
-  Inputs { asked, map, weeks, servers: Departments(clinic, imaging) }
+  times = MyTimes(none, map.clock, now)
+  Inputs { asked, map, times, weeks, servers: Departments(clinic, imaging) }
 }
 
 // Whether the report is about this request: every visit's weeks were read, and each itinerary fits
@@ -81,7 +83,7 @@ spec fn answers(inputs: Inputs, survey: Survey, suggestions: Suggestions) -> Boo
     }
   })
     and every plan in suggestions.itineraries {
-      is_valid_for(inputs.asked, inputs.map, plan)
+      is_valid_for(inputs.asked, inputs.map, inputs.times, plan)
         and every opening in plan.openings { survey.openings.has(opening) }
     }
 }
@@ -100,7 +102,7 @@ fn main() -> u8 {
     (any availability.survey(_, on_map, _, _, _) returned found {
       identical(on_map, map) and identical(found, survey)
     })
-      and any recheck.suggest(_, for_request, on_map, openings) returned found {
+      and any recheck.suggest(_, for_request, on_map, _, openings) returned found {
         identical(for_request, asked)
           and identical(on_map, map)
           and openings == survey.openings
@@ -120,14 +122,14 @@ fn main() -> u8 {
 
   options = cli.read<Options>("onetrip") catch e { return cli.report(e) }
   now = Clock.now()
-  Inputs { asked, map, weeks, servers } = read_inputs(options, now) catch e {
+  Inputs { asked, map, times, weeks, servers } = read_inputs(options, now) catch e {
     return io.report(bad_input, "onetrip: {e}")
   }
 
   // The report says which calls failed, so the client needn't log them too.
   with Http = client.new_pool(quiet: true) {
     survey = availability.survey(servers, map, asked.services(), weeks, now)
-    suggestions = recheck.suggest(servers, asked, map, survey.openings)
+    suggestions = recheck.suggest(servers, asked, map, times, survey.openings)
     Console.print(report.text(asked, map, survey, suggestions))
     report.outcome(survey, suggestions).exit_code
   }

@@ -4,6 +4,7 @@ import ./availability { is_same_opening, to_opening }
 import ./campus { Campus }
 import ./departments { Departments }
 import ./itinerary { Itinerary, Opening, is_valid_for }
+import ./my_times { MyTimes }
 import ./request { Request }
 import ./search
 
@@ -69,6 +70,7 @@ pub fn suggest(
   servers: Departments,
   asked: Request,
   map: Campus,
+  times: MyTimes,
   take openings: List<Opening>,
 ) -> Suggestions {
   // Each opening that's shown was rechecked, and passed every time.
@@ -83,7 +85,7 @@ pub fn suggest(
     answer is :still_open or result.dropped.has(Checked { opening: asked_about, answer })
   }
 
-  claim every plan in result.itineraries { is_valid_for(asked, map, plan) }
+  claim every plan in result.itineraries { is_valid_for(asked, map, times, plan) }
   claim every plan in result.itineraries {
     every opening in plan.openings { (old openings).has(opening) }
   }
@@ -97,7 +99,7 @@ pub fn suggest(
 
   claim result.gave_up
     or result.itineraries
-      == search.best_itineraries(asked, map, without(result.dropped, old openings), 3)
+      == search.best_itineraries(asked, map, times, without(result.dropped, old openings), 3)
   claim if result.gave_up {
     result.dropped.count(lost => lost.answer is :unanswered(_)) >= 5
       or any Clock.monotonic() returned first {
@@ -114,7 +116,7 @@ pub fn suggest(
       answer is :still_open or dropped.has(Checked { opening: asked_about, answer })
     }
 
-    plans = search.best_itineraries(asked, map, openings, itinerary_count)
+    plans = search.best_itineraries(asked, map, times, openings, itinerary_count)
     failures = recheck_all(servers, map, plans)
     proof without_both(dropped, failures, old openings)
     dropped.extend(failures)

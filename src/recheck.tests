@@ -1,5 +1,5 @@
 import web
-import ./samples { as_json, asking_for, at, hospital, opening, servers }
+import ./samples { any_time, as_json, asking_for, at, hospital, opening, servers }
 
 // One opening at 09:00 on each of 40 days, so the earliest days make the best itineraries.
 fn daily() -> List<Opening> { List.filled_by(40, day => opening("a", at(day, 9))) }
@@ -14,7 +14,9 @@ fn server_with(exceptions: [(Int, web.SendResult)]) -> web.FakeHttp {
 }
 
 fn suggest_from(edit http: web.FakeHttp) -> Suggestions {
-  with Http = edit http { suggest(servers(), asking_for(["a"]), hospital(), daily()) }
+  with Http = edit http {
+    suggest(servers(), asking_for(["a"]), hospital(), any_time(), daily())
+  }
 }
 
 fn Suggestions.days(self) -> List<Int> {

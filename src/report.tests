@@ -1,6 +1,6 @@
 import ./availability { Status }
 import ./recheck { Checked }
-import ./samples { asking_for, at, hospital, opening, service }
+import ./samples { any_time, asking_for, at, hospital, opening, service }
 
 fn survey_of(statuses: [Status]) -> Survey {
   weeks = availability.weeks_from(hospital(), time.date(at(0, 0)), statuses.size)
@@ -25,7 +25,7 @@ test "an itinerary shows its trips in order, with the walks and waits" {
     opening("d", at(0, 11, 15), place: "Tower"),
     opening("e", at(0, 13, 45), place: "Tower"),
   ]
-  plan = itinerary.checked(asked, hospital(), openings) else panic("it's valid")
+  plan = itinerary.checked(asked, hospital(), any_time(), openings) else panic("it's valid")
   suggestions = Suggestions { ..nothing_found(), itineraries: [plan] }
   expect text(asked, hospital(), survey_of([]), suggestions) == """
     Itinerary 1: 2 trips, 3 h 15 min between visits

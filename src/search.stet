@@ -4,6 +4,7 @@
 // that could make the shortlist are timetabled.
 import ./campus { Campus }
 import ./itinerary { Itinerary, Opening, Score, checked, is_valid_for, no_trips }
+import ./my_times { MyTimes }
 import ./request { Request }
 import ./shortlist { Entry, Shortlist, looks_the_same }
 import ./timetable { Trip }
@@ -13,10 +14,11 @@ import ./windows { Window, narrow }
 pub fn best_itineraries(
   asked: Request,
   map: Campus,
+  times: MyTimes,
   openings: [Opening],
   count: Size,
 ) -> List<Itinerary> {
-  claim every plan in result { is_valid_for(asked, map, plan) }
+  claim every plan in result { is_valid_for(asked, map, times, plan) }
   claim every plan in result {
     every opening in plan.openings { openings.has(opening) }
   }
@@ -27,7 +29,7 @@ pub fn best_itineraries(
   for list in offered { options.push(Window(list)) }
   if not narrow(edit options, asked.gaps) { return [] }
 
-  var search = Search { asked, map, days: days_of(map, options) }
+  var search = Search { asked, map, times, days: days_of(map, options) }
   search.find_floors(options)
 
   // If some of the visits can't be made together, the whole search would find that out again for
@@ -37,7 +39,7 @@ pub fn best_itineraries(
   }
 
   search.best_for(options, search.everyone(), count)
-    .map(entry => to_itinerary(asked, map, openings, entry))
+    .map(entry => to_itinerary(asked, map, times, openings, entry))
 }
 
 // Sorts one service's openings by time, and keeps one of any that look the same.
@@ -51,8 +53,14 @@ fn choices(take openings: List<Opening>) -> List<Opening> {
   kept
 }
 
-fn to_itinerary(asked: Request, map: Campus, offered: [Opening], entry: Entry) -> Itinerary {
-  claim is_valid_for(asked, map, result)
+fn to_itinerary(
+  asked: Request,
+  map: Campus,
+  times: MyTimes,
+  offered: [Opening],
+  entry: Entry,
+) -> Itinerary {
+  claim is_valid_for(asked, map, times, result)
   claim every opening in result.openings { offered.has(opening) }
 
   openings = entry.stops.sorted_by(stop => stop.visit).map(stop => stop.opening)
@@ -60,7 +68,7 @@ fn to_itinerary(asked: Request, map: Campus, offered: [Opening], entry: Entry) -
     panic("the search only proposes openings that it was given")
   }
 
-  checked(asked, map, openings) else panic("the search only proposes valid itineraries")
+  checked(asked, map, times, openings) else panic("the search only proposes valid itineraries")
 }
 
 // ## Days and groups
@@ -108,6 +116,7 @@ fn Rest.after_trip(self, group: Group, day: Size) -> Rest {
 type Search {
   asked: read Request,
   map: read Campus,
+  times: read MyTimes,
   days: List<Day>,
   trip_floors: Map<(Size, Group), Score> = Map(),  // by day
   rest_floors: Map<Rest, Score> = Map(),
@@ -140,7 +149,7 @@ fn Search.best_trip(self, options: [Window], day: Size, group: Group) -> Score? 
   if not narrow(edit narrowed, @asked.gaps) { return none }
 
   var best = Shortlist(1)
-  timetable.fill(@map, @asked.gaps, [trip], narrowed, edit best)
+  timetable.fill(@map, @times, @asked.gaps, [trip], narrowed, edit best)
   best.entries.first()?.score
 }
 
@@ -180,7 +189,7 @@ fn Search.best_for(self, options: [Window], group: Group, count: Size) -> List<E
 // Tries each way of following the trips that are `planned` with trips for the rest.
 fn Search.split(self, options: [Window], rest: Rest, planned: [Trip], edit best: Shortlist) {
   if rest.trip_count == 0 {
-    return timetable.fill(@map, @asked.gaps, planned, options, edit best)
+    return timetable.fill(@map, @times, @asked.gaps, planned, options, edit best)
   }
 
   var so_far = no_trips

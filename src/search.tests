@@ -1,9 +1,9 @@
 import random
 import ./model { Clocks, schedule_of }
-import ./samples { asking_for, at, gap, hospital, opening }
+import ./samples { any_time, asking_for, at, gap, hospital, opening, times_of }
 
-fn starts(asked: Request, openings: [Opening]) -> List<List<Moment>> {
-  best_itineraries(asked, hospital(), openings, 3)
+fn starts(asked: Request, openings: [Opening], times: MyTimes = any_time()) -> List<List<Moment>> {
+  best_itineraries(asked, hospital(), times, openings, 3)
     .map(found => found.openings.map(chosen => chosen.start))
 }
 
@@ -55,9 +55,25 @@ test "a trip is one of the hospital's days, and not one of UTC's" {
     opening("b", at(1, 6, 15)),
   ]
   chicago = Clocks.forward.hospital()
-  expect best_itineraries(asking_for(["a", "b"]), chicago, openings, 3)
+  expect best_itineraries(asking_for(["a", "b"]), chicago, any_time(), openings, 3)
       .map(plan => (plan.score(chicago).trips, plan.score(chicago).waiting))
     == [(1, 90m), (1, 4h), (2, 0m)]
+}
+
+test "a break in my times splits a trip, but I can't come twice in a day" {
+  times = times_of(`{"away": [{"from": "2027-03-01T12:00", "to": "2027-03-01T13:00"}]}`)
+  openings = [opening("a", at(0, 11, 30)), opening("b", at(0, 13)), opening("b", at(1, 13))]
+  expect starts(asking_for(["a", "b"]), openings, times) == [[at(0, 11, 30), at(1, 13)]]
+}
+
+test "an opening that runs past my longest trip doesn't hide a later, shorter one" {
+  openings = [
+    opening("a", at(0, 9)),
+    opening("b", at(0, 9, 30), 31m),
+    opening("b", at(0, 9, 40), 20m),
+  ]
+  expect starts(asking_for(["a", "b"]), openings, times_of(`{"longest_trip_minutes": 60}`))
+    == [[at(0, 9), at(0, 9, 40)]]
 }
 
 test "a gap that's shorter than its walk is soon ruled out, even over a year" {
@@ -90,7 +106,7 @@ fn compare_with_model(seed: u64, clocks: Clocks, map: Campus) {
   var rng = random.new(seed)
   (asked, openings) = model.random_case(edit rng, clocks)
   schedules = model.schedules(clocks, asked, openings)
-  found = best_itineraries(asked, map, openings, 3)
+  found = best_itineraries(asked, map, any_time(), openings, 3)
 
   scores = found.map(plan => plan.score(map)).map(s => (s.trips, s.waiting, s.finish))
   expect scores == schedules.values().sorted().first_items(3)

@@ -2,6 +2,7 @@
 // time, and gives up on a branch as soon as the branch can't make the shortlist.
 import ./campus { Campus }
 import ./itinerary { Opening, Score, Stop, can_reach, no_trips }
+import ./my_times { MyTimes }
 import ./request { Gap }
 import ./shortlist { Entry, Shortlist }
 import ./windows { Window, narrow }
@@ -11,18 +12,31 @@ pub data Trip { visits: List<Size>, floor: Score }
 
 type Timetable {
   map: read Campus,
+  times: read MyTimes,
   gaps: [Gap],
   trips: [Trip],
   placed: List<Size> = [],  // in order of time. Each has a window of one opening.
 }
 
 // Where a branch has got to: its current trip, the waiting in that so far, and the trips before it.
-data Progress { trip: Size = 0, waiting: Duration = 0m, earlier: Score = no_trips }
+data Progress {
+  trip: Size = 0,
+  waiting: Duration = 0m,
+  earlier: Score = no_trips,
+  deadline: Moment? = none,  // for the current trip, once it has begun, if that rules anything out
+}
 
 // Offers `best` the timetables for these trips. Each visit's window has to lie within its trip's
 // day. A visit that's in none of the trips isn't placed, but has to be left an opening.
-pub fn fill(map: Campus, gaps: [Gap], trips: [Trip], options: [Window], edit best: Shortlist) {
-  var timetable = Timetable { map, gaps, trips }
+pub fn fill(
+  map: Campus,
+  times: MyTimes,
+  gaps: [Gap],
+  trips: [Trip],
+  options: [Window],
+  edit best: Shortlist,
+) {
+  var timetable = Timetable { map, times, gaps, trips }
   timetable.extend(options, Progress {}, edit best)
 }
 
@@ -56,19 +70,30 @@ fn Timetable.try_next(
   is_same_trip = previous is some(last) and @trips[progress.trip].visits.has(last)
   free_from = if is_same_trip { previous.map(last => options[last].first_end()) } else { none }
 
+  visits = @trips[progress.trip].visits
+  last_end = if is_same_trip { none } else { visits.map(other => options[other].last_end()).max() }
+
   openings = options[visit].openings
   for at, opening in openings {
     wait = opening.start - (free_from else opening.start)
-    next = Progress { ..progress, waiting: progress.waiting + wait }
+    var next = Progress { ..progress, waiting: progress.waiting + wait }
 
     // Later openings only add to the waiting and the finish.
     if not best.wants(@floor(next, next.waiting, opening.start)) { break }
     if not @placed.all(stop => can_reach(@map, options[stop].openings[0], opening)) { continue }
 
+    // A trip's first stop settles when it has to be over.
+    if last_end is some(limit) {
+      deadline = @times.deadline(opening.start, limit)
+      if deadline < limit { next.deadline = deadline }
+    }
+
+    if next.deadline is some(deadline) and opening.end > deadline { continue }
+
     var narrowed = copy options
     narrowed[visit] = Window(openings[at..at + 1])
     @placed.push(visit)
-    if @make_room(opening, edit narrowed) and best.wants(@outlook(opening, narrowed, next)) {
+    if @make_room(opening, next, edit narrowed) and best.wants(@outlook(opening, narrowed, next)) {
       @extend(narrowed, next, edit best)
     }
 
@@ -77,11 +102,15 @@ fn Timetable.try_next(
 }
 
 // Leaves the visits that aren't placed only what can follow `latest`, or returns false.
-fn Timetable.make_room(self, latest: Opening, edit options: [Window]) -> Bool {
+fn Timetable.make_room(self, latest: Opening, progress: Progress, edit options: [Window]) -> Bool {
   for trip in @trips {
     for visit in trip.visits {
       if not @placed.has(visit) { options[visit].start_from(latest.end) }
     }
+  }
+
+  if progress.deadline is some(deadline) {
+    for visit in @trips[progress.trip].visits { options[visit].end_by(deadline) }
   }
 
   narrow(edit options, @gaps)

@@ -1,10 +1,10 @@
-import ./samples { at, gap, hospital, opening }
+import ./samples { any_time, at, gap, hospital, opening }
 
 // Returns the three best timetables for one trip, each as its visits' start times.
 fn one_trip(offered: [List<Opening>], gaps: [Gap] = []) -> List<List<(Size, Moment)>> {
   var best = Shortlist(3)
   trip = Trip { visits: List.filled_by(offered.size, visit => visit), floor: no_trips }
-  fill(hospital(), gaps, [trip], offered.map(openings => Window(openings)), edit best)
+  fill(hospital(), any_time(), gaps, [trip], offered.map(openings => Window(openings)), edit best)
   best.entries.map(entry => entry.stops.map(stop => (stop.visit, stop.opening.start)))
 }
 

@@ -31,7 +31,7 @@ pub fn Window.first_end(self) -> Moment {
   end
 }
 
-fn Window.last_end(self) -> Moment {
+pub fn Window.last_end(self) -> Moment {
   var end = @openings[0].end
   for opening in reverse @openings {
     if opening.start + @longest <= end { break }
@@ -49,6 +49,13 @@ pub fn Window.start_from(edit self, earliest: Moment) {
 
 pub fn Window.start_by(edit self, latest: Moment) {
   @openings = @openings[..@openings.partition_point(opening => opening.start <= latest)]
+}
+
+pub fn Window.end_by(edit self, latest: Moment) {
+  @start_by(latest)
+  while @openings.last() is some(last) and last.end > latest {
+    @openings = @openings[..@openings.size - 1]
+  }
 }
 
 // Both the first and the last opening are held to both limits. Otherwise a long opening could meet
