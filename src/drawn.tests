@@ -202,14 +202,14 @@ pub fn check(servers: Servers, now: Moment, outcome: CommandResult) {
       and not servers.gone.has(offer)
   })
 
-  ranks = model.schedules(run.clocks, run.asked, left)
+  ranks = model.schedules(run.clocks, model.Times {}, run.asked, left)
   best = ranks.values().sorted()
   gave_up = outcome.stdout.contains("The search stopped early")
   if gave_up { expect servers.unanswered.size >= 5 } else { expect plans.size == min(3, best.size) }
   expect Set.of(plans.map(plan => schedule_of(plan))).size == plans.size
   for i, plan in plans {
     expect plan.all(offer => left.has(offer) and servers.confirmed.has(offer))
-    expect model.rank_of(run.clocks, run.asked.gaps, plan) == best[i]
+    expect model.rank_of(run.clocks, model.Times {}, run.asked.gaps, plan) == best[i]
     expect without_zones(printed[i]) == expected_lines(run, i + 1, best[i], plan)
   }
 

@@ -1,7 +1,9 @@
 // A slow model, which tries every combination, and the small hospitals that it's tried on. It has
 // its own walks and clocks, so that it shares no slip with the code.
+import json
 import random
 import time
+import zone
 import ./campus { Campus }
 import ./itinerary { Opening }
 import ./request { Gap, Request, Service, Visit }
@@ -18,7 +20,7 @@ pub table Clocks   | zone: Str          | change: Str            | before: Durat
   odd_minutes      | "Asia/Kathmandu"   | "2027-03-20T00:00:00Z" | 345m             | 345m
 }
 
-fn Clocks.changes_at(self) -> Moment { time.parse(@change) else panic("a valid time") }
+pub fn Clocks.changes_at(self) -> Moment { time.parse(@change) else panic("a valid time") }
 
 // Returns the moment at which UTC shows what these clocks do.
 pub fn Clocks.wall_time(self, moment: Moment) -> Moment {
@@ -48,10 +50,115 @@ const walks = [[0m, 10m, 60m], [10m, 0m, 20m], [60m, 20m, 0m]]
 
 pub fn walk(from: Opening, to: Opening) -> Duration { walks[Int(from.building)][Int(to.building)] }
 
+// ## My times
+
+// Hours are by weekday, with 0 for Monday, and time away is by `wall_time`.
+pub data Times {
+  now: Moment = Moment.epoch(),
+  hours: List<(List<Int>, Duration, Duration)> = [],
+  away: List<(Moment, Moment)> = [],
+  notice: Duration = 0m,
+  longest_trip: Duration? = none,
+}
+
+fn Times.has(self, clocks: Clocks, moment: Moment) -> Bool {
+  wall = clocks.wall_time(moment)
+  weekday = time.date(wall).weekday() - 1
+  hour = wall - clocks.day_of(moment)
+  moment >= @now + @notice
+    and @away.all(((from, to)) => wall < from or wall >= to)
+    and (@hours.is_empty()
+      or @hours.any(((days, from, to)) => days.has(weekday) and from <= hour < to))
+}
+
+// Every time that's drawn is a multiple of this, so no break is shorter.
+const step = 5m
+
+pub fn Times.allow(self, clocks: Clocks, start: Moment, end: Moment) -> Bool {
+  if @longest_trip is some(longest) and end - start > longest { return false }
+  for n in 0..(end - start) / step {
+    if not @has(clocks, start + step * n) { return false }
+  }
+
+  true
+}
+
+// Returns the request's `can_come`. Time away from or to a midnight is written as a date.
+pub fn Times.as_json(self) -> Text {
+  names: [Str] = ["mon", "tue", "wed", "thu", "fri", "sat", "sun"]
+  hours = @hours.map(((days, from, to)) => {
+    json.object()
+      .raw_list("days", days.map(day => json.quote(names[day])))
+      .put("from", hour_in_words(from))
+      .put("to", hour_in_words(to))
+      .finish()
+  })
+
+  away = @away.map(((from, to)) => {
+    json.object().put("from", edge_in_words(from, 0h)).put("to", edge_in_words(to, 24h)).finish()
+  })
+
+  var fields = json.object()
+  if not hours.is_empty() { fields = fields.raw_list("hours", hours) }
+  if not away.is_empty() { fields = fields.raw_list("away", away) }
+  if @notice > 0m { fields = fields.put("notice_minutes", @notice / 1m) }
+  if @longest_trip is some(longest) { fields = fields.put("longest_trip_minutes", longest / 1m) }
+  fields.finish()
+}
+
+fn hour_in_words(hour: Duration) -> Text {
+  "{(hour / 1h).zero_pad(2)}:{((hour / 1m) % 60).zero_pad(2)}"
+}
+
+fn edge_in_words(wall: Moment, into_its_day: Duration) -> Text {
+  if wall == wall.round_down(24h) { return zone.format("%F", wall - into_its_day) }
+  zone.format("%FT%R", wall)
+}
+
+// Makes times whose edges are mostly at or near the openings' own.
+pub fn random_times(
+  edit rng: random.Rng,
+  clocks: Clocks,
+  openings: [Opening],
+  now: Moment,
+) -> Times {
+  edges = openings.flat_map(offer => [clocks.wall_time(offer.start), clocks.wall_time(offer.end)])
+  lengths = [5m, 30m, 1h, 3h, 8h, 24h]
+  var times = Times { now }
+  for _ in 0..[0, 0, 2, 4, 8][rng.below(5)] {
+    days = [0, 1, 2, 3, 4, 5, 6].filter(_ => rng.below(5) != 0)
+    edge = edges[rng.below(edges.size)]
+    hour = edge - edge.round_down(24h)
+    from = max(hour - lengths[rng.below(6)] * rng.below(2), 0h)
+    to = min(hour + lengths[rng.below(6)] * rng.below(2), 24h)
+    if from < to and not days.is_empty() { times.hours.push((days, from, to)) }
+  }
+
+  for _ in 0..[0, 0, 1, 2, 4][rng.below(5)] {
+    edge = edges[rng.below(edges.size)]
+    length = lengths[rng.below(6)]
+    midnight = edge.round_down(24h)
+    times.away.push(match rng.below(8) {
+      0 => (midnight, midnight + 24h * [1, 2, 20][rng.below(3)])
+      1..=3 => (edge - length, edge)
+      else => (edge, edge + length)
+    })
+  }
+
+  if rng.below(5) == 0 {
+    times.notice = max(openings[rng.below(openings.size)].start - now, 0m).round_down(1m)
+  }
+
+  if rng.below(2) == 0 { times.longest_trip = 10m * (2 + rng.below(24)) }
+  times
+}
+
+// ## Itineraries
+
 pub type Rank = (Int, Duration, Moment)
 
 // Returns the trips, waiting and finish of a combination, or none if it breaks a rule.
-pub fn rank_of(clocks: Clocks, gaps: [Gap], chosen: [Opening]) -> Rank? {
+pub fn rank_of(clocks: Clocks, times: Times, gaps: [Gap], chosen: [Opening]) -> Rank? {
   for rule in gaps {
     start = chosen[rule.then].start
     if start < chosen[rule.first].end + rule.least { return none }
@@ -73,6 +180,10 @@ pub fn rank_of(clocks: Clocks, gaps: [Gap], chosen: [Opening]) -> Rank? {
     }
   }
 
+  for trip in in_order.chunks_by(stop => clocks.day_of(stop.start)) {
+    if not times.allow(clocks, trip[0].start, trip[trip.size - 1].end) { return none }
+  }
+
   (trips, waiting, in_order[in_order.size - 1].end)
 }
 
@@ -88,7 +199,12 @@ pub fn schedule_of(chosen: [Opening]) -> Schedule {
 }
 
 // Returns the rank of every different schedule.
-pub fn schedules(clocks: Clocks, asked: Request, openings: [Opening]) -> Map<Schedule, Rank> {
+pub fn schedules(
+  clocks: Clocks,
+  times: Times,
+  asked: Request,
+  openings: [Opening],
+) -> Map<Schedule, Rank> {
   var combinations: List<List<Opening>> = [[]]
   for visit in asked.visits {
     own = openings.filter(offer => offer.service == visit.service)
@@ -97,7 +213,9 @@ pub fn schedules(clocks: Clocks, asked: Request, openings: [Opening]) -> Map<Sch
 
   var ranks = Map<Schedule, Rank>()
   for chosen in combinations {
-    if rank_of(clocks, asked.gaps, chosen) is some(rank) { ranks[schedule_of(chosen)] = rank }
+    if rank_of(clocks, times, asked.gaps, chosen) is some(rank) {
+      ranks[schedule_of(chosen)] = rank
+    }
   }
 
   ranks

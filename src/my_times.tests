@@ -1,6 +1,7 @@
+import random
 import time
 import ./model { Clocks }
-import ./samples { at, times_of }
+import ./samples { at, opening, times_of }
 
 fn moment(text: Str) -> Moment { time.parse(text) else panic("a valid time") }
 
@@ -63,4 +64,23 @@ test "hours that end in the hour that the clocks repeat come round again" {
     each<(Str, Str)>(("00:00:00-05:00", "01:30:00-05:00"), ("01:00:00-06:00", "01:30:00-06:00"))
   expect times.deadline(moment("2027-11-07T{start}"), moment("2027-11-08T00:00:00Z"))
     == moment("2027-11-07T{end}")
+}
+
+// These trips cross the change of the clocks far more often than a drawn hospital's do.
+test "it allows the same trips as the slow model, in the hours around a change of the clocks" {
+  clocks = each(Clocks.all)
+  map = clocks.hospital()
+  now = clocks.changes_at() - 24h
+  var rng = random.new(u64(Int(clocks)))
+  for _ in 0..300 {
+    trips = List.filled_by(10, _ => {
+      opening("a", clocks.changes_at() + 10m * (rng.below(25) - 15), 10m * (1 + rng.below(12)))
+    })
+
+    slow = model.random_times(edit rng, clocks, trips, now)
+    times = times_of(slow.as_json(), map, now)
+    for trip in trips {
+      expect times.allows_trip(trip.start, trip.end) == slow.allow(clocks, trip.start, trip.end)
+    }
+  }
 }

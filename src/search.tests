@@ -102,11 +102,18 @@ test "the one day that fits is soon found, though a type's openings have two len
 
 // ## Against a slow model, which tries every combination
 
-fn compare_with_model(seed: u64, clocks: Clocks, map: Campus) {
+fn compare_with_model(seed: u64, clocks: Clocks, map: Campus, has_times: Bool = false) {
   var rng = random.new(seed)
   (asked, openings) = model.random_case(edit rng, clocks)
-  schedules = model.schedules(clocks, asked, openings)
-  found = best_itineraries(asked, map, any_time(), openings, 3)
+  now = clocks.first_day() - 24h
+  times = if has_times {
+    model.random_times(edit rng, clocks, openings, now)
+  } else {
+    model.Times {}
+  }
+
+  schedules = model.schedules(clocks, times, asked, openings)
+  found = best_itineraries(asked, map, times_of(times.as_json(), map, now), openings, 3)
 
   scores = found.map(plan => plan.score(map)).map(s => (s.trips, s.waiting, s.finish))
   expect scores == schedules.values().sorted().first_items(3)
@@ -119,8 +126,9 @@ fn compare_with_model(seed: u64, clocks: Clocks, map: Campus) {
 test "the search finds the same best three as trying every combination" (
   seed: u64,
   clocks: Clocks,
+  has_times: Bool,
 ) {
-  compare_with_model(seed, clocks, clocks.hospital())
+  compare_with_model(seed, clocks, clocks.hospital(), has_times)
 }
 
 // Five visits in one trip, or in five, each come up about once in a thousand cases.
@@ -135,6 +143,16 @@ test "it does so in other time zones, and while the clocks change" {
     map = clocks.hospital()
     for seed in 0..1_000 {
       compare_with_model(u64(1_000 * Int(clocks) + seed), clocks, map)
+    }
+  }
+}
+
+test "it does so among the trips that fit my times" {
+  set_time_limit(120s)
+  for clocks in Clocks.all {
+    map = clocks.hospital()
+    for seed in 0..2_000 {
+      compare_with_model(u64(2_000 * Int(clocks) + seed), clocks, map, has_times: true)
     }
   }
 }
@@ -156,6 +174,7 @@ test "a year is searched in time, whether or not its tight gaps can be met" {
   }
 
   first_days = openings.filter(offer => offer.start < at(4, 0))
-  can_fit = not model.schedules(:utc, asking_for(types[..3], gaps), first_days).is_empty()
+  can_fit =
+    not model.schedules(:utc, model.Times {}, asking_for(types[..3], gaps), first_days).is_empty()
   expect starts(asking_for(types, gaps), openings).size == if can_fit { 3 } else { 0 }
 }
