@@ -4,6 +4,7 @@ import time { Date }
 import ./campus { Campus }
 import ./departments { Departments, Sign }
 import ./itinerary { Opening }
+import ./my_times { MyTimes }
 import ./request { Service }
 
 const max_calls_at_once = 8
@@ -100,16 +101,18 @@ pub spec fn covers(readings: [Reading], services: [Service], weeks: [Week]) -> B
   }
 }
 
-// Reads each service's weeks. Openings that start before `now` are left out.
+// Reads each service's weeks, whatever my times. Openings that start before `now` are left out, and
+// so are those that couldn't be a trip by themselves.
 pub fn survey(
   servers: Departments,
   map: Campus,
+  times: MyTimes,
   services: [Service],
   weeks: [Week],
   now: Moment,
 ) -> Survey {
   claim covers(result.readings, services, weeks)
-  claim identical(result, gather(map, result.readings, now))
+  claim identical(result, gather(map, times, result.readings, now))
 
   // Each reading has the status that was read for its own service and week.
   claim every reading in result.readings {
@@ -124,7 +127,7 @@ pub fn survey(
   })
 
   prove every i, pair in wanted { readings[i].service == pair.0 and readings[i].week == pair.1 }
-  gather(map, readings, now)
+  gather(map, times, readings, now)
 }
 
 fn each_week_of(services: [Service], weeks: [Week]) -> List<(Service, Week)> {
@@ -141,14 +144,15 @@ fn each_week_of(services: [Service], weeks: [Week]) -> List<(Service, Week)> {
   pairs
 }
 
-fn gather(map: Campus, take readings: List<Reading>, now: Moment) -> Survey {
+fn gather(map: Campus, times: MyTimes, take readings: List<Reading>, now: Moment) -> Survey {
   claim result.readings == readings
 
-  // No listed opening is lost without a word, unless it has started.
+  // No listed opening is lost without a word, unless it has started or doesn't suit me.
   claim every reading in readings {
     if reading.status is :open(listing) | :read_in_part(listing, _) {
       every listed in listing {
         listed.start < now
+          or not times.allows(listed.start, listed.end)
           or result.unmapped_buildings.has(listed.building)
           or any opening in result.openings {
             is_same_opening(map, reading.service.department, listed, opening)
@@ -175,7 +179,7 @@ fn gather(map: Campus, take readings: List<Reading>, now: Moment) -> Survey {
   for reading in readings {
     :open(listing) | :read_in_part(listing, _) = reading.status else continue
     for listed in listing {
-      if listed.start < now { continue }
+      if listed.start < now or not times.allows_trip(listed.start, listed.end) { continue }
       if to_opening(map, reading.service.department, listed) is some(opening) {
         openings.push(opening)
       } else {

@@ -1,6 +1,6 @@
 import json
 import web
-import ./samples { at, hospital, listing, opening, servers, service }
+import ./samples { any_time, at, hospital, listing, opening, servers, service }
 
 fn first_weeks(map: Campus, count: Size) -> List<Week> {
   weeks_from(map, time.date(at(0, 0)), count) else panic("they're in the calendar")
@@ -9,7 +9,7 @@ fn first_weeks(map: Campus, count: Size) -> List<Week> {
 // Surveys one week of the type "a", at 10:00 on its first day. The server always gives this reply.
 fn survey_with(reply: web.SendResult) -> Survey {
   with Http = web.FakeHttp { replies: List.filled(3, reply) } {
-    survey(servers(), hospital(), [service("a")], first_weeks(hospital(), 1), at(0, 10))
+    survey(servers(), hospital(), any_time(), [service("a")], first_weeks(hospital(), 1), at(0, 10))
   }
 }
 
@@ -165,7 +165,7 @@ test "each week of each service is asked for once, at its own department" {
   services = [service("a"), Service { department: :imaging, visit_type: "x&y=z" }]
   var http = web.FakeHttp { replies: List.filled(4, web.reply(200, listing([]))) }
   with Http = edit http {
-    _ = survey(servers(), hospital(), services, weeks, at(0, 10))
+    _ = survey(servers(), hospital(), any_time(), services, weeks, at(0, 10))
   }
 
   first = "from=2027-03-01T00%3A00%3A00.000Z&to=2027-03-08T00%3A00%3A00.000Z"

@@ -46,6 +46,7 @@ fn read_inputs(options: Options, now: Moment) -> Inputs {
   claim if succeeds {
     (any request.parse(_) returned asked { identical(asked, result.asked) })
       and (any campus.parse(_) returned map { identical(map, result.map) })
+      and result.times.is_for(result.asked.can_come, result.map.clock, now)
       and availability.weeks_from(
         result.map,
         options.from else result.map.date_at(now),
@@ -70,12 +71,12 @@ fn read_inputs(options: Options, now: Moment) -> Inputs {
 
   clinic = settings.url("CLINIC_URL") else fail error.other("CLINIC_URL isn't set")
   imaging = settings.url("IMAGING_URL") else fail error.other("IMAGING_URL isn't set")
-  times = MyTimes(none, map.clock, now)
+  times = MyTimes(asked.can_come, map.clock, now)
   Inputs { asked, map, times, weeks, servers: Departments(clinic, imaging) }
 }
 
 // Whether the report is about this request: every visit's weeks were read, and each itinerary fits
-// the request and the campus, using openings from those weeks.
+// the request, its times and the campus, using openings from those weeks.
 spec fn answers(inputs: Inputs, survey: Survey, suggestions: Suggestions) -> Bool {
   (every visit in inputs.asked.visits {
     every week in inputs.weeks {
@@ -99,12 +100,15 @@ fn main() -> u8 {
 
   // What's reported is just what was read and rechecked, and every opening was searched.
   claim before report.text(asked, map, survey, suggestions) {
-    (any availability.survey(_, on_map, _, _, _) returned found {
-      identical(on_map, map) and identical(found, survey)
+    (any availability.survey(_, on_map, in_times, _, _, _) returned found {
+      identical(on_map, map)
+        and identical(found, survey)
+        and any read_inputs(_, _) returned inputs { identical(in_times, inputs.times) }
     })
-      and any recheck.suggest(_, for_request, on_map, _, openings) returned found {
+      and any recheck.suggest(_, for_request, on_map, in_times, openings) returned found {
         identical(for_request, asked)
           and identical(on_map, map)
+          and (any read_inputs(_, _) returned inputs { identical(in_times, inputs.times) })
           and openings == survey.openings
           and identical(found, suggestions)
       }
@@ -128,7 +132,7 @@ fn main() -> u8 {
 
   // The report says which calls failed, so the client needn't log them too.
   with Http = client.new_pool(quiet: true) {
-    survey = availability.survey(servers, map, asked.services(), weeks, now)
+    survey = availability.survey(servers, map, times, asked.services(), weeks, now)
     suggestions = recheck.suggest(servers, asked, map, times, survey.openings)
     Console.print(report.text(asked, map, survey, suggestions))
     report.outcome(survey, suggestions).exit_code

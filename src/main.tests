@@ -6,6 +6,7 @@ import server/scenarios {
   Behavior, CommandResult, FakeResponse, PeerRequest, Peers, checkpoint, peer_address, run_command,
   set_peer, set_peer_behavior,
 }
+import ./departments { Listed }
 import ./drawn
 import ./itinerary { Opening }
 import ./samples { at, opening, with_request_id }
@@ -365,16 +366,17 @@ Monday is Peers {
   }
 }
 
+const chicago: Str = `
+  {
+    "time_zone": "America/Chicago",
+    "buildings": ["Main", "Pavilion"],
+    "walks": [{"between": ["Main", "Pavilion"], "minutes": 12}]
+  }
+  `
+
 fn suggest_on(edit monday: Monday) -> CommandResult {
   visits = `
     {"visits": [{"type": "blood", "department": "clinic"}, {"type": "mri", "department": "imaging"}]}
-    `
-  chicago = `
-    {
-      "time_zone": "America/Chicago",
-      "buildings": ["Main", "Pavilion"],
-      "walks": [{"between": ["Main", "Pavilion"], "minutes": 12}]
-    }
     `
   var run = CommandResult {}
   with Peers = edit monday {
@@ -447,6 +449,13 @@ test "an opening that has moved isn't shown, but nor is it said that nothing fit
     == nothing_found(["Changed on rechecking, and left out: 1 opening"])
 }
 
+test "of two listings with one id, the one that comes back unchanged is shown" {
+  var monday = Monday { week: week_of([listed("m1", "mri", "Pavilion", "11:00", "11:45"), m1()]) }
+  run = suggest_on(edit monday)
+  expect ids_in(run) == ["b1", "m1"] and run.stdout.contains("09:30-10:15")
+  expect run.stdout.ends_with("Changed on rechecking, and left out: 1 opening\n\n{better}\n")
+}
+
 test "openings that changed are counted after those that are gone" {
   m2 = listed("m2", "mri", "Pavilion", "11:00", "11:45")
   m3 = listed("m3", "mri", "Pavilion", "12:00", "12:45")
@@ -499,4 +508,171 @@ test "so is an oversized reply" {
   var monday = Monday { week: FakeResponse { body: " ".repeat(17 << 20) } }
   note = "{unknown_week}, couldn't be read: the reply was too large"
   expect suggest_on(edit monday) == nothing_found([note])
+}
+
+// ## When I can come
+
+fn slot(id: Str, visit_type: Str, building: Str, start: Str, length: Duration) -> Listed {
+  from = time.parse(start) else panic("a valid time")
+  Listed { id, visit_type, building, start: from, end: from + length }
+}
+
+fn january_openings() -> List<Listed> {
+  [
+    slot("b1", "blood", "Main", "2031-01-06T09:00:00-06:00", 10m),
+    slot("b2", "blood", "Main", "2031-01-06T13:00:00-06:00", 10m),
+    slot("m1", "mri", "Pavilion", "2031-01-06T09:30:00-06:00", 45m),
+    slot("m2", "mri", "Pavilion", "2031-01-07T10:00:00-06:00", 45m),
+  ]
+}
+
+// Both servers confirm every opening, and answer 500 for a week that has none.
+shared type Diary { openings: List<Listed> = january_openings(), calls: List<Text> = [] }
+
+Diary is Peers {
+  fn respond(edit self, call: PeerRequest) -> FakeResponse {
+    @calls.push_unique("{call.peer} {call.route} {call.query}")
+    if call.route is [_, "openings", id] {
+      return FakeResponse { body: json.encode(@openings.filter(offer => offer.id == id)[0]) }
+    }
+
+    from = time.parse(call.query["from"]) else panic("a valid time")
+    to = time.parse(call.query["to"]) else panic("a valid time")
+    offers =
+      @openings.filter(offer => offer.visit_type == call.query["type"] and from <= offer.start < to)
+    if offers.is_empty() { return FakeResponse { status: 500 } }
+    week_of(offers.map(offer => json.encode(offer)))
+  }
+}
+
+fn suggest_in(
+  edit diary: Diary,
+  can_come: Str,
+  types: [Str] = ["blood", "mri"],
+  options: Str = "--from 2031-01-06 --weeks 1",
+) -> CommandResult {
+  visits = types.map(name => {
+    department: Str = if name == "mri" { "imaging" } else { "clinic" }
+    json.object().put("type", name).put("department", department).finish()
+  })
+
+  request_text = json.object().raw_list("visits", visits).raw("can_come", can_come).finish()
+  var run = CommandResult {}
+  with Peers = edit diary {
+    with_files(request_text, chicago, () => { run = suggest(options) })
+  }
+
+  run
+}
+
+fn suggest_in_january(can_come: Str) -> CommandResult {
+  var diary = Diary {}
+  suggest_in(edit diary, can_come)
+}
+
+// Each entry is a day, with when its hours begin and end.
+fn hours(entries: [(Str, Str, Str)]) -> Text {
+  list = entries.map(((day, from, to)) => {
+    json.object().put("days", [day]).put("from", from).put("to", to).finish()
+  })
+
+  `"hours": [` + list.join(", ") + "]"
+}
+
+fn away(periods: [(Str, Str)]) -> Text {
+  list = periods.map(((from, to)) => json.object().put("from", from).put("to", to).finish())
+  `"away": [` + list.join(", ") + "]"
+}
+
+const no_other: Str = "No other itinerary fits your times in these weeks. Nothing has been booked."
+
+// Checks that the run printed itineraries with these titles and openings, no notes and this end.
+fn expect_shown(run: CommandResult, titles: [Str], ids: [Str], last_line: Str = no_other) {
+  expect run.exit_code == 0 and run.stderr == "" and ids_in(run).join(" ") == ids.join(" ")
+  expect run.stdout.split_text("\n\n").map(paragraph => Text(paragraph.lines()[0]))
+    == List.filled_by(titles.size, i => Text("Itinerary {i + 1}: {titles[i]}")) + [Text(last_line)]
+}
+
+test "only trips within my hours are shown, however the hours are divided" {
+  can_come = each<Text>(
+    `"hours": [{"days": ["mon", "tue"], "from": "09:30", "to": "13:10"}]`,
+    hours([("mon", "11:00", "13:10"), ("mon", "09:30", "11:00"), ("tue", "09:30", "13:10")]),
+  )
+  expect_shown(
+    suggest_in_january("\{{can_come}}"),
+    ["1 trip, 2 h 45 min between visits", "2 trips, no waiting"],
+    ["m1 b2", "b2 m2"],
+  )
+}
+
+test "a trip can't wait through a break in my hours" {
+  can_come =
+    hours([("mon", "09:30", "11:00"), ("mon", "12:00", "13:10"), ("tue", "09:30", "13:10")])
+  expect_shown(suggest_in_january("\{{can_come}}"), ["2 trips, no waiting"], ["b2 m2"])
+}
+
+test "a trip may be as long as I allow, and not a minute more" {
+  two_trips: [Str] = ["2 trips, no waiting", "2 trips, no waiting"]
+  expect_shown(
+    suggest_in_january(`{"longest_trip_minutes": 75}`),
+    ["1 trip, 20 min between visits", two_trips[0], two_trips[1]],
+    ["b1 m1", "b1 m2", "b2 m2"],
+    "Nothing has been booked.",
+  )
+  expect_shown(suggest_in_january(`{"longest_trip_minutes": 74}`), two_trips, ["b1 m2", "b2 m2"])
+}
+
+test "no walk or visit is while I'm away" {
+  can_come = away([("2031-01-06T09:10", "2031-01-06T09:30"), ("2031-01-07", "2031-01-07")])
+  run = suggest_in_january("\{{can_come}}")
+  expect_shown(run, ["1 trip, 2 h 45 min between visits"], ["m1 b2"])
+}
+
+test "an opening has to leave me my notice" {
+  // It's 03:00 in Chicago.
+  var diary = Diary {
+    openings: [
+      slot("sooner", "blood", "Main", "2027-03-01T04:00:00-06:00", 10m),
+      slot("later", "blood", "Main", "2027-03-01T06:00:00-06:00", 10m),
+    ],
+  }
+
+  run = suggest_in(edit diary, `{"notice_minutes": 120}`, ["blood"], "--weeks 1")
+  expect_shown(run, ["1 trip, no waiting"], ["later"])
+}
+
+test "an empty can_come only changes the last line" {
+  var diary = Diary {}
+  plain = suggest_in(edit diary, "null", ["blood"])
+  expect plain.stdout.ends_with(
+    "No other itinerary fits in these weeks. Nothing has been booked.\n"
+  )
+  expect suggest_in(edit diary, "\{}", ["blood"])
+    == CommandResult { stdout: plain.stdout.replace("fits", "fits your times") }
+}
+
+test "a bad can_come is refused by its field, before any server is called" {
+  (fields, wrong) = each<(Text, Str)>(
+    (`"hours": []`, "can_come.hours"),
+    (hours([("monday", "09:00", "14:00")]), "can_come.hours[0].days[0]"),
+    (hours([("mon", "14:00", "09:00")]), "can_come.hours[0]"),
+    (hours([("mon", "9:00", "14:00")]), "can_come.hours[0].from"),
+    (away([("2031-02-30", "2031-03-07")]), "can_come.away[0].from"),
+    (away([("2031-01-08", "2031-01-07")]), "can_come.away[0]"),
+    (`"notice_minutes": -1`, "can_come.notice_minutes"),
+    (`"longest_trip_minutes": 0`, "can_come.longest_trip_minutes"),
+    (
+      `"away": [{"from": "2031-01-07", "to": "2031-01-07", "reason": "work"}]`,
+      "can_come.away[0].reason",
+    ),
+    (
+      `"hours": [{"days": ["mon"], "from": "09:00", "to": "14:00", "who": 1}]`,
+      "can_come.hours[0].who",
+    ),
+    (`"notice": 5`, "can_come.notice"),
+  )
+  var diary = Diary {}
+  run = suggest_in(edit diary, "\{{fields}}")
+  expect run.exit_code == 2 and run.stdout == "" and diary.calls.is_empty()
+  expect run.stderr.contains("can't use the request: \"{wrong}\"")
 }

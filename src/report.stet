@@ -34,11 +34,11 @@ pub fn outcome(survey: Survey, suggestions: Suggestions) -> Outcome {
 pub fn text(asked: Request, map: Campus, survey: Survey, suggestions: Suggestions) -> Text {
   // It has the words for each of the layout's lines, and nothing else.
   claim result
-    == layout(map, survey, suggestions)
+    == layout(asked, map, survey, suggestions)
       .map(lines => lines.map(line => words_for(asked, map, line)).join("\n"))
       .join("\n\n")
 
-  paragraphs = layout(map, survey, suggestions)
+  paragraphs = layout(asked, map, survey, suggestions)
   paragraphs.map(lines => lines.map(line => words_for(asked, map, line)).join("\n")).join("\n\n")
 }
 
@@ -56,7 +56,12 @@ type Line =
   | remark(Text)
 
 // Returns the report's paragraphs.
-fn layout(map: Campus, survey: Survey, suggestions: Suggestions) -> List<List<Line>> {
+fn layout(
+  asked: Request,
+  map: Campus,
+  survey: Survey,
+  suggestions: Suggestions,
+) -> List<List<Line>> {
   // Each itinerary has a paragraph, and no other paragraph shows an opening.
   claim result.size > suggestions.itineraries.size
   claim every i, plan in suggestions.itineraries { shows(map, plan, result[i]) }
@@ -69,33 +74,39 @@ fn layout(map: Campus, survey: Survey, suggestions: Suggestions) -> List<List<Li
       or any line in result[suggestions.itineraries.size] { reports(reading, line) }
   }
 
-  claim result[result.size - 1] == [:remark(conclusion(survey, suggestions))]
+  claim result[result.size - 1] == [:remark(conclusion(asked, survey, suggestions))]
 
   var paragraphs = List<List<Line>>()
   for index, plan in suggestions.itineraries { paragraphs.push(describe(map, index + 1, plan)) }
 
   notes = survey_notes(survey) + recheck_notes(suggestions)
   if not notes.is_empty() { paragraphs.push(notes) }
-  paragraphs.push([:remark(conclusion(survey, suggestions))])
+  paragraphs.push([:remark(conclusion(asked, survey, suggestions))])
   paragraphs
 }
 
-fn conclusion(survey: Survey, suggestions: Suggestions) -> Text {
-  claim (result == "No itinerary fits in these weeks.")
+fn conclusion(asked: Request, survey: Survey, suggestions: Suggestions) -> Text {
+  claim (result
+      == if asked.can_come is none {
+        "No itinerary fits in these weeks."
+      } else {
+        "No itinerary fits your times in these weeks."
+      })
     == (outcome(survey, suggestions) is :nothing_fits)
   claim if not missed_nothing(survey, suggestions) {
     result == "There may be better ones among what's unknown or left out. Nothing has been booked."
       or result == "No itinerary was found, but one may exist among what's unknown or left out."
   }
 
+  fits: Str = if asked.can_come is none { "fits" } else { "fits your times" }
   match outcome(survey, suggestions) {
-    :nothing_fits => "No itinerary fits in these weeks."
+    :nothing_fits => "No itinerary {fits} in these weeks."
     :cannot_tell => "No itinerary was found, but one may exist among what's unknown or left out."
     :found => {
-      caveat = if not (survey.is_complete() and suggestions.is_complete()) {
+      caveat: Text = if not (survey.is_complete() and suggestions.is_complete()) {
         "There may be better ones among what's unknown or left out. "
       } else if suggestions.itineraries.size < recheck.itinerary_count {
-        "No other itinerary fits in these weeks. "
+        "No other itinerary {fits} in these weeks. "
       } else {
         ""
       }

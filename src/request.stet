@@ -1,6 +1,7 @@
-// What a person needs: some visits, and the order and gaps between them. It says nothing of who
-// they are.
+// What a person needs: some visits, the order and gaps between them, and when they can come. It
+// says nothing of who they are.
 import json { Json }
+import ./can_come { CanCome }
 
 pub const max_visits = 5
 
@@ -23,11 +24,20 @@ pub data Visit { name: Text, service: Service }
 // are positions in the request's visits.
 pub data Gap { first: Size, then: Size, least: Duration, most: Duration? } where least >= 0m
 
-pub type Request { pub readonly visits: List<Visit>, pub readonly gaps: List<Gap> }
+pub type Request {
+  pub readonly visits: List<Visit>,
+  pub readonly gaps: List<Gap>,
+  pub readonly can_come: CanCome?,
+}
   claim 1 <= @visits.size <= max_visits
   claim every gap in @gaps { gap.first < @visits.size and gap.then < @visits.size }
 
-pub type Problem = visit_count | repeated_name(Text) | no_such_visit(Text) | circular_order
+pub type Problem =
+  | visit_count
+  | repeated_name(Text)
+  | no_such_visit(Text)
+  | circular_order
+  | bad_times(field: Text, reason: LogLine)
 
 pub Problem is Shown {
   fn text(self) -> LogLine {
@@ -36,16 +46,21 @@ pub Problem is Shown {
       :repeated_name(name) => "two visits are called {name}, so give each its own \"name\""
       :no_such_visit(name) => "a gap names {name}, which isn't one of the visits"
       :circular_order => "the gaps require a visit to come before itself"
+      :bad_times(field, reason) => "{field}: {reason}"
     }
   }
 }
 
-pub fn Request.new(take visits: List<Visit>, take gaps: List<Gap>) -> Request {
+pub fn Request.new(
+  take visits: List<Visit>,
+  take gaps: List<Gap>,
+  take can_come: CanCome? = none,
+) -> Request {
   require gaps.all(gap => gap.first < visits.size and gap.then < visits.size)
 
   if not (1 <= visits.size <= max_visits) { fail Problem.visit_count }
   if is_circular(visits.size, gaps) { fail Problem.circular_order }
-  Request { visits, gaps }
+  Request { visits, gaps, can_come }
 }
 
 // Returns each service that's needed, once.
@@ -74,7 +89,7 @@ fn is_circular(visit_count: Size, gaps: [Gap]) -> Bool {
 
 // ## The request file
 
-data RequestFile is Json { visits: List<VisitEntry>, gaps: List<GapEntry> = [] }
+data RequestFile is Json { visits: List<VisitEntry>, gaps: List<GapEntry> = [], can_come: CanCome? }
 
 data VisitEntry { visit_type: Label, department: Department, name: Label? }
 VisitEntry is Json { visit_type as "type" }
@@ -84,11 +99,12 @@ data GapEntry { first: Label, then: Label, min_minutes: u32 = 0, max_minutes: u3
 
 GapEntry is Json
 
-// Whether the request has the file's visits and gaps, and no others. No two visits share a name, so
-// a gap can only be between the visits that the file means.
+// Whether the request has the file's visits, gaps and times, and no others. No two visits share a
+// name, so a gap can only be between the visits that the file means.
 spec fn is_as_written(request: Request, file: RequestFile) -> Bool {
   request.visits.size == file.visits.size
     and request.gaps.size == file.gaps.size
+    and request.can_come == file.can_come
     and (every i, visit in request.visits { is_visit_as_written(visit, file.visits[i]) })
     and (every i, gap in request.gaps { is_gap_as_written(request.visits, gap, file.gaps[i]) })
     and every i, visit in request.visits {
@@ -120,7 +136,11 @@ pub fn parse(source: [u8]) -> Request {
     json.decode_strict<RequestFile>(source) returns written and is_as_written(result, written)
   }
 
-  file = json.decode_strict<RequestFile>(source)
+  // The library's own message leaves out the name of an unknown field.
+  file = json.decode_strict<RequestFile>(source) catch e {
+    if e.path.starts_with("can_come.") { fail Problem.bad_times(e.path, e.reason) }
+    fail e
+  }
 
   var visits = List<Visit>()
   for entry in file.visits {
@@ -137,7 +157,7 @@ pub fn parse(source: [u8]) -> Request {
     most: entry.max_minutes.map(minutes => 1m * minutes),
   })
 
-  Request(visits, gaps)
+  Request(visits, gaps, file.can_come)
 }
 
 fn position_of(visits: [Visit], name: Str) -> Size {
