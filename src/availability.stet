@@ -90,6 +90,11 @@ pub data Survey {
   openings: List<Opening> = [],
   // Openings in these buildings are left out, since nobody knows how long the walk is.
   unmapped_buildings: Set<Text> = Set(),
+  // These have openings that haven't started, and none that suits me. They're in the readings'
+  // order.
+  outside_my_times: List<Service> = [],
+  // No moment of these is in my times, so nothing is missed if they're unknown.
+  weeks_away: Set<Week> = Set(),
 }
 
 // Every week of every service has a reading, and there are no others.
@@ -166,6 +171,15 @@ fn gather(map: Campus, times: MyTimes, take readings: List<Reading>, now: Moment
     every building: campus.Building { not map.is_named(building, name) }
   }
 
+  // A week is only let off if I can't come at any moment of it.
+  claim every reading in readings {
+    result.weeks_away.has(reading.week) == times.excludes(reading.week.from, reading.week.to)
+  }
+
+  claim every service: Service {
+    result.outside_my_times.has(service) == is_outside(times, readings, now, service)
+  }
+
   // None is made up, or has started.
   claim every opening in result.openings {
     opening.start >= now and any reading in readings {
@@ -188,7 +202,44 @@ fn gather(map: Campus, times: MyTimes, take readings: List<Reading>, now: Moment
     }
   }
 
-  Survey { readings, openings, unmapped_buildings }
+  outside_my_times = services_outside(times, readings, now)
+  weeks = readings.map(reading => reading.week)
+  weeks_away = Set.of(weeks.filter(week => times.has_none_between(week.from, week.to)))
+  Survey { readings, openings, unmapped_buildings, outside_my_times, weeks_away }
+}
+
+// Whether the service has openings that haven't started, and none of them could be a trip.
+spec fn is_outside(times: MyTimes, readings: [Reading], now: Moment, service: Service) -> Bool {
+  (any reading in readings {
+    reading.service == service
+      and reading.status is :open(listing) | :read_in_part(listing, _)
+      and any listed in listing { listed.start >= now }
+  })
+    and every reading in readings {
+      if reading.service == service
+          and reading.status is :open(listing) | :read_in_part(listing, _) {
+        every listed in listing {
+          listed.start < now or not times.allows(listed.start, listed.end)
+        }
+      }
+    }
+}
+
+fn services_outside(times: MyTimes, readings: [Reading], now: Moment) -> List<Service> {
+  claim every service: Service {
+    result.has(service) == is_outside(times, readings, now, service)
+  }
+
+  var offered = List<Service>(), suitable = Set<Service>()
+  for reading in readings {
+    :open(listing) | :read_in_part(listing, _) = reading.status else continue
+    if listing.any(listed => listed.start >= now) { offered.push_unique(reading.service) }
+    if listing.any(listed => listed.start >= now and times.allows_trip(listed.start, listed.end)) {
+      suitable.add(reading.service)
+    }
+  }
+
+  offered.filter(service => not suitable.has(service))
 }
 
 // Whether `opening` says just what this department's server said.
@@ -226,8 +277,10 @@ pub fn to_opening(
   }
 }
 
-// Whether every opening that the departments have in these weeks was taken into account.
+// Whether every opening in these weeks that could suit me was taken into account.
 pub fn Survey.is_complete(self) -> Bool {
   @unmapped_buildings.is_empty()
-    and @readings.all(reading => reading.status is :open(_) | :fully_booked)
+    and @readings.all(
+      reading => reading.status is :open(_) | :fully_booked or @weeks_away.has(reading.week)
+    )
 }

@@ -676,3 +676,79 @@ test "a bad can_come is refused by its field, before any server is called" {
   expect run.exit_code == 2 and run.stdout == "" and diary.calls.is_empty()
   expect run.stderr.contains("can't use the request: \"{wrong}\"")
 }
+
+fn outside(service: Str) -> Text { "Outside your times: every {service} opening that was read" }
+
+fn nothing_fits(notes: [Str]) -> CommandResult {
+  none_fits = "No itinerary fits your times in these weeks."
+  CommandResult { exit_code: 1, stdout: "{notes.join("\n")}\n\n{none_fits}\n" }
+}
+
+fn monday_afternoon() -> Text { hours([("mon", "12:00", "18:00")]) }
+
+test "a type whose openings don't suit me isn't fully booked, wherever they are" {
+  var diary = Diary {}
+  diary.openings[3].building = each<Text>("Pavilion", "Van")
+  expect suggest_in(edit diary, "\{{monday_afternoon()}}")
+    == nothing_fits([outside("mri (imaging)")])
+}
+
+test "an opening that suits me isn't outside my times, even if its building is unknown" {
+  var diary = Diary {}
+  diary.openings[3].building = "Van"
+  can_come = hours([("tue", "09:00", "18:00")])
+  expect suggest_in(edit diary, "\{{can_come}}") == nothing_found([
+    outside("blood (clinic)"),
+    "Left out: openings at Van, which isn't in the campus file",
+  ])
+}
+
+test "an unknown week only leaves a doubt if I could come in it" {
+  (from, to, is_in_doubt) =
+    each<(Str, Str, Bool)>(("2031-01-13", "2031-01-13", false), ("2031-01-14", "2031-01-19", true))
+  var diary = Diary {}
+  can_come = "\{{monday_afternoon()}, {away([(from, to)])}}"
+  run = suggest_in(edit diary, can_come, options: "--from 2031-01-06 --weeks 2")
+
+  week = "Mon 13 Jan 2031 to Sun 19 Jan 2031, couldn't be read: the peer responded with 500"
+  notes: [Str] = [
+    "Unknown: blood (clinic), {week}",
+    "Unknown: mri (imaging), {week}",
+    outside("mri (imaging)"),
+  ]
+  expect run == if is_in_doubt { nothing_found(notes) } else { nothing_fits(notes) }
+  expect diary.calls.size == 4
+}
+
+test "hours that are already over today leave no doubt" {
+  // It's 03:00 on Monday in Chicago, and the week's list fails.
+  var diary = Diary {}
+  (to, exit_code) = each<(Str, u8)>(("03:00", 1), ("03:01", 3))
+  can_come = hours([("mon", "00:00", to)])
+  expect suggest_in(edit diary, "\{{can_come}}", ["blood"], "--weeks 1").exit_code == exit_code
+}
+
+// The clocks go forward in the night, so the study takes seven hours.
+fn suggest_sleep(sunday_to: Str, limits: Str) -> CommandResult {
+  var diary = Diary { openings: [slot("s1", "sleep", "Main", "2031-03-08T22:00:00-06:00", 7h)] }
+  can_come = hours([("sat", "22:00", "24:00"), ("sun", "00:00", sunday_to)])
+  suggest_in(edit diary, "\{{can_come}, {limits}}", ["sleep"], "--from 2031-03-03 --weeks 1")
+}
+
+test "my hours go by the clocks, and my longest trip by elapsed time" {
+  expect_shown(
+    suggest_sleep("06:00", `"longest_trip_minutes": 420`),
+    ["1 trip, no waiting"],
+    ["s1"],
+  )
+  too_long = nothing_fits([outside("sleep (clinic)")])
+  expect suggest_sleep("06:00", `"longest_trip_minutes": 419`) == too_long
+  expect suggest_sleep("05:59", `"longest_trip_minutes": 420`) == too_long
+}
+
+test "a visit that runs past the last week can't run into time away" {
+  var diary = Diary { openings: [slot("s1", "sleep", "Main", "2031-01-12T22:00:00-06:00", 8h)] }
+  can_come = away([("2031-01-13T05:59", "2031-01-17")])
+  expect suggest_in(edit diary, "\{{can_come}}", ["sleep"])
+    == nothing_fits([outside("sleep (clinic)")])
+}

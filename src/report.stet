@@ -17,7 +17,9 @@ pub table Outcome | exit_code: u8 {
 pub spec fn missed_nothing(survey: Survey, suggestions: Suggestions) -> Bool {
   survey.unmapped_buildings.is_empty()
     and not suggestions.gave_up
-    and (every reading in survey.readings { reading.status is :open(_) | :fully_booked })
+    and (every reading in survey.readings {
+      reading.status is :open(_) | :fully_booked or survey.weeks_away.has(reading.week)
+    })
     and every lost in suggestions.dropped { lost.answer is :vanished }
 }
 
@@ -217,6 +219,11 @@ fn survey_notes(survey: Survey) -> List<Line> {
       :read_in_part(_, sign) => notes.push(:read_in_part(reading.service, reading.week, sign))
       :unread(reason) => notes.push(:unread(reading.service, reading.week, reason))
     }
+  }
+
+  for service in survey.outside_my_times {
+    name = "{service.visit_type} ({service.department.name})"
+    notes.push(:remark("Outside your times: every {name} opening that was read"))
   }
 
   for name in survey.unmapped_buildings {
