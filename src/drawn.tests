@@ -6,9 +6,9 @@ import time
 import zone
 import server/scenarios { CommandResult, FakeResponse, PeerRequest, Peers }
 import ./itinerary { Opening }
-import ./model { Clocks, schedule_of }
+import ./model { Clocks, Times, schedule_of }
 import ./request { Request, Service }
-import ./samples { as_json, listing, with_request_id }
+import ./samples { as_json, at, listing, with_request_id }
 
 // What becomes of an opening when it's rechecked.
 type Fate = stays | taken | changes | taken_after_one_look | no_answer
@@ -32,9 +32,10 @@ pub data Run {
   from: Moment,  // as the hospital's clocks show it
   week_count: Int,
   failures: Map<(Service, Int), Failure>,  // by week
+  can_come: Times?,
 }
 
-pub fn draw(seed: u64) -> Run {
+pub fn draw(seed: u64, has_times: Bool) -> Run {
   var rng = random.new(seed)
   clocks = Clocks.all[rng.below(Clocks.all.size)]
   (asked, openings) = model.random_case(edit rng, clocks)
@@ -59,8 +60,17 @@ pub fn draw(seed: u64) -> Run {
   ]
   mix = mixes[[0, 1, 1, 2, 2, 3][rng.below(6)]]
   fates = Map.of(openings, offer => (offer, mix[rng.below(mix.size)]))
-  Run { clocks, asked, openings, fates, from, week_count, failures }
+  can_come = if has_times {
+    some(model.random_times(edit rng, clocks, openings, at(0, 9)))
+  } else {
+    none
+  }
+
+  Run { clocks, asked, openings, fates, from, week_count, failures, can_come }
 }
+
+// The command begins a little after the 09:00 that the notice was drawn for.
+fn Run.times(self, now: Moment) -> Times { Times { ..(@can_come else Times {}), now } }
 
 pub fn Run.options(self) -> Text { "--from {time.date(@from)} --weeks {@week_count}" }
 
@@ -82,7 +92,9 @@ pub fn Run.request_file(self) -> Text {
       .finish()
   })
 
-  json.object().raw_list("visits", visits).raw_list("gaps", gaps).finish()
+  var file = json.object().raw_list("visits", visits).raw_list("gaps", gaps)
+  if @can_come is some(times) { file = file.raw("can_come", times.as_json()) }
+  file.finish()
 }
 
 fn Run.week_of(self, moment: Moment) -> Int { (@clocks.day_of(moment) - @from) / (24h * 7) }
@@ -99,6 +111,18 @@ fn Run.delivered(self, service: Service, week: Int) -> List<Opening> {
     some(:next_link | :content_range) => copy offers[..offers.size / 2]
     else => []
   }
+}
+
+fn Run.can_come_in(self, week: Int, now: Moment) -> Bool {
+  times = @times(now)
+  first_day = @from + 24h * 7 * week
+  for n in 0..24h * 9 / model.step {
+    moment = first_day - 24h + model.step * n - 1us  // The notice may end within a step.
+    is_in_week = first_day <= @clocks.day_of(moment) < first_day + 24h * 7
+    if is_in_week and times.has(@clocks, moment) { return true }
+  }
+
+  false
 }
 
 // ## The servers
@@ -202,29 +226,37 @@ pub fn check(servers: Servers, now: Moment, outcome: CommandResult) {
       and not servers.gone.has(offer)
   })
 
-  ranks = model.schedules(run.clocks, model.Times {}, run.asked, left)
+  ranks = model.schedules(run.clocks, run.times(now), run.asked, left)
   best = ranks.values().sorted()
   gave_up = outcome.stdout.contains("The search stopped early")
   if gave_up { expect servers.unanswered.size >= 5 } else { expect plans.size == min(3, best.size) }
   expect Set.of(plans.map(plan => schedule_of(plan))).size == plans.size
   for i, plan in plans {
     expect plan.all(offer => left.has(offer) and servers.confirmed.has(offer))
-    expect model.rank_of(run.clocks, model.Times {}, run.asked.gaps, plan) == best[i]
+    expect model.rank_of(run.clocks, run.times(now), run.asked.gaps, plan) == best[i]
     expect without_zones(printed[i]) == expected_lines(run, i + 1, best[i], plan)
   }
 
   notes = paragraphs[printed.size..].join("\n")
   expect week_notes_in(notes) == expected_week_notes(run)
+  outside = expected_outside_notes(run, now)
+  expect notes.count("Outside your times") == outside.size
+  expect notes.lines()[expected_week_notes(run).size..].first_items(outside.size).join("\n")
+    == outside.join("\n")
   expect not run.openings.any(offer => notes.contains(offer.id))
   gone = "Gone on rechecking: {servers.gone.size} opening"
   expect notes.contains(gone) == not servers.gone.is_empty()
   changed = "Changed on rechecking, and left out: {servers.changed.size} opening"
   expect notes.contains(changed) == not servers.changed.is_empty()
 
-  is_complete =
-    run.failures.is_empty() and servers.unanswered.is_empty() and servers.changed.is_empty()
+  is_complete = not run.failures.keys().any(((_, week)) => run.can_come_in(week, now))
+    and servers.unanswered.is_empty()
+    and servers.changed.is_empty()
   expect notes.contains("what's unknown or left out") == not is_complete
-  expect notes.contains("itinerary fits in these weeks") == (is_complete and best.size < 3)
+  is_all = is_complete and best.size < 3
+  expect notes.contains("itinerary fits in these weeks") == (is_all and run.can_come is none)
+  expect notes.contains("itinerary fits your times in these weeks")
+    == (is_all and run.can_come is not none)
   expect outcome.exit_code == if plans.size > 0 { 0 } else if is_complete { 1 } else { 3 }
   expect outcome.stderr == ""
 }
@@ -314,6 +346,24 @@ fn expected_week_notes(run: Run) -> List<Text> {
   }
 
   notes.sorted()
+}
+
+fn expected_outside_notes(run: Run, now: Moment) -> List<Text> {
+  var notes = List<Text>()
+  for service in Set.of(run.asked.visits.map(visit => visit.service)) {
+    offers = List
+      .filled_by(run.week_count, week => run.delivered(service, week))
+      .flat_map(week => week.filter(offer => offer.start >= now))
+    if offers.is_empty()
+        or offers.any(offer => run.times(now).allow(run.clocks, offer.start, offer.end)) {
+      continue
+    }
+
+    name = "{service.visit_type} ({service.department.name})"
+    notes.push("Outside your times: every {name} opening that was read")
+  }
+
+  notes
 }
 
 fn expected_reason(failure: Failure) -> Text {

@@ -247,8 +247,8 @@ test "bad input is refused before any server is called" {
   })
 }
 
-fn compare_with_model(seed: u64) {
-  run = drawn.draw(seed)
+fn compare_with_model(seed: u64, has_times: Bool = false) {
+  run = drawn.draw(seed, has_times)
   var servers = drawn.Servers { run }, now = Moment.epoch(), outcome = CommandResult {}
   with Peers = edit servers {
     with_files(run.request_file(), run.clocks.campus_file(), () => {
@@ -260,13 +260,21 @@ fn compare_with_model(seed: u64) {
   drawn.check(servers, now, outcome)
 }
 
-test "it prints the best three of what's left after weeks fail and openings vanish" (seed: u64) {
-  compare_with_model(seed)
+test "it prints the best three of what's left after weeks fail and openings vanish" (
+  seed: u64,
+  has_times: Bool,
+) {
+  compare_with_model(seed, has_times)
 }
 
 test "it does so in enough runs to meet each kind of failure in each time zone" {
   set_time_limit(120s)
   compare_with_model(u64(each(0..1_000)))
+}
+
+test "it does so for someone who can only come at some times" {
+  set_time_limit(120s)
+  compare_with_model(u64(each(1_000..2_000)), has_times: true)
 }
 
 // ## Listings that are out of date

@@ -61,7 +61,7 @@ pub data Times {
   longest_trip: Duration? = none,
 }
 
-fn Times.has(self, clocks: Clocks, moment: Moment) -> Bool {
+pub fn Times.has(self, clocks: Clocks, moment: Moment) -> Bool {
   wall = clocks.wall_time(moment)
   weekday = time.date(wall).weekday() - 1
   hour = wall - clocks.day_of(moment)
@@ -72,7 +72,7 @@ fn Times.has(self, clocks: Clocks, moment: Moment) -> Bool {
 }
 
 // Every time that's drawn is a multiple of this, so no break is shorter.
-const step = 5m
+pub const step = 5m
 
 pub fn Times.allow(self, clocks: Clocks, start: Moment, end: Moment) -> Bool {
   if @longest_trip is some(longest) and end - start > longest { return false }
