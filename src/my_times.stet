@@ -168,6 +168,11 @@ pub fn MyTimes.allows_trip(self, start: Moment, end: Moment) -> Bool {
   @deadline(start, end) == end
 }
 
+// Whether a trip can be ruled out by more than its notice.
+pub fn MyTimes.limits_trips(self) -> Bool {
+  @said.hours is not none or not @said.away.is_empty() or @said.longest_trip_minutes is not none
+}
+
 pub fn MyTimes.has_none_between(self, from: Moment, to: Moment) -> Bool {
   claim result == @excludes(from, to)
 

@@ -120,6 +120,7 @@ type Search {
   days: List<Day>,
   trip_floors: Map<(Size, Group), Score> = Map(),  // by day
   rest_floors: Map<Rest, Score> = Map(),
+  raised: Set<(Group, Size)> = Set(),  // by trip count
 }
 
 fn Search.everyone(self) -> Group { (1 << @asked.visits.size) - 1 }
@@ -174,12 +175,37 @@ fn Search.floor_with_trip(self, rest: Rest, group: Group, day: Size) -> Score? {
   (try @trip_floors.get((day, group))).plus(try @rest_floor(rest.after_trip(group, day)))
 }
 
+// At first a floor ignores the gaps between its trips, so it may promise what can't be had. The
+// search would find that out again for each choice of days for the trips before them, and short
+// hours can call for many trips. This has the floors of the group's parts allow for those gaps.
+fn Search.raise_floors(edit self, options: [Window], whole: Group, trip_count: Size) {
+  for group in 1..whole {
+    visits = members(group)
+    has_gap = @asked.gaps.any(gap => visits.has(gap.first) and visits.has(gap.then))
+    if not has_gap or not is_within(group, whole) or @raised.has((group, trip_count)) { continue }
+    @raised.add((group, trip_count))
+
+    var best = Shortlist(1)
+    for day in reverse 0..@days.size {
+      rest = Rest { group, trip_count, first_day: day }
+      @split_at(options, rest, [], no_trips, edit best)
+      match best.entries.first() {
+        some(entry) => @rest_floors[rest] = entry.score
+        none => _ = @rest_floors.swap_remove(rest)
+      }
+    }
+  }
+}
+
 // Returns the best ways to make this group's visits. Any other visit only has to be left an
 // opening.
-fn Search.best_for(self, options: [Window], group: Group, count: Size) -> List<Entry> {
+fn Search.best_for(edit self, options: [Window], group: Group, count: Size) -> List<Entry> {
   var best = Shortlist(count)
   for trip_count in 1..=members(group).size {
     if best.is_full() { break }
+
+    // This only pays if visits with no gap between them may need trips of their own.
+    if trip_count >= 3 and @times.limits_trips() { @raise_floors(options, group, trip_count - 1) }
     @split(options, Rest { group, trip_count, first_day: 0 }, [], edit best)
   }
 
@@ -196,20 +222,34 @@ fn Search.split(self, options: [Window], rest: Rest, planned: [Trip], edit best:
   for trip in planned { so_far = so_far.plus(trip.floor) }
   for window in options { so_far.finish = max(so_far.finish, window.first_end()) }
 
+  visits = members(rest.group)
   for day in rest.first_day..@days.size {
-    floor_from_here = @rest_floor(Rest { ..rest, first_day: day }) else break
-    if not best.wants(so_far.plus(floor_from_here)) { break }
+    if visits.any(visit => options[visit].last_start() < @days[day].first_start) { break }
+    from_here = Rest { ..rest, first_day: day }
+    if not best.wants(so_far.plus(@rest_floor(from_here) else break)) { break }
+    @split_at(options, from_here, planned, so_far, edit best)
+  }
+}
 
-    for group in 1..=rest.group {
-      floor = @floor_with_trip(rest, group, day) else continue
-      if not best.wants(so_far.plus(floor)) { continue }
+// Tries just the ways that have a trip on the rest's first day.
+fn Search.split_at(
+  self,
+  options: [Window],
+  rest: Rest,
+  planned: [Trip],
+  so_far: Score,
+  edit best: Shortlist,
+) {
+  day = rest.first_day
+  for group in 1..=rest.group {
+    floor = @floor_with_trip(rest, group, day) else continue
+    if not best.wants(so_far.plus(floor)) { continue }
 
-      trip = Trip { visits: members(group), floor: @trip_floors[(day, group)] }
-      later = rest.after_trip(group, day)
-      var narrowed = copy options
-      for visit in trip.visits { @days[day].restrict(edit narrowed[visit]) }
-      for visit in members(later.group) { narrowed[visit].start_from(@days[day + 1].first_start) }
-      if narrow(edit narrowed, @asked.gaps) { @split(narrowed, later, planned + [trip], edit best) }
-    }
+    trip = Trip { visits: members(group), floor: @trip_floors[(day, group)] }
+    later = rest.after_trip(group, day)
+    var narrowed = copy options
+    for visit in trip.visits { @days[day].restrict(edit narrowed[visit]) }
+    for visit in members(later.group) { narrowed[visit].start_from(@days[day + 1].first_start) }
+    if narrow(edit narrowed, @asked.gaps) { @split(narrowed, later, planned + [trip], edit best) }
   }
 }

@@ -100,6 +100,19 @@ test "the one day that fits is soon found, though a type's openings have two len
   expect found.map(times => times[2]) == List.filled(3, at(90, 10, 30))
 }
 
+test "four short trips are soon found in a year, though a gap ties two visits to one of them" {
+  // Apart from its gap, a would rather go with c, which needs no walk.
+  openings = each_day(364, "a", 9h)
+    + each_day(364, "b", 9h + 40m, 20m, "Tower")
+    + each_day(364, "c", 9h + 30m)
+    + each_day(364, "d", 12h)
+    + each_day(364, "e", 15h)
+  asked = asking_for(["a", "b", "c", "d", "e"], [gap(0, 1, most: 30m)])
+  found = best_itineraries(asked, hospital(), times_of(`{"longest_trip_minutes": 60}`), openings, 3)
+  expect found.map(plan => plan.score(hospital()))
+    == List.filled(3, Score { trips: 4, waiting: 10m, finish: at(3, 10) })
+}
+
 // ## Against a slow model, which tries every combination
 
 fn compare_with_model(seed: u64, clocks: Clocks, map: Campus, has_times: Bool = false) {
@@ -112,8 +125,18 @@ fn compare_with_model(seed: u64, clocks: Clocks, map: Campus, has_times: Bool = 
     model.Times {}
   }
 
+  expect_best(clocks, map, times, asked, openings)
+}
+
+fn expect_best(
+  clocks: Clocks,
+  map: Campus,
+  times: model.Times,
+  asked: Request,
+  openings: [Opening],
+) {
   schedules = model.schedules(clocks, times, asked, openings)
-  found = best_itineraries(asked, map, times_of(times.as_json(), map, now), openings, 3)
+  found = best_itineraries(asked, map, times_of(times.as_json(), map, times.now), openings, 3)
 
   scores = found.map(plan => plan.score(map)).map(s => (s.trips, s.waiting, s.finish))
   expect scores == schedules.values().sorted().first_items(3)
@@ -154,6 +177,23 @@ test "it does so among the trips that fit my times" {
     for seed in 0..2_000 {
       compare_with_model(u64(2_000 * Int(clocks) + seed), clocks, map, has_times: true)
     }
+  }
+}
+
+// The other drawn cases seldom need three trips or more, and only those raise their floors.
+test "it does so when my trips are short, and so there are many" {
+  set_time_limit(120s)
+  for seed in 0..3_000 {
+    var rng = random.new(u64(seed))
+    (asked, crowded) = model.random_case(edit rng, :utc)
+    if asked.visits.size < 4 { continue }
+    openings = crowded.map(offer => {
+      start = offer.start + 24h * rng.below(3)
+      Opening { ..offer, start, end: start + 10m * (1 + rng.below(3)) }
+    })
+
+    times = model.Times { longest_trip: 10m * (3 + rng.below(9)) }
+    expect_best(:utc, hospital(), times, asked, openings)
   }
 }
 

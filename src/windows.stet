@@ -18,7 +18,7 @@ pub fn Window.is_empty(self) -> Bool { @openings.is_empty() }
 
 pub fn Window.first_start(self) -> Moment { @openings[0].start }
 
-fn Window.last_start(self) -> Moment { @openings[@openings.size - 1].start }
+pub fn Window.last_start(self) -> Moment { @openings[@openings.size - 1].start }
 
 // Openings differ in length, so the first to start may not be the first to end.
 pub fn Window.first_end(self) -> Moment {
