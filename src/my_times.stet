@@ -168,10 +168,8 @@ pub fn MyTimes.allows_trip(self, start: Moment, end: Moment) -> Bool {
   @deadline(start, end) == end
 }
 
-// Whether a trip can be ruled out by more than its notice.
-pub fn MyTimes.limits_trips(self) -> Bool {
-  @said.hours is not none or not @said.away.is_empty() or @said.longest_trip_minutes is not none
-}
+// Whether any trip that hasn't started can be ruled out.
+pub fn MyTimes.limits_trips(self) -> Bool { @said != any_time() }
 
 pub fn MyTimes.has_none_between(self, from: Moment, to: Moment) -> Bool {
   claim result == @excludes(from, to)

@@ -11,6 +11,7 @@ import ./timetable { Trip }
 import ./windows { Window, narrow }
 
 // Returns the `count` best itineraries, best first, or all of them if there are fewer.
+// None of the openings may have started.
 pub fn best_itineraries(
   asked: Request,
   map: Campus,

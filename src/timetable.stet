@@ -1,6 +1,6 @@
 // Chooses the times, once it's settled which visits share each trip. It tries the stops in order of
 // time, and gives up on a branch as soon as the branch can't make the shortlist.
-import ./campus { Campus }
+import ./campus { Building, Campus }
 import ./itinerary { Opening, Score, Stop, can_reach, no_trips }
 import ./my_times { MyTimes }
 import ./request { Gap }
@@ -71,7 +71,12 @@ fn Timetable.try_next(
   free_from = if is_same_trip { previous.map(last => options[last].first_end()) } else { none }
 
   visits = @trips[progress.trip].visits
-  last_end = if is_same_trip { none } else { visits.map(other => options[other].last_end()).max() }
+  needs_deadline = not is_same_trip and @times.limits_trips()
+  last_end = if needs_deadline {
+    visits.map(other => options[other].last_end()).max()
+  } else {
+    none
+  }
 
   openings = options[visit].openings
   for at, opening in openings {
@@ -109,11 +114,39 @@ fn Timetable.make_room(self, latest: Opening, progress: Progress, edit options: 
     }
   }
 
-  if progress.deadline is some(deadline) {
-    for visit in @trips[progress.trip].visits { options[visit].end_by(deadline) }
+  deadline = progress.deadline else return narrow(edit options, @gaps)
+  left = @trips[progress.trip].visits.filter(visit => not @placed.has(visit))
+  for visit in left { options[visit].end_by(deadline) }
+  narrow(edit options, @gaps) and @can_follow(latest, left, options, deadline)
+}
+
+// Whether these visits could follow `latest` by the deadline, if there were no gaps. Without this,
+// a trip that's a few minutes too long would be tried with every choice of its times.
+fn Timetable.can_follow(
+  self,
+  latest: Opening,
+  visits: [Size],
+  options: [Window],
+  deadline: Moment,
+) -> Bool {
+  if visits.is_empty() { return true }
+  for visit in visits {
+    others = visits.filter(other => other != visit)
+    var window = options[visit], failed = List<(Building, Moment)>()
+    window.start_from(latest.end)
+    for opening in window.openings {
+      // It's no use ending later in a building that has already been tried.
+      if failed.any(((building, end)) => building == opening.building and end <= opening.end) {
+        continue
+      }
+
+      if opening.end > deadline or not can_reach(@map, latest, opening) { continue }
+      if @can_follow(opening, others, options, deadline) { return true }
+      failed.push((opening.building, opening.end))
+    }
   }
 
-  narrow(edit options, @gaps)
+  false
 }
 
 // Returns a score that no timetable can beat, if it carries on from `latest` with these options.

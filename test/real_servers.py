@@ -9,7 +9,7 @@ import re
 import subprocess
 import sys
 import time
-from datetime import datetime, timedelta
+from datetime import date, datetime, timedelta
 
 example = pathlib.Path(__file__).resolve().parent.parent / "example"
 sys.path.insert(0, str(example))
@@ -40,6 +40,19 @@ def check_itinerary(request, text):
     for first, then in itertools.combinations(stops, 2):
         ends = frozenset([first["building"], then["building"]])
         assert minutes_between(first, then) >= (walks[ends] if len(ends) == 2 else 0), text
+
+    # The servers' openings are all in Chicago's daytime, so a trip is one of UTC's days too.
+    can_come = request.get("can_come", {})
+    for _, same_day in itertools.groupby(stops, key=lambda stop: stop["start"][:10]):
+        trip = list(same_day)
+        length = -minutes_between(trip[-1], trip[0])
+        assert length <= can_come.get("longest_trip_minutes", length), text
+
+    if "hours" in can_come:
+        [hours] = can_come["hours"]
+        assert all(day.lower() in hours["days"] for day in re.findall(r"(?m)^  (\w{3}) ", text)), text
+        for start, end in re.findall(r"(\d\d:\d\d)-(\d\d:\d\d)", text):
+            assert hours["from"] <= start and end <= hours["to"], text
 
 
 def check_run(request, weeks):
@@ -74,3 +87,19 @@ gaps = [
 ]
 titles = check_run({"visits": visits, "gaps": gaps}, weeks=52)
 assert all("2 trips," in title for title in titles), titles
+
+# A parent's hours, with a break every two hours for the first 300 days.
+hours = [{"days": ["mon", "tue", "wed", "thu", "fri"], "from": "09:30", "to": "14:30"}]
+days = [date(2099, 1, 5) + timedelta(days=n) for n in range(300)]
+away = [{"from": f"{day}T{hour:02}:00", "to": f"{day}T{hour:02}:01"}
+        for day in days for hour in range(0, 24, 2)]
+titles = check_run({"visits": visits, "gaps": [], "can_come": {"hours": hours, "away": away}}, weeks=52)
+assert all("1 trip," in title for title in titles), titles
+
+# One trip would take 165 minutes, so it only just doesn't fit on any day.
+titles = check_run({"visits": visits, "gaps": [], "can_come": {"longest_trip_minutes": 160}}, weeks=52)
+assert all("2 trips," in title for title in titles), titles
+
+gaps = [{"first": "blood-draw", "then": "x-ray", "max_minutes": 30}]
+titles = check_run({"visits": visits, "gaps": gaps, "can_come": {"longest_trip_minutes": 45}}, weeks=52)
+assert all("4 trips," in title for title in titles), titles
