@@ -210,19 +210,23 @@ fn gather(map: Campus, times: MyTimes, take readings: List<Reading>, now: Moment
 
 // Whether the service has openings that haven't started, and none of them could be a trip.
 spec fn is_outside(times: MyTimes, readings: [Reading], now: Moment, service: Service) -> Bool {
-  (any reading in readings {
-    reading.service == service
-      and reading.status is :open(listing) | :read_in_part(listing, _)
-      and any listed in listing { listed.start >= now }
-  })
-    and every reading in readings {
-      if reading.service == service
-          and reading.status is :open(listing) | :read_in_part(listing, _) {
-        every listed in listing {
-          listed.start < now or not times.allows(listed.start, listed.end)
-        }
-      }
-    }
+  (any reading in readings { reading.service == service and has_unstarted(reading, now) })
+    and not any reading in readings { reading.service == service and suits(times, reading, now) }
+}
+
+fn has_unstarted(reading: Reading, now: Moment) -> Bool {
+  reading.status is :open(listing) | :read_in_part(listing, _)
+    and listing.any(listed => listed.start >= now)
+}
+
+fn suits(times: MyTimes, reading: Reading, now: Moment) -> Bool {
+  claim result
+    == (reading.status is :open(offers) | :read_in_part(offers, _) and any listed in offers {
+      listed.start >= now and times.allows(listed.start, listed.end)
+    })
+
+  reading.status is :open(listing) | :read_in_part(listing, _)
+    and listing.any(listed => listed.start >= now and times.allows_trip(listed.start, listed.end))
 }
 
 fn services_outside(times: MyTimes, readings: [Reading], now: Moment) -> List<Service> {
@@ -230,16 +234,19 @@ fn services_outside(times: MyTimes, readings: [Reading], now: Moment) -> List<Se
     result.has(service) == is_outside(times, readings, now, service)
   }
 
-  var offered = List<Service>(), suitable = Set<Service>()
-  for reading in readings {
-    :open(listing) | :read_in_part(listing, _) = reading.status else continue
-    if listing.any(listed => listed.start >= now) { offered.push_unique(reading.service) }
-    if listing.any(listed => listed.start >= now and times.allows_trip(listed.start, listed.end)) {
-      suitable.add(reading.service)
+  var services = List<Service>()
+  for i, reading in readings {
+    invariant every service: Service {
+      services.has(service)
+        == any seen in readings[..i] { seen.service == service and has_unstarted(seen, now) }
     }
+
+    if has_unstarted(reading, now) { services.push_unique(reading.service) }
   }
 
-  offered.filter(service => not suitable.has(service))
+  services.filter(service => {
+    not readings.any(reading => reading.service == service and suits(times, reading, now))
+  })
 }
 
 // Whether `opening` says just what this department's server said.

@@ -105,17 +105,22 @@ pub fn checked(asked: Request, map: Campus, times: MyTimes, openings: [Opening])
     }
   }
 
+  if not fits_times(map, times, openings) { return none }
+  Itinerary { openings: copy openings }
+}
+
+fn fits_times(map: Campus, times: MyTimes, openings: [Opening]) -> Bool {
+  claim result == respects_times(map, times, openings)
+
   for first in openings {
     for last in openings {
-      if first.start > last.start or map.date_at(first.start) != map.date_at(last.start) {
-        continue
-      }
-
-      if not times.allows_trip(first.start, last.end) { return none }
+      is_one_trip =
+        first.start <= last.start and map.date_at(first.start) == map.date_at(last.start)
+      if is_one_trip and not times.allows_trip(first.start, last.end) { return false }
     }
   }
 
-  Itinerary { openings: copy openings }
+  true
 }
 
 fn allows(gap: Gap, length: Duration) -> Bool { gap.least <= length <= (gap.most else length) }

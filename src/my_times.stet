@@ -1,6 +1,6 @@
 // The moments at which a person can be at the hospital, and the trips that they allow.
 import zone { Zone }
-import ./can_come { CanCome, Hours, Reading, first_monday }
+import ./can_come { CanCome, Hours, Reading, Weekday, first_monday }
 import ./spans { Span, Spans }
 
 const week = 24h * 7
@@ -83,18 +83,12 @@ fn weekly_spans(hours: [Hours]) -> Spans {
     result.has(since_monday) == are_my_hours(hours, since_monday)
   }
 
-  var spans = List<Span>()
-  for entry in hours {
-    for day in entry.days {
-      midnight = 24h * Int(day)
-      spans.push(Span {
-        from: midnight + 1m * entry.from.minutes,
-        to: midnight + 1m * entry.to.minutes,
-      })
-    }
-  }
+  Spans(hours.flat_map(entry => entry.days.map(day => span_on(day, entry))))
+}
 
-  Spans(spans)
+fn span_on(day: Weekday, entry: Hours) -> Span {
+  midnight = 24h * Int(day)
+  Span { from: midnight + 1m * entry.from.minutes, to: midnight + 1m * entry.to.minutes }
 }
 
 // Returns whether the moment is in my times, and how long that's sure to last, if not for good.

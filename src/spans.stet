@@ -26,7 +26,15 @@ pub fn Spans.new(spans: [Span]) -> Spans {
   claim every reading: Reading { result.has(reading) == are_over(spans, reading) }
 
   var in_order = List<Span>()
-  for span in spans.sorted_by(span => span.from) {
+  sorted = spans.sorted_by(span => span.from)
+  prove every reading: Reading { are_over(sorted, reading) == are_over(spans, reading) }
+  for i, span in sorted {
+    invariant are_apart(in_order)
+    invariant if in_order.last() is some(last) { i > 0 and last.from <= sorted[i - 1].from }
+    invariant every reading: Reading {
+      are_over(in_order, reading) == are_over(sorted[..i], reading)
+    }
+
     if in_order.last() is some(last) and span.from <= last.to {
       in_order[in_order.size - 1].to = max(last.to, span.to)
     } else {
