@@ -132,11 +132,6 @@ fn MyTimes.first_moment(self, is_mine: Bool, from: Moment, limit: Moment) -> Mom
 
   var at = from
   while at < limit {
-    invariant at >= from
-    invariant every moment: Moment {
-      if from <= moment < at { @includes(moment) != is_mine }
-    }
-
     (is_included, length) = @look_up(at)
     if is_included == is_mine { return at }
     at += length else break

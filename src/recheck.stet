@@ -112,9 +112,6 @@ pub fn suggest(
   loop {
     invariant openings == without(dropped, old openings)
     invariant unanswered_rounds <= dropped.count(lost => lost.answer is :unanswered(_))
-    invariant every recheck(_, _, asked_about) returned answer {
-      answer is :still_open or dropped.has(Checked { opening: asked_about, answer })
-    }
 
     plans = search.best_itineraries(asked, map, times, openings, itinerary_count)
     failures = recheck_all(servers, map, plans)

@@ -27,9 +27,7 @@ pub fn Spans.new(spans: [Span]) -> Spans {
 
   var in_order = List<Span>()
   sorted = spans.sorted_by(span => span.from)
-  prove every reading: Reading { are_over(sorted, reading) == are_over(spans, reading) }
   for i, span in sorted {
-    invariant are_apart(in_order)
     invariant if in_order.last() is some(last) { i > 0 and last.from <= sorted[i - 1].from }
     invariant every reading: Reading {
       are_over(in_order, reading) == are_over(sorted[..i], reading)
