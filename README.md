@@ -2,8 +2,8 @@
 
 `onetrip` suggests times for someone who needs up to five hospital visits. It reads the clinic's and
 the imaging department's openings a week at a time, and finds the three itineraries with the fewest
-trips, then the least waiting, then the earliest finish. It rechecks their openings and prints them.
-It books nothing.
+trips, then the least waiting, then the earliest finish, at times when the person can come. It
+rechecks their openings and prints them. It books nothing.
 
 ## Running it
 Build it with `stet build`, which writes tmp/main. To try it against made-up servers:
@@ -25,12 +25,13 @@ It prints three itineraries like this one, and then any weeks that are fully boo
 
 It searches four weeks from today, unless you pass `--weeks N` or `--from YYYY-MM-DD`. Five visits
 over a year, with 110,000 openings, take a few seconds and about 70 MB. If all five have an opening
-every five minutes, each in its own building, a search takes about a second for each week.
+every five minutes, each in its own building, a search takes about a second for each week. A tight
+gap, with a longest trip that only just rules out one trip, can take that year to about 15 s.
 
 | Exit code | Meaning |
 |-|-|
 | 0 | It printed one to three itineraries. |
-| 1 | Everything was read, and no itinerary fits. |
+| 1 | Everything that could suit the person was read, and no itinerary fits. |
 | 2 | An option, a file or a setting is wrong. |
 | 3 | It found none, but a week is unknown, some openings had to be left out or it stopped early. |
 | 101 | Its output couldn't be written, or it panicked. |
@@ -40,6 +41,32 @@ every five minutes, each in its own building, a search takes about a second for 
 type, or by an optional `name`, which lets you ask for one type twice. Each of its `gaps` says that
 the visit `first` comes before the visit `then`, with optional `min_minutes` and `max_minutes` from
 the end of one to the start of the other. Any other field, such as a patient's name, is refused.
+
+**When I can come** is the request's optional `can_come`. Each of its four fields is optional too.
+
+    "can_come": {
+      "hours": [{"days": ["mon", "thu"], "from": "09:30", "to": "14:30"}],
+      "away": [{"from": "2031-01-13", "to": "2031-01-17"},
+               {"from": "2031-01-09T12:00", "to": "2031-01-09T13:00"}],
+      "notice_minutes": 1440,
+      "longest_trip_minutes": 240
+    }
+
+| Field | Meaning |
+|-|-|
+| `hours` | When I can come each week, `mon` to `sun`. Without it, any hour will do. Entries that touch or overlap join, even across midnight. Only here may `to` be "24:00". |
+| `away` | When I can't, whatever my hours. Either end may be a date, which includes that whole day. |
+| `notice_minutes` | No visit starts sooner than this after the command does. |
+| `longest_trip_minutes` | The most that a trip may last, from its first start to its last end. |
+
+My times are the moments that pass the first three. Dates and times are what the hospital's clocks
+read, `from` is included and `to` isn't, and minutes are elapsed time. All of a trip, with its walks
+and waits, has to lie in my times without a break. A bad `can_come` is refused, by its field.
+
+An opening that couldn't be a trip by itself is passed over. If that's all of a type's, a note says
+"Outside your times", and the last line says "fits your times" where it would say "fits". Every week
+is still asked for and reported. An unknown week that has no moment in my times hides nothing, so it
+doesn't affect the last line or the exit code.
 
 **The campus file** ([example](example/campus.json)) has the hospital's time zone, its buildings,
 and one walk for each pair of them. Openings in any other building are left out, with a note.
@@ -67,7 +94,11 @@ type has changed on rechecking, it's left out, and the last line says that somet
   overnight study and a test the next morning are two trips. A walk between two trips is allowed
   for, but isn't printed.
 - Waiting is all the time between the visits of a trip, so walking counts as waiting.
-- No notice is allowed for. An opening may have started by the time that it's printed.
+- I can't come twice in a day. Two visits that start on one day are one trip, so they're never put
+  on each side of a break in my times.
+- Without `notice_minutes`, an opening may have started by the time that it's printed.
+- The calls for the weeks give away nothing of my times, but the servers see which openings are
+  rechecked, and those all suit me.
 - Rechecking stops after two minutes, once the round that it's in has ended. So a very stale listing
   can hide an itinerary, and it then says that it stopped early.
 - The three itineraries are the best three, even if they share openings or differ by a few minutes.
@@ -77,20 +108,21 @@ The proofs are about runs that finish. None says that it can't panic, or how lon
 
 **Checked on every run.** Each itinerary that the search proposes has to pass a check, and to use
 only openings that the search was given, or the command panics and prints nothing. The check is
-proved to accept exactly those that have each visit once and respect every gap and walk, and never
-to accept visits that overlap or are out of order.
+proved to accept exactly those that have each visit once, respect every gap and walk, and have
+every moment of each trip in my times and no trip longer than I allow. It's proved never to accept
+visits that overlap or are out of order.
 
 **Proved.**
-- The visits, gaps and walks that the check goes by are those in the two files, as the JSON library
-  decodes them. Every printed itinerary passed it for that request and that campus.
+- The visits, gaps, times and walks that the check goes by are those in the two files, as they're
+  decoded. Every printed itinerary passed it for that request and that campus.
 - The weeks are as many as were asked for, seven days each from the first day, with no time between
   them. Each is read for every requested type.
 - A week is only marked fully booked if its own call returned 200 and an empty list, with no other
   field that isn't null, no Content-Range header and no Link that was seen to mention `next`. If the
   call failed or has one of those signs, it's marked unknown. Each such week gets a line with its
   own type, dates and status, and "Fully booked" begins the note of no other week.
-- Every opening in a week that was read, wholly or in part, is searched, unless it has started or
-  its building isn't on the map. No other opening is printed.
+- Every opening in a week that was read, wholly or in part, is searched, unless it has started,
+  couldn't be a trip by itself or is in a building that isn't on the map. No other is printed.
 - Every printed opening was rechecked, and each time its department returned the same id, type,
   building and times.
 - An opening is only marked as gone if the HTTP library reported 404 or 410 for its recheck, and
@@ -101,9 +133,10 @@ to accept visits that overlap or are out of order.
   opening's own times, building and id, and the date on which it ends if that's another. Given good
   input, it prints only the report.
 - It exits with 0 if it printed an itinerary. If not, it says that nothing fits and exits with 1
-  just when no week is unknown, no building is missing from the map, no recheck went unanswered or
-  found a change, and it didn't give up. Otherwise, with or without an itinerary, its last line says
-  that something may have been missed, and not that nothing else fits.
+  just when no week with a moment in my times is unknown, no building was marked as missing from the
+  map, no recheck went unanswered or found a change, and it didn't give up. Otherwise, with or
+  without an itinerary, its last line says that something may have been missed, and not that nothing
+  else fits.
 - The only calls that it makes are GETs with no body.
 
 **Only tested.**
@@ -111,7 +144,10 @@ to accept visits that overlap or are out of order.
   claim. It's compared with trying every combination on 16,000 small hospitals, of which 6,000 are
   outside UTC, most in the days around a change of the clocks. The whole command's output is
   compared too, in 1,000 drawn runs in which weeks fail or come in part, and openings vanish or
-  change.
+  change. With `can_come`, there are 14,000 more hospitals, about 1,200 with short trips, and 1,000
+  more runs.
+- How the days, dates and times in `can_come` become readings of the clocks, which the claims share
+  with the code. It's compared with a slow model, also in the hours around a change of the clocks.
 - Reading the options, the files' bytes and the present time. So are the names of the JSON fields,
   that valid files are accepted, and that bad ones are refused.
 - Which date and time a moment is at the hospital, and how those are written. The proofs take both
@@ -122,6 +158,8 @@ to accept visits that overlap or are out of order.
 - Which reason a note gives, and that it's in plain words. Some reasons are the HTTP and JSON
   libraries' own, so the tests try every status, drawn breakdowns of a call and damaged bodies.
 - That the last round rechecks every printed opening again, and that it stops in time.
-- The rest of the text: the counts of trips and waiting, the lines about walks and the other notes.
+- The rest of the text: the counts of trips and waiting, the lines about walks and the other notes,
+  such as "Outside your times". Also that an opening that's passed over gets no note about its
+  building.
 - That the servers are sent only visit types, dates and their own ids, and that a recheck asks not
   to be answered from a cache.
