@@ -1,27 +1,36 @@
 # Notes
 
 ## Open questions
-- **Without `notice_minutes`, are the hours that have already passed today among my times?** They
-  aren't, as if the notice were 0. So if my only hours in an unknown week were earlier today, it
-  hides nothing. The alternative is to count them, and exit with 3.
+- **Does a trip begin at its first check-in?** It does, since I have to be there. So the check-in has
+  to be in my times and leave me my notice, and it counts toward `longest_trip_minutes`. The
+  alternative is to measure the longest trip from the first visit's start, as before.
+- **May a check-in overlap another visit in the same building?** It may not, since I'm being screened
+  and changing. The alternative would offer tighter trips, on which I could be turned away.
 
 ## Rules that must always hold
 1. Every itinerary has each visit that I asked for, exactly once.
 2. My visits are in the order that I need, with the gaps that I need.
-3. I'm never due in two places at once, and I always have time to walk between buildings.
+3. I'm never due in two places at once, and I always have time to walk between buildings. I'm due
+   at a visit from its check-in to its end.
 4. I'm only shown openings that came back unchanged on rechecking.
 5. A week that couldn't be read, or may have been read only in part, is called unknown, never fully
    booked.
 6. No itinerary that fits my times and has fewer trips, or as many and less waiting, is passed over.
 7. Nothing is booked, and the servers learn nothing about who I am.
 8. I'm told that nothing fits, or that nothing else does, only if nothing could have been missed.
-9. No part of any trip is outside my times, and no trip is longer than I allow.
+9. No part of any trip is outside my times, and no trip is longer than I allow. Its check-ins are
+   part of it.
 10. A week whose openings merely don't suit me is never called fully booked.
 11. The weeks that are asked for don't depend on my times.
+12. Every visit that needs a check-in is printed with one, exactly that long before it starts.
+13. A request with no check-in minutes gets the answer that it got before there were check-ins.
 
 ## Other rules
 - A week is seven days from the first day searched, whichever weekday that is.
-- `--from` can't be in the past, and openings that start before the command does are left out.
+- `--from` can't be in the past. An opening is left out, with no note, if it or its check-in starts
+  before the command does. A check-in may be on the day before `--from`.
+- Without `notice_minutes`, hours that have already passed aren't among my times. So if my only hours
+  in an unknown week were earlier today, it hides nothing.
 - A gap's limits are inclusive, and are elapsed minutes, even when the clocks change. A request
   whose order is a circle is refused. One whose gaps merely can't be met has no itinerary.
 - When the clocks go back, my hours and away periods apply both times that the clocks read them.
@@ -30,10 +39,13 @@
 - Minutes in `can_come` are written as a gap's are, so `60.0` is refused. A null `can_come`, `hours`
   or `longest_trip_minutes` counts as left out.
 - "Outside your times" goes by type and department, so two visits of one type share a note. An
-  opening that suits me prevents it, even if its building is unknown or it fails its recheck.
+  opening that suits either one, with its check-in, prevents it, even if its building is unknown or
+  it fails its recheck.
 - A walk takes as long each way, and none is needed inside a building. The direct walk has to fit
-  between any two visits, even on different days or with a third visit between them.
-- Itineraries with the same types, times and buildings count as one, whichever clinician they use.
+  between any visit's end and a later one's check-in, even on different days or with a third visit
+  between them.
+- Itineraries with the same types, times and buildings count as one, whichever clinician they use,
+  and even if two visits of one type have different check-ins.
 - One malformed opening, or one of another type or week, loses its whole week, which "couldn't be
   read" even if the reply also has a sign of more.
 - A week that "may have been read only in part" gives the first reason that applies: a field, a
