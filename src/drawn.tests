@@ -233,7 +233,7 @@ pub fn check(servers: Servers, now: Moment, outcome: CommandResult) {
   expect Set.of(plans.map(plan => schedule_of(plan))).size == plans.size
   for i, plan in plans {
     expect plan.all(offer => left.has(offer) and servers.confirmed.has(offer))
-    expect model.rank_of(run.clocks, run.times(now), run.asked.gaps, plan) == best[i]
+    expect model.rank_of(run.clocks, run.times(now), run.asked, plan) == best[i]
     expect without_zones(printed[i]) == expected_lines(run, i + 1, best[i], plan)
   }
 

@@ -1,7 +1,7 @@
 // What makes a set of openings a valid itinerary, and what makes one better than another.
 import ./campus { Building, Campus }
 import ./my_times { MyTimes }
-import ./request { Gap, Request, Service }
+import ./request { Gap, Request, Service, Visit }
 
 // A time at which a department can see someone.
 pub data Opening { service: Service, id: Text, building: Building, start: Moment, end: Moment }
@@ -26,37 +26,42 @@ spec fn respects_gaps(asked: Request, openings: [Opening]) -> Bool {
   }
 }
 
-spec fn respects_walks(map: Campus, openings: [Opening]) -> Bool {
+// A walk has to be over by the check-in.
+spec fn respects_walks(asked: Request, map: Campus, openings: [Opening]) -> Bool {
   every i in 0..openings.size {
     every j in 0..openings.size {
       if i != j and openings[i].start <= openings[j].start {
         map.can_walk(
           openings[i].building,
           openings[j].building,
-          openings[j].start - openings[i].end,
+          openings[j].start - openings[i].end - asked.visits[j].check_in,
         )
       }
     }
   }
 }
 
-// A trip runs from the first start on a day to the last end of the visits that start on that day.
-spec fn respects_times(map: Campus, times: MyTimes, openings: [Opening]) -> Bool {
-  every first in openings {
+// A trip runs from the first check-in to the last end of the visits that start on one day.
+spec fn respects_times(asked: Request, map: Campus, times: MyTimes, openings: [Opening]) -> Bool {
+  every i, first in openings {
     every last in openings {
       if first.start <= last.start and map.date_at(first.start) == map.date_at(last.start) {
-        times.allows(first.start, last.end)
+        times.allows(first.start - asked.visits[i].check_in, last.end)
       }
     }
   }
+}
+
+spec fn is_busy(visit: Visit, opening: Opening, moment: Moment) -> Bool {
+  opening.start - moment <= visit.check_in and moment < opening.end
 }
 
 // An Itinerary doesn't say what it was checked against, so its users claim this of it.
 pub spec fn is_valid_for(asked: Request, map: Campus, times: MyTimes, plan: Itinerary) -> Bool {
   has_each_visit_once(asked, plan.openings)
     and respects_gaps(asked, plan.openings)
-    and respects_walks(map, plan.openings)
-    and respects_times(map, times, plan.openings)
+    and respects_walks(asked, map, plan.openings)
+    and respects_times(asked, map, times, plan.openings)
 }
 
 // Returns the itinerary that these openings make, or none if they break a rule.
@@ -64,8 +69,8 @@ pub fn checked(asked: Request, map: Campus, times: MyTimes, openings: [Opening])
   claim (result is not none)
     == (has_each_visit_once(asked, openings)
       and respects_gaps(asked, openings)
-      and respects_walks(map, openings)
-      and respects_times(map, times, openings))
+      and respects_walks(asked, map, openings)
+      and respects_times(asked, map, times, openings))
   claim if result is some(itinerary) { itinerary.openings == openings }
 
   // Nobody is due in two places at once, or has a visit before one that has to come first.
@@ -81,11 +86,23 @@ pub fn checked(asked: Request, map: Campus, times: MyTimes, openings: [Opening])
     every gap in asked.gaps { openings[gap.first].end <= openings[gap.then].start }
   }
 
-  // Nobody is in a visit at a moment when they can't come.
+  // Nobody has to check in for one visit while they're busy with another.
   claim if result is not none {
-    every opening in openings {
+    every i in 0..openings.size {
+      every j in 0..i {
+        every moment: Moment {
+          not (is_busy(asked.visits[i], openings[i], moment)
+            and is_busy(asked.visits[j], openings[j], moment))
+        }
+      }
+    }
+  }
+
+  // Nobody is checking in, or in a visit, at a moment when they can't come.
+  claim if result is not none {
+    every i, opening in openings {
       every moment: Moment {
-        if opening.start <= moment < opening.end { times.includes(moment) }
+        if is_busy(asked.visits[i], opening, moment) { times.includes(moment) }
       }
     }
   }
@@ -101,22 +118,25 @@ pub fn checked(asked: Request, map: Campus, times: MyTimes, openings: [Opening])
 
   for i, from in openings {
     for j, to in openings {
-      if i != j and from.start <= to.start and not can_reach(map, from, to) { return none }
+      if i != j and from.start <= to.start and not can_reach(map, from, asked.visits[j], to) {
+        return none
+      }
     }
   }
 
-  if not fits_times(map, times, openings) { return none }
+  if not fits_times(asked, map, times, openings) { return none }
   Itinerary { openings: copy openings }
 }
 
-fn fits_times(map: Campus, times: MyTimes, openings: [Opening]) -> Bool {
-  claim result == respects_times(map, times, openings)
+fn fits_times(asked: Request, map: Campus, times: MyTimes, openings: [Opening]) -> Bool {
+  claim result == respects_times(asked, map, times, openings)
 
-  for first in openings {
+  for i, first in openings {
+    due = asked.visits[i].due_at(first.start)
     for last in openings {
       is_one_trip =
         first.start <= last.start and map.date_at(first.start) == map.date_at(last.start)
-      if is_one_trip and not times.allows_trip(first.start, last.end) { return false }
+      if is_one_trip and not times.allows_trip(due, last.end) { return false }
     }
   }
 
@@ -125,9 +145,9 @@ fn fits_times(map: Campus, times: MyTimes, openings: [Opening]) -> Bool {
 
 fn allows(gap: Gap, length: Duration) -> Bool { gap.least <= length <= (gap.most else length) }
 
-// Whether someone who leaves `from` as it ends is on time for `to`.
-pub fn can_reach(map: Campus, from: Opening, to: Opening) -> Bool {
-  map.walk(from.building, to.building) <= to.start - from.end
+// Whether someone who leaves `from` as it ends is on time to check in for this visit at `to`.
+pub fn can_reach(map: Campus, from: Opening, visit: Visit, to: Opening) -> Bool {
+  map.walk(from.building, to.building) <= visit.due_at(to.start) - from.end
 }
 
 // ## Trips, and how itineraries compare

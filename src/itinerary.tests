@@ -1,4 +1,4 @@
-import ./samples { any_time, asking_for, at, gap, hospital, opening, times_of }
+import ./samples { any_time, asking_for, at, gap, hospital, opening, times_of, with_check_ins }
 
 fn is_valid(asked: Request, openings: [Opening]) -> Bool {
   checked(asked, hospital(), any_time(), openings) is not none
@@ -53,6 +53,33 @@ test "a trip lasts from its first start to its last end, even past midnight" {
   })
 
   expect allowed == [true, false, true]
+}
+
+test "the walk is over by the check-in, even in one building or on the day before" {
+  asked = with_check_ins(asking_for(["a", "b"]), [0m, 30m])
+  a = opening("a", at(0, each(9, 23)))
+  (place, least) = each<(Str, Duration)>(("Main", 30m), ("Tower", 40m))
+  expect is_valid(asked, [a, opening("b", a.end + least, place: place)])
+  expect not is_valid(asked, [a, opening("b", a.end + least - 1s, place: place)])
+
+  // A check-in takes no time after its visit.
+  expect is_valid(asked, [a, opening("b", a.start - 30m)])
+}
+
+test "a trip begins at its first check-in" {
+  (can_come, is_allowed) = each<(Str, Bool)>(
+    (`{"hours": [{"days": ["mon"], "from": "08:30", "to": "12:00"}]}`, true),
+    (`{"hours": [{"days": ["mon"], "from": "08:31", "to": "12:00"}]}`, false),
+    (`{"away": [{"from": "2027-03-01T08:40", "to": "2027-03-01T08:50"}]}`, false),
+    (`{"notice_minutes": 30}`, true),
+    (`{"notice_minutes": 31}`, false),
+    (`{"longest_trip_minutes": 120}`, true),
+    (`{"longest_trip_minutes": 119}`, false),
+  )
+  asked = with_check_ins(asking_for(["a", "b"]), [5m, 30m])
+  openings = [opening("a", at(0, 10)), opening("b", at(0, 9))]
+  times = times_of(can_come, now: at(0, 8))
+  expect (checked(asked, hospital(), times, openings) is not none) == is_allowed
 }
 
 test "a score counts days, and the time between visits on the same day" {

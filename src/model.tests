@@ -158,19 +158,21 @@ pub fn random_times(
 pub type Rank = (Int, Duration, Moment)
 
 // Returns the trips, waiting and finish of a combination, or none if it breaks a rule.
-pub fn rank_of(clocks: Clocks, times: Times, gaps: [Gap], chosen: [Opening]) -> Rank? {
-  for rule in gaps {
+pub fn rank_of(clocks: Clocks, times: Times, asked: Request, chosen: [Opening]) -> Rank? {
+  for rule in asked.gaps {
     start = chosen[rule.then].start
     if start < chosen[rule.first].end + rule.least { return none }
     if rule.most is some(most) and start > chosen[rule.first].end + most { return none }
   }
 
-  in_order = chosen.sorted_by(stop => stop.start)
+  order = List.filled_by(chosen.size, visit => visit).sorted_by(visit => chosen[visit].start)
+  in_order = order.map(visit => chosen[visit])
+  arrivals = order.map(visit => chosen[visit].start - asked.visits[visit].check_in)
   var trips = 1, waiting = 0m
   for i in 1..in_order.size {
     stop = in_order[i]
     for earlier in in_order[..i] {
-      if earlier.end + walk(earlier, stop) > stop.start { return none }
+      if earlier.end + walk(earlier, stop) > arrivals[i] { return none }
     }
 
     if clocks.day_of(stop.start) == clocks.day_of(in_order[i - 1].start) {
@@ -180,8 +182,10 @@ pub fn rank_of(clocks: Clocks, times: Times, gaps: [Gap], chosen: [Opening]) -> 
     }
   }
 
+  var first = 0
   for trip in in_order.chunks_by(stop => clocks.day_of(stop.start)) {
-    if not times.allow(clocks, trip[0].start, trip[trip.size - 1].end) { return none }
+    if not times.allow(clocks, arrivals[first], trip[trip.size - 1].end) { return none }
+    first += trip.size
   }
 
   (trips, waiting, in_order[in_order.size - 1].end)
@@ -213,9 +217,7 @@ pub fn schedules(
 
   var ranks = Map<Schedule, Rank>()
   for chosen in combinations {
-    if rank_of(clocks, times, asked.gaps, chosen) is some(rank) {
-      ranks[schedule_of(chosen)] = rank
-    }
+    if rank_of(clocks, times, asked, chosen) is some(rank) { ranks[schedule_of(chosen)] = rank }
   }
 
   ranks
@@ -259,4 +261,9 @@ pub fn random_case(edit rng: random.Rng, clocks: Clocks) -> (Request, List<Openi
   }
 
   (Request(visits, gaps) catch e { panic("{e}") }, openings)
+}
+
+pub fn random_check_ins(edit rng: random.Rng, asked: Request) -> Request {
+  lengths = [0m, 0m, 5m, 10m, 10m, 30m, 1h, 4h]
+  samples.with_check_ins(asked, asked.visits.map(_ => lengths[rng.below(8)]))
 }

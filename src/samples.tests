@@ -51,6 +51,13 @@ pub fn asking_for(types: [Str], gaps: [Gap] = []) -> Request {
   Request(visits, copy gaps) catch e { panic("{e}") }
 }
 
+// Gives each of the request's visits its check-in.
+pub fn with_check_ins(asked: Request, check_ins: [Duration]) -> Request {
+  visits =
+    List.filled_by(asked.visits.size, i => Visit { ..asked.visits[i], check_in: check_ins[i] })
+  Request(visits, asked.gaps) catch e { panic("{e}") }
+}
+
 pub fn gap(first: Size, then: Size, least: Duration = 0m, most: Duration? = none) -> Gap {
   Gap { first, then, least, most }
 }

@@ -5,7 +5,7 @@
 import ./campus { Campus }
 import ./itinerary { Itinerary, Opening, Score, checked, is_valid_for, no_trips }
 import ./my_times { MyTimes }
-import ./request { Request }
+import ./request { Request, Visit }
 import ./shortlist { Entry, Shortlist, looks_the_same }
 import ./timetable { Trip }
 import ./windows { Window, narrow }
@@ -25,7 +25,7 @@ pub fn best_itineraries(
   }
 
   offered =
-    asked.visits.map(visit => choices(openings.filter(opening => opening.service == visit.service)))
+    asked.visits.map(visit => choices(openings.filter(opening => suits(visit, times, opening))))
   var options = List<Window>()
   for list in offered { options.push(Window(list)) }
   if not narrow(edit options, asked.gaps) { return [] }
@@ -41,6 +41,13 @@ pub fn best_itineraries(
 
   search.best_for(options, search.everyone(), count)
     .map(entry => to_itinerary(asked, map, times, openings, entry))
+}
+
+// An opening may suit one visit, and be too soon for another of its type that has a longer
+// check-in.
+fn suits(visit: Visit, times: MyTimes, opening: Opening) -> Bool {
+  opening.service == visit.service
+    and (visit.check_in == 0m or times.allows_trip(visit.due_at(opening.start), opening.end))
 }
 
 // Sorts one service's openings by time, and keeps one of any that look the same.
@@ -151,7 +158,7 @@ fn Search.best_trip(self, options: [Window], day: Size, group: Group) -> Score? 
   if not narrow(edit narrowed, @asked.gaps) { return none }
 
   var best = Shortlist(1)
-  timetable.fill(@map, @times, @asked.gaps, [trip], narrowed, edit best)
+  timetable.fill(@map, @times, @asked, [trip], narrowed, edit best)
   best.entries.first()?.score
 }
 
@@ -216,7 +223,7 @@ fn Search.best_for(edit self, options: [Window], group: Group, count: Size) -> L
 // Tries each way of following the trips that are `planned` with trips for the rest.
 fn Search.split(self, options: [Window], rest: Rest, planned: [Trip], edit best: Shortlist) {
   if rest.trip_count == 0 {
-    return timetable.fill(@map, @times, @asked.gaps, planned, options, edit best)
+    return timetable.fill(@map, @times, @asked, planned, options, edit best)
   }
 
   var so_far = no_trips

@@ -1,6 +1,6 @@
 import random
 import ./model { Clocks, schedule_of }
-import ./samples { any_time, asking_for, at, gap, hospital, opening, times_of }
+import ./samples { any_time, asking_for, at, gap, hospital, opening, times_of, with_check_ins }
 
 fn starts(asked: Request, openings: [Opening], times: MyTimes = any_time()) -> List<List<Moment>> {
   best_itineraries(asked, hospital(), times, openings, 3)
@@ -76,6 +76,14 @@ test "an opening that runs past my longest trip doesn't hide a later, shorter on
     == [[at(0, 9), at(0, 9, 40)]]
 }
 
+test "of two visits of one type, only the one whose check-in is still to come takes the first" {
+  openings = [opening("a", at(0, 9)), opening("a", at(0, 11))]
+  times = MyTimes(none, hospital().clock, at(0, 8, 45))
+  asked = asking_for(["a", "a"])
+  expect starts(with_check_ins(asked, [16m, 15m]), openings, times) == [[at(0, 11), at(0, 9)]]
+  expect starts(with_check_ins(asked, [16m, 16m]), openings, times).is_empty()
+}
+
 test "a gap that's shorter than its walk is soon ruled out, even over a year" {
   openings = each_day(364, "a", 9h)
     + each_day(364, "b", 9h + 30m, place: "Tower")
@@ -115,9 +123,16 @@ test "four short trips are soon found in a year, though a gap ties two visits to
 
 // ## Against a slow model, which tries every combination
 
-fn compare_with_model(seed: u64, clocks: Clocks, map: Campus, has_times: Bool = false) {
+fn compare_with_model(
+  seed: u64,
+  clocks: Clocks,
+  map: Campus,
+  has_times: Bool = false,
+  has_check_ins: Bool = false,
+) {
   var rng = random.new(seed)
-  (asked, openings) = model.random_case(edit rng, clocks)
+  (plain, openings) = model.random_case(edit rng, clocks)
+  asked = if has_check_ins { model.random_check_ins(edit rng, plain) } else { plain }
   now = clocks.first_day() - 24h
   times = if has_times {
     model.random_times(edit rng, clocks, openings, now)
@@ -150,8 +165,9 @@ test "the search finds the same best three as trying every combination" (
   seed: u64,
   clocks: Clocks,
   has_times: Bool,
+  has_check_ins: Bool,
 ) {
-  compare_with_model(seed, clocks, clocks.hospital(), has_times)
+  compare_with_model(seed, clocks, clocks.hospital(), has_times, has_check_ins)
 }
 
 // Five visits in one trip, or in five, each come up about once in a thousand cases.
@@ -180,6 +196,22 @@ test "it does so among the trips that fit my times" {
   }
 }
 
+test "it does so when visits need a check-in" {
+  set_time_limit(120s)
+  for clocks in Clocks.all {
+    map = clocks.hospital()
+    for seed in 0..2_000 {
+      compare_with_model(
+        u64(2_000 * Int(clocks) + seed),
+        clocks,
+        map,
+        has_times: seed % 2 == 0,
+        has_check_ins: true,
+      )
+    }
+  }
+}
+
 // The other drawn cases seldom need three trips or more, and only those raise their floors.
 test "it does so when my trips are short, and so there are many" {
   set_time_limit(120s)
@@ -194,6 +226,7 @@ test "it does so when my trips are short, and so there are many" {
 
     times = model.Times { longest_trip: 10m * (3 + rng.below(9)) }
     expect_best(:utc, hospital(), times, asked, openings)
+    expect_best(:utc, hospital(), times, model.random_check_ins(edit rng, asked), openings)
   }
 }
 

@@ -3,7 +3,7 @@
 import ./campus { Building, Campus }
 import ./itinerary { Opening, Score, Stop, can_reach, no_trips }
 import ./my_times { MyTimes }
-import ./request { Gap }
+import ./request { Request }
 import ./shortlist { Entry, Shortlist }
 import ./windows { Window, narrow }
 
@@ -13,7 +13,7 @@ pub data Trip { visits: List<Size>, floor: Score }
 type Timetable {
   map: read Campus,
   times: read MyTimes,
-  gaps: [Gap],
+  asked: read Request,
   trips: [Trip],
   placed: List<Size> = [],  // in order of time. Each has a window of one opening.
 }
@@ -31,12 +31,12 @@ data Progress {
 pub fn fill(
   map: Campus,
   times: MyTimes,
-  gaps: [Gap],
+  asked: Request,
   trips: [Trip],
   options: [Window],
   edit best: Shortlist,
 ) {
-  var timetable = Timetable { map, times, gaps, trips }
+  var timetable = Timetable { map, times, asked, trips }
   timetable.extend(options, Progress {}, edit best)
 }
 
@@ -78,6 +78,7 @@ fn Timetable.try_next(
     none
   }
 
+  wanted = @asked.visits[visit]
   openings = options[visit].openings
   for at, opening in openings {
     wait = opening.start - (free_from else opening.start)
@@ -85,11 +86,13 @@ fn Timetable.try_next(
 
     // Later openings only add to the waiting and the finish.
     if not best.wants(@floor(next, next.waiting, opening.start)) { break }
-    if not @placed.all(stop => can_reach(@map, options[stop].openings[0], opening)) { continue }
+    if not @placed.all(stop => can_reach(@map, options[stop].openings[0], wanted, opening)) {
+      continue
+    }
 
     // A trip's first stop settles when it has to be over.
     if last_end is some(limit) {
-      deadline = @times.deadline(opening.start, limit)
+      deadline = @times.deadline(wanted.due_at(opening.start), limit)
       if deadline < limit { next.deadline = deadline }
     }
 
@@ -110,14 +113,16 @@ fn Timetable.try_next(
 fn Timetable.make_room(self, latest: Opening, progress: Progress, edit options: [Window]) -> Bool {
   for trip in @trips {
     for visit in trip.visits {
-      if not @placed.has(visit) { options[visit].start_from(latest.end) }
+      if not @placed.has(visit) {
+        options[visit].start_from(latest.end + @asked.visits[visit].check_in)
+      }
     }
   }
 
-  deadline = progress.deadline else return narrow(edit options, @gaps)
+  deadline = progress.deadline else return narrow(edit options, @asked.gaps)
   left = @trips[progress.trip].visits.filter(visit => not @placed.has(visit))
   for visit in left { options[visit].end_by(deadline) }
-  narrow(edit options, @gaps) and @can_follow(latest, left, options, deadline)
+  narrow(edit options, @asked.gaps) and @can_follow(latest, left, options, deadline)
 }
 
 // Whether these visits could follow `latest` by the deadline, if there were no gaps. Without this,
@@ -133,14 +138,15 @@ fn Timetable.can_follow(
   for visit in visits {
     others = visits.filter(other => other != visit)
     var window = options[visit], failed = List<(Building, Moment)>()
-    window.start_from(latest.end)
+    wanted = @asked.visits[visit]
+    window.start_from(latest.end + wanted.check_in)
     for opening in window.openings {
       // It's no use ending later in a building that has already been tried.
       if failed.any(((building, end)) => building == opening.building and end <= opening.end) {
         continue
       }
 
-      if opening.end > deadline or not can_reach(@map, latest, opening) { continue }
+      if opening.end > deadline or not can_reach(@map, latest, wanted, opening) { continue }
       if @can_follow(opening, others, options, deadline) { return true }
       failed.push((opening.building, opening.end))
     }

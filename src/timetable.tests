@@ -1,10 +1,11 @@
-import ./samples { any_time, at, gap, hospital, opening }
+import ./samples { any_time, asking_for, at, gap, hospital, opening }
 
 // Returns the three best timetables for one trip, each as its visits' start times.
-fn one_trip(offered: [List<Opening>], gaps: [Gap] = []) -> List<List<(Size, Moment)>> {
+fn one_trip(offered: [List<Opening>], gaps: [request.Gap] = []) -> List<List<(Size, Moment)>> {
   var best = Shortlist(3)
   trip = Trip { visits: List.filled_by(offered.size, visit => visit), floor: no_trips }
-  fill(hospital(), any_time(), gaps, [trip], offered.map(openings => Window(openings)), edit best)
+  asked = asking_for(offered.map(openings => openings[0].service.visit_type[..]), gaps)
+  fill(hospital(), any_time(), asked, [trip], offered.map(openings => Window(openings)), edit best)
   best.entries.map(entry => entry.stops.map(stop => (stop.visit, stop.opening.start)))
 }
 
