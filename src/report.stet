@@ -6,7 +6,7 @@ import ./campus { Campus }
 import ./departments { Sign }
 import ./itinerary { Itinerary, Opening, Score, Stop, are_stops_of }
 import ./recheck { Suggestions }
-import ./request { Request, Service }
+import ./request { Request, Service, Visit }
 
 pub table Outcome | exit_code: u8 {
   found           | 0
@@ -50,6 +50,7 @@ pub fn text(asked: Request, map: Campus, survey: Survey, suggestions: Suggestion
 type Line =
   | title(number: Int, score: Score)
   | date(Date)
+  | check_in(Stop)
   | stop(Stop)
   | between(Text)
   | fully_booked(Service, Week)
@@ -66,7 +67,7 @@ fn layout(
 ) -> List<List<Line>> {
   // Each itinerary has a paragraph, and no other paragraph shows an opening.
   claim result.size > suggestions.itineraries.size
-  claim every i, plan in suggestions.itineraries { shows(map, plan, result[i]) }
+  claim every i, plan in suggestions.itineraries { shows(asked, map, plan, result[i]) }
   claim every i in suggestions.itineraries.size..result.size {
     every line in result[i] { is_true_note(survey, line) }
   }
@@ -79,7 +80,9 @@ fn layout(
   claim result[result.size - 1] == [:remark(conclusion(asked, survey, suggestions))]
 
   var paragraphs = List<List<Line>>()
-  for index, plan in suggestions.itineraries { paragraphs.push(describe(map, index + 1, plan)) }
+  for index, plan in suggestions.itineraries {
+    paragraphs.push(describe(asked, map, index + 1, plan))
+  }
 
   notes = survey_notes(survey) + recheck_notes(suggestions)
   if not notes.is_empty() { paragraphs.push(notes) }
@@ -121,10 +124,25 @@ fn conclusion(asked: Request, survey: Survey, suggestions: Suggestions) -> Text 
 // ## An itinerary
 
 // Whether the lines have the itinerary's stops and no others, each under its own date.
-spec fn shows(map: Campus, plan: Itinerary, lines: [Line]) -> Bool {
+spec fn shows(asked: Request, map: Campus, plan: Itinerary, lines: [Line]) -> Bool {
   are_stops_of(plan, stops_in(lines))
-    and (every line in lines { line is :title(_, _) | :date(_) | :stop(_) | :between(_) })
+    and (every line in lines {
+      line is :title(_, _) | :date(_) | :check_in(_) | :stop(_) | :between(_)
+    })
     and are_dated(map, lines)
+    and has_check_ins(asked, lines)
+}
+
+// Whether each stop that needs a check-in has its own straight above it, and there are no others.
+spec fn has_check_ins(asked: Request, lines: [Line]) -> Bool {
+  every i, line in lines {
+    match line {
+      :stop(stop) => stop.visit < asked.visits.size
+        and (asked.visits[stop.visit].check_in > 0m) == (i > 0 and lines[i - 1] == :check_in(stop))
+      :check_in(stop) => i + 1 < lines.size and lines[i + 1] == :stop(stop)
+      else => true
+    }
+  }
 }
 
 spec fn stops_in(lines: [Line]) -> [Stop] {
@@ -143,8 +161,8 @@ spec fn last_date(lines: [Line]) -> Date? {
   if line is :date(date) { date } else { last_date(lines[..lines.size - 1]) }
 }
 
-fn describe(map: Campus, number: Int, plan: Itinerary) -> List<Line> {
-  claim shows(map, plan, result)
+fn describe(asked: Request, map: Campus, number: Int, plan: Itinerary) -> List<Line> {
+  claim shows(asked, map, plan, result)
 
   var lines: List<Line> = [:title(number, plan.score(map))]
   stops = plan.stops()
@@ -154,23 +172,25 @@ fn describe(map: Campus, number: Int, plan: Itinerary) -> List<Line> {
       last_date(lines) == map.date_at(stops[index - 1].opening.start)
     }
 
+    visit = asked.visits[stop.visit]
     date = map.date_at(stop.opening.start)
     if index == 0 or date != map.date_at(stops[index - 1].opening.start) {
       lines.push(:date(date))
-    } else if between(map, stops[index - 1].opening, stop.opening) is some(steps) {
+    } else if between(map, stops[index - 1].opening, visit, stop.opening) is some(steps) {
       lines.push(:between(steps))
     }
 
+    if visit.check_in > 0m { lines.push(:check_in(stop)) }
     lines.push(:stop(stop))
   }
 
   lines
 }
 
-// Returns none if one visit runs straight into the next.
-fn between(map: Campus, from: Opening, to: Opening) -> Text? {
+// Returns none if one visit runs straight into the next, or into its check-in.
+fn between(map: Campus, from: Opening, visit: Visit, to: Opening) -> Text? {
   walk = map.walk(from.building, to.building)
-  spare = to.start - from.end - walk
+  spare = visit.due_at(to.start) - from.end - walk
   var steps = List<Text>()
   if from.building != to.building {
     steps.push("walk {length(walk)} to {map.name_of(to.building)}")
@@ -270,6 +290,7 @@ fn recheck_notes(suggestions: Suggestions) -> List<Line> {
 
 fn words_for(asked: Request, map: Campus, line: Line) -> Text {
   claim if line is :date(date) { result == "  {day(date)}" }
+  claim if line is :check_in(stop) { result == "    {check_in_line(asked, map, stop)}" }
   claim if line is :stop(stop) { result == "    {stop_line(asked, map, stop)}" }
   claim if line is :remark(words) { result == words }
 
@@ -282,6 +303,7 @@ fn words_for(asked: Request, map: Campus, line: Line) -> Text {
   match line {
     :title(number, score) => title(number, score)
     :date(date) => "  {day(date)}"
+    :check_in(stop) => "    {check_in_line(asked, map, stop)}"
     :stop(stop) => "    {stop_line(asked, map, stop)}"
     :between(steps) => "      {steps}"
     :fully_booked(service, week) => "Fully booked: {week_name(service, week)}"
@@ -301,6 +323,26 @@ fn title(number: Int, score: Score) -> Text {
   }
 
   "Itinerary {number}: {score.trips.with_noun("trip", "trips")}, {waiting}"
+}
+
+fn check_in_line(asked: Request, map: Campus, stop: Stop) -> Text {
+  // It's exactly the visit's own minutes before the opening starts, in elapsed time.
+  spec arrival = stop.opening.start - asked.visits[stop.visit].check_in
+  claim result.starts_with(map.clock.format("%H:%M %Z", arrival))
+
+  // The line is under the visit's date, so it has to name any other.
+  spec own_day = map.date_at(arrival)
+  claim result.ends_with(
+    (if own_day == map.date_at(stop.opening.start) { Text("") } else { " (on {day(own_day)})" })
+      + "  check in for {asked.visits[stop.visit].name} at {map.name_of(stop.opening.building)}"
+  )
+
+  visit = asked.visits[stop.visit]
+  due = visit.due_at(stop.opening.start)
+  date = map.date_at(due)
+  other_day: Text = if date == map.date_at(stop.opening.start) { "" } else { " (on {day(date)})" }
+  place = "{visit.name} at {map.name_of(stop.opening.building)}"
+  "{map.clock.format("%H:%M %Z", due)}{other_day}  check in for {place}"
 }
 
 fn stop_line(asked: Request, map: Campus, stop: Stop) -> Text {

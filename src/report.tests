@@ -1,6 +1,6 @@
 import ./availability { Status }
 import ./recheck { Checked }
-import ./samples { any_time, asking_for, at, hospital, opening, service }
+import ./samples { any_time, asking_for, at, hospital, opening, service, with_check_ins }
 
 fn survey_of(statuses: [Status]) -> Survey {
   weeks = availability.weeks_from(hospital(), time.date(at(0, 0)), statuses.size)
@@ -43,6 +43,38 @@ test "an itinerary shows its trips in order, with the walks and waits" {
     """
 }
 
+test "a check-in is straight above its visit, and ends the wait before it" {
+  asked = with_check_ins(asking_for(["a", "b", "c", "d", "e"]), [5m, 15m, 20m, 1m, 4h])
+  openings = [
+    opening("a", at(0, 9)),
+    opening("b", at(0, 9, 45)),
+    opening("c", at(0, 10, 45), place: "Tower"),
+    opening("d", at(0, 12), place: "Tower"),
+    opening("e", at(2, 0)),
+  ]
+  plan = itinerary.checked(asked, hospital(), any_time(), openings) else panic("it's valid")
+  suggestions = Suggestions { ..nothing_found(), itineraries: [plan] }
+  expect text(asked, hospital(), survey_of([]), suggestions) == """
+    Itinerary 1: 2 trips, 1 h 30 min between visits
+      Mon 1 Mar 2027
+        08:55 UTC  check in for a at Main
+        09:00-09:30 UTC  a at Main (clinic opening {openings[0].id})
+        09:30 UTC  check in for b at Main
+        09:45-10:15 UTC  b at Main (clinic opening {openings[1].id})
+          walk 10 min to Tower
+        10:25 UTC  check in for c at Tower
+        10:45-11:15 UTC  c at Tower (clinic opening {openings[2].id})
+          wait 44 min
+        11:59 UTC  check in for d at Tower
+        12:00-12:30 UTC  d at Tower (clinic opening {openings[3].id})
+      Wed 3 Mar 2027
+        20:00 UTC (on Tue 2 Mar 2027)  check in for e at Main
+        00:00-00:30 UTC  e at Main (clinic opening {openings[4].id})
+
+    No other itinerary fits in these weeks. Nothing has been booked.
+    """
+}
+
 test "an unknown week and a full one are told apart" {
   survey = survey_of([:fully_booked, :unread("no reply")])
   expect text(asking_for(["a"]), hospital(), survey, nothing_found()) == """
@@ -77,6 +109,14 @@ test "a visit during which the clocks go back names both zones" {
   chicago = campus.parse(samples.campus_file.replace("UTC", "America/Chicago"))
   start = time.parse("2027-11-07T01:45:00-05:00") else panic("a valid time")
   expect times(chicago, opening("a", start)) == "01:45 CDT-01:15 CST"
+}
+
+test "a check-in before the clocks go back names its own zone" {
+  chicago = campus.parse(samples.campus_file.replace("UTC", "America/Chicago"))
+  start = time.parse("2027-11-07T01:10:00-06:00") else panic("a valid time")
+  stop = Stop { visit: 0, opening: opening("a", start) }
+  expect check_in_line(with_check_ins(asking_for(["a"]), [30m]), chicago, stop)
+    == "01:40 CDT  check in for a at Main"
 }
 
 test "a visit that ends on a later day says which" {
