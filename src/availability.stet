@@ -5,7 +5,7 @@ import ./campus { Campus }
 import ./departments { Departments, Sign }
 import ./itinerary { Opening }
 import ./my_times { MyTimes }
-import ./request { Service }
+import ./request { Request, Service }
 
 const max_calls_at_once = 8
 const last_date = Date { year: 9999, month: 12, day: 31 }
@@ -90,8 +90,8 @@ pub data Survey {
   openings: List<Opening> = [],
   // Openings in these buildings are left out, since nobody knows how long the walk is.
   unmapped_buildings: Set<Text> = Set(),
-  // These have openings that haven't started, and none that suits me. They're in the readings'
-  // order.
+  // These have openings whose check-ins haven't begun, and none that suits me. They're in the
+  // readings' order.
   outside_my_times: List<Service> = [],
   // No moment of these is in my times, so nothing is missed if they're unknown.
   weeks_away: Set<Week> = Set(),
@@ -106,18 +106,18 @@ pub spec fn covers(readings: [Reading], services: [Service], weeks: [Week]) -> B
   }
 }
 
-// Reads each service's weeks, whatever my times. Openings that start before `now` are left out, and
-// so are those that couldn't be a trip by themselves.
+// Reads each service's weeks, whatever my times. Openings that I'd be due at before `now` are left
+// out, and so are those that couldn't be a trip by themselves.
 pub fn survey(
   servers: Departments,
+  asked: Request,
   map: Campus,
   times: MyTimes,
-  services: [Service],
   weeks: [Week],
   now: Moment,
 ) -> Survey {
-  claim covers(result.readings, services, weeks)
-  claim identical(result, gather(map, times, result.readings, now))
+  claim covers(result.readings, asked.services(), weeks)
+  claim identical(result, gather(asked, map, times, result.readings, now))
 
   // Each reading has the status that was read for its own service and week.
   claim every reading in result.readings {
@@ -126,13 +126,13 @@ pub fn survey(
     }
   }
 
-  wanted = each_week_of(services, weeks)
+  wanted = each_week_of(asked.services(), weeks)
   readings = tasks.map(wanted, max_tasks: max_calls_at_once, ((service, week)) => {
     Reading { service, week, status: read_week(servers, service, week) }
   })
 
   prove every i, pair in wanted { readings[i].service == pair.0 and readings[i].week == pair.1 }
-  gather(map, times, readings, now)
+  gather(asked, map, times, readings, now)
 }
 
 fn each_week_of(services: [Service], weeks: [Week]) -> List<(Service, Week)> {
@@ -149,15 +149,20 @@ fn each_week_of(services: [Service], weeks: [Week]) -> List<(Service, Week)> {
   pairs
 }
 
-fn gather(map: Campus, times: MyTimes, take readings: List<Reading>, now: Moment) -> Survey {
+fn gather(
+  asked: Request,
+  map: Campus,
+  times: MyTimes,
+  take readings: List<Reading>,
+  now: Moment,
+) -> Survey {
   claim result.readings == readings
 
   // No listed opening is lost without a word, unless it has started or doesn't suit me.
   claim every reading in readings {
     if reading.status is :open(listing) | :read_in_part(listing, _) {
       every listed in listing {
-        listed.start < now
-          or not times.allows(listed.start, listed.end)
+        not suits_a_visit(asked, times, reading.service, listed, now)
           or result.unmapped_buildings.has(listed.building)
           or any opening in result.openings {
             is_same_opening(map, reading.service.department, listed, opening)
@@ -177,7 +182,7 @@ fn gather(map: Campus, times: MyTimes, take readings: List<Reading>, now: Moment
   }
 
   claim every service: Service {
-    result.outside_my_times.has(service) == is_outside(times, readings, now, service)
+    result.outside_my_times.has(service) == is_outside(asked, times, readings, now, service)
   }
 
   // None is made up, or has started.
@@ -193,7 +198,7 @@ fn gather(map: Campus, times: MyTimes, take readings: List<Reading>, now: Moment
   for reading in readings {
     :open(listing) | :read_in_part(listing, _) = reading.status else continue
     for listed in listing {
-      if listed.start < now or not times.allows_trip(listed.start, listed.end) { continue }
+      if not can_take(asked, times, reading.service, listed, now) { continue }
       if to_opening(map, reading.service.department, listed) is some(opening) {
         openings.push(opening)
       } else {
@@ -202,50 +207,99 @@ fn gather(map: Campus, times: MyTimes, take readings: List<Reading>, now: Moment
     }
   }
 
-  outside_my_times = services_outside(times, readings, now)
+  outside_my_times = services_outside(asked, times, readings, now)
   weeks = readings.map(reading => reading.week)
   weeks_away = Set.of(weeks.filter(week => times.has_none_between(week.from, week.to)))
   Survey { readings, openings, unmapped_buildings, outside_my_times, weeks_away }
 }
 
+// Whether the opening could be a trip by itself, from its check-in on, for one of the visits that
+// need this service. Their check-ins may differ.
+spec fn suits_a_visit(
+  asked: Request,
+  times: MyTimes,
+  service: Service,
+  listed: departments.Listed,
+  now: Moment,
+) -> Bool {
+  any visit in asked.visits {
+    visit.service == service
+      and listed.start - now >= visit.check_in
+      and times.allows(listed.start - visit.check_in, listed.end)
+  }
+}
+
+fn can_take(
+  asked: Request,
+  times: MyTimes,
+  service: Service,
+  listed: departments.Listed,
+  now: Moment,
+) -> Bool {
+  claim result == suits_a_visit(asked, times, service, listed, now)
+
+  asked.visits.any(visit => {
+    due = visit.due_at(listed.start)
+    visit.service == service and due >= now and times.allows_trip(due, listed.end)
+  })
+}
+
 // Whether the service has openings that haven't started, and none of them could be a trip.
-spec fn is_outside(times: MyTimes, readings: [Reading], now: Moment, service: Service) -> Bool {
-  (any reading in readings { reading.service == service and has_unstarted(reading, now) })
-    and not any reading in readings { reading.service == service and suits(times, reading, now) }
+spec fn is_outside(
+  asked: Request,
+  times: MyTimes,
+  readings: [Reading],
+  now: Moment,
+  service: Service,
+) -> Bool {
+  (any reading in readings {
+    reading.service == service and has_unstarted(asked, reading, now)
+  })
+    and not any reading in readings {
+      reading.service == service and suits(asked, times, reading, now)
+    }
 }
 
-fn has_unstarted(reading: Reading, now: Moment) -> Bool {
-  reading.status is :open(listing) | :read_in_part(listing, _)
-    and listing.any(listed => listed.start >= now)
+// An opening has as good as started once it's too late to check in for it.
+fn has_unstarted(asked: Request, reading: Reading, now: Moment) -> Bool {
+  reading.status is :open(listing) | :read_in_part(listing, _) and listing.any(listed => {
+    asked.visits.any(
+      visit => visit.service == reading.service and visit.due_at(listed.start) >= now
+    )
+  })
 }
 
-fn suits(times: MyTimes, reading: Reading, now: Moment) -> Bool {
+fn suits(asked: Request, times: MyTimes, reading: Reading, now: Moment) -> Bool {
   claim result
-    == (reading.status is :open(offers) | :read_in_part(offers, _) and any listed in offers {
-      listed.start >= now and times.allows(listed.start, listed.end)
-    })
+    == (reading.status is :open(offers) | :read_in_part(offers, _)
+      and any listed in offers { suits_a_visit(asked, times, reading.service, listed, now) })
 
   reading.status is :open(listing) | :read_in_part(listing, _)
-    and listing.any(listed => listed.start >= now and times.allows_trip(listed.start, listed.end))
+    and listing.any(listed => can_take(asked, times, reading.service, listed, now))
 }
 
-fn services_outside(times: MyTimes, readings: [Reading], now: Moment) -> List<Service> {
+fn services_outside(
+  asked: Request,
+  times: MyTimes,
+  readings: [Reading],
+  now: Moment,
+) -> List<Service> {
   claim every service: Service {
-    result.has(service) == is_outside(times, readings, now, service)
+    result.has(service) == is_outside(asked, times, readings, now, service)
   }
 
   var services = List<Service>()
   for i, reading in readings {
     invariant every service: Service {
       services.has(service)
-        == any seen in readings[..i] { seen.service == service and has_unstarted(seen, now) }
+        == any seen in readings[..i] { seen.service == service and has_unstarted(asked, seen, now) }
     }
 
-    if has_unstarted(reading, now) { services.push_unique(reading.service) }
+    if has_unstarted(asked, reading, now) { services.push_unique(reading.service) }
   }
 
   services.filter(service => {
-    not readings.any(reading => reading.service == service and suits(times, reading, now))
+    not readings.any(reading => reading.service == service and suits(asked, times, reading, now))
   })
 }
 

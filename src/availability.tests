@@ -1,15 +1,21 @@
 import json
 import web
-import ./samples { any_time, at, hospital, listing, opening, servers, service }
+import ./samples {
+  any_time, asking_for, at, hospital, listing, opening, servers, times_of, with_check_ins,
+}
 
 fn first_weeks(map: Campus, count: Size) -> List<Week> {
   weeks_from(map, time.date(at(0, 0)), count) else panic("they're in the calendar")
 }
 
 // Surveys one week of the type "a", at 10:00 on its first day. The server always gives this reply.
-fn survey_with(reply: web.SendResult) -> Survey {
+fn survey_with(
+  reply: web.SendResult,
+  asked: Request = asking_for(["a"]),
+  times: MyTimes = any_time(),
+) -> Survey {
   with Http = web.FakeHttp { replies: List.filled(3, reply) } {
-    survey(servers(), hospital(), any_time(), [service("a")], first_weeks(hospital(), 1), at(0, 10))
+    survey(servers(), asked, hospital(), times, first_weeks(hospital(), 1), at(0, 10))
   }
 }
 
@@ -25,6 +31,25 @@ test "a week's openings are kept, unless they've already started" {
   offers = [opening("a", at(0, 9, 59)), opening("a", at(0, 10)), opening("a", at(6, 23, 59))]
   found = survey_with(web.reply(200, listing(offers)))
   expect found.openings == offers[1..] and found.is_complete()
+}
+
+test "an opening whose check-in has begun is left out as if it had started" {
+  asked = with_check_ins(asking_for(["a"]), [30m])
+  offers = [opening("a", at(0, 10, 29)), opening("a", at(0, 10, 30))]
+  expect survey_with(web.reply(200, listing(offers)), asked).openings == offers[1..]
+
+  found =
+    survey_with(web.reply(200, listing(offers[..1]).replace("Main", each("Main", "Van"))), asked)
+  expect found.readings[0].status is :open(_) and found.is_complete()
+  expect found.openings.is_empty() and found.outside_my_times.is_empty()
+}
+
+test "a type is outside my times if each of its visits would check in outside them" {
+  times = times_of(`{"hours": [{"days": ["tue"], "from": "08:45", "to": "12:00"}]}`)
+  (first, second, is_kept) = each((15m, 16m, true), (16m, 15m, true), (16m, 16m, false))
+  asked = with_check_ins(asking_for(["a", "a"]), [first, second])
+  found = survey_with(web.reply(200, listing([opening("a", at(1, 9))])), asked, times)
+  expect found.openings.is_empty() != is_kept and found.outside_my_times.is_empty() == is_kept
 }
 
 test "an empty list is a fully booked week" {
@@ -162,10 +187,11 @@ test "an opening in a building that isn't on the map is left out, but the week i
 
 test "each week of each service is asked for once, at its own department" {
   weeks = first_weeks(hospital(), 2)
-  services = [service("a"), Service { department: :imaging, visit_type: "x&y=z" }]
+  services = [samples.service("a"), Service { department: :imaging, visit_type: "x&y=z" }]
+  asked = Request(services.map(service => request.Visit { name: service.visit_type, service }), [])
   var http = web.FakeHttp { replies: List.filled(4, web.reply(200, listing([]))) }
   with Http = edit http {
-    _ = survey(servers(), hospital(), any_time(), services, weeks, at(0, 10))
+    _ = survey(servers(), asked, hospital(), any_time(), weeks, at(0, 10))
   }
 
   first = "from=2027-03-01T00%3A00%3A00.000Z&to=2027-03-08T00%3A00%3A00.000Z"

@@ -100,8 +100,9 @@ fn main() -> u8 {
 
   // What's reported is just what was read and rechecked, and every opening was searched.
   claim before report.text(asked, map, survey, suggestions) {
-    (any availability.survey(_, on_map, in_times, _, _, _) returned found {
-      identical(on_map, map)
+    (any availability.survey(_, for_request, on_map, in_times, _, _) returned found {
+      identical(for_request, asked)
+        and identical(on_map, map)
         and identical(found, survey)
         and any read_inputs(_, _) returned inputs { identical(in_times, inputs.times) }
     })
@@ -132,7 +133,7 @@ fn main() -> u8 {
 
   // The report says which calls failed, so the client needn't log them too.
   with Http = client.new_pool(quiet: true) {
-    survey = availability.survey(servers, map, times, asked.services(), weeks, now)
+    survey = availability.survey(servers, asked, map, times, weeks, now)
     suggestions = recheck.suggest(servers, asked, map, times, survey.openings)
     Console.print(report.text(asked, map, survey, suggestions))
     report.outcome(survey, suggestions).exit_code
