@@ -36,8 +36,9 @@
 - When the clocks go back, my hours and away periods apply both times that the clocks read them.
   Those that the clocks skip cover no moment, so they neither offer time nor break a trip.
 - A visit that runs past the last week searched has to lie in my times to its end.
-- Minutes in `can_come` are written as a gap's are, so `60.0` is refused. A null `can_come`, `hours`
-  or `longest_trip_minutes` counts as left out.
+- Minutes in `can_come` and `check_in_minutes` are written as a gap's are, so `60.0` is refused. A
+  null `can_come`, `hours` or `longest_trip_minutes` counts as left out, but a null
+  `check_in_minutes` is refused.
 - "Outside your times" goes by type and department, so two visits of one type share a note. An
   opening that suits either one, with its check-in, prevents it, even if its building is unknown or
   it fails its recheck.

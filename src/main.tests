@@ -565,6 +565,14 @@ fn suggest_in(
   })
 
   request_text = json.object().raw_list("visits", visits).raw("can_come", can_come).finish()
+  suggest_for(edit diary, request_text, options)
+}
+
+fn suggest_for(
+  edit diary: Diary,
+  request_text: Str,
+  options: Str = "--from 2031-01-06 --weeks 1",
+) -> CommandResult {
   var run = CommandResult {}
   with Peers = edit diary {
     with_files(request_text, chicago, () => { run = suggest(options) })
@@ -759,4 +767,132 @@ test "a visit that runs past the last week can't run into time away" {
   can_come = away([("2031-01-13T05:59", "2031-01-17")])
   expect suggest_in(edit diary, "\{{can_come}}", ["sleep"])
     == nothing_fits([outside("sleep (clinic)")])
+}
+
+// ## Checking in
+
+const blood: Str = `{"type": "blood", "department": "clinic"}`
+
+fn mri(check_in_minutes: Str = "30") -> Text {
+  `{"type": "mri", "department": "imaging", "check_in_minutes": ` + check_in_minutes + "}"
+}
+
+fn request_of(visits: [Str], gaps: [Str] = [], can_come: Str = "null") -> Text {
+  "\{\"visits\": [{visits.join(", ")}], \"gaps\": [{gaps.join(", ")}], \"can_come\": {can_come}}"
+}
+
+fn suggest_with_check_ins(request_text: Str) -> CommandResult {
+  var diary = Diary {
+    openings: [
+      slot("b1", "blood", "Main", "2031-01-06T09:00:00-06:00", 10m),
+      slot("m1", "mri", "Pavilion", "2031-01-06T10:00:00-06:00", 45m),
+      slot("m2", "mri", "Pavilion", "2031-01-07T10:00:00-06:00", 45m),
+    ],
+  }
+
+  suggest_for(edit diary, request_text)
+}
+
+const both_itineraries: Str = """
+  Itinerary 1: 1 trip, 50 min between visits
+    Mon 6 Jan 2031
+      09:00-09:10 CST  blood at Main (clinic opening b1)
+        walk 12 min to Pavilion, then wait 8 min
+      09:30 CST  check in for mri at Pavilion
+      10:00-10:45 CST  mri at Pavilion (imaging opening m1)
+
+  Itinerary 2: 2 trips, no waiting
+    Mon 6 Jan 2031
+      09:00-09:10 CST  blood at Main (clinic opening b1)
+    Tue 7 Jan 2031
+      09:30 CST  check in for mri at Pavilion
+      10:00-10:45 CST  mri at Pavilion (imaging opening m2)
+
+  No other itinerary fits in these weeks. Nothing has been booked.
+
+  """
+
+test "it says when to check in" {
+  expect suggest_with_check_ins(request_of([blood, mri()]))
+    == CommandResult { stdout: both_itineraries }
+}
+
+test "a check-in of no minutes is as good as none" {
+  scan = each<Text>(mri("0"), `{"type": "mri", "department": "imaging"}`)
+  stdout = both_itineraries
+    .replace("    09:30 CST  check in for mri at Pavilion\n", "")
+    .replace("wait 8 min", "wait 38 min")
+  expect suggest_with_check_ins(request_of([blood, scan])) == CommandResult { stdout }
+}
+
+test "a check-in has its visit's name" {
+  fasting = `{"type": "blood", "department": "clinic", "name": "fasting", "check_in_minutes": 5}`
+  stdout = both_itineraries
+    .replace("blood", "fasting")
+    .replace("    09:00-", "    08:55 CST  check in for fasting at Main\n    09:00-")
+  expect suggest_with_check_ins(request_of([fasting, mri()])) == CommandResult { stdout }
+}
+
+test "a gap runs to the visit's start, and not to its check-in" {
+  gap = `{"first": "blood", "then": "mri", "min_minutes": 50, "max_minutes": 50}`
+  paragraphs = both_itineraries.split_text("\n\n").list()
+  expect suggest_with_check_ins(request_of([blood, mri()], [gap]))
+    == CommandResult { stdout: "{paragraphs[0]}\n\n{paragraphs[2]}" }
+}
+
+test "a check-in on the day before stays under its visit's date" {
+  var diary = Diary { openings: [slot("m1", "mri", "Pavilion", "2031-01-07T00:10:00-06:00", 45m)] }
+  options = each("--from 2031-01-06 --weeks 1", "--from 2031-01-07 --weeks 1")
+  expect suggest_for(edit diary, request_of([mri()]), options) == CommandResult {
+    stdout: """
+      Itinerary 1: 1 trip, no waiting
+        Tue 7 Jan 2031
+          23:40 CST (on Mon 6 Jan 2031)  check in for mri at Pavilion
+          00:10-00:55 CST  mri at Pavilion (imaging opening m1)
+
+      No other itinerary fits in these weeks. Nothing has been booked.
+
+      """,
+  }
+}
+
+test "check-in minutes are elapsed time, even when the clocks go forward" {
+  var diary = Diary { openings: [slot("m1", "mri", "Pavilion", "2031-03-09T03:10:00-05:00", 45m)] }
+  run = suggest_for(edit diary, request_of([mri()]), "--from 2031-03-03 --weeks 1")
+  expect run.exit_code == 0 and run.stdout.lines()[1..4].join("\n") == """
+      Sun 9 Mar 2031
+        01:40 CST  check in for mri at Pavilion
+        03:10-03:55 CDT  mri at Pavilion (imaging opening m1)
+    """
+}
+
+test "bad check-in minutes are refused by their field, before any server is called" {
+  minutes = each<Str>("-1", "241", "7.5", `"30"`, "30.0", "null", "true", "99999999999999999999")
+  var diary = Diary {}
+  run = suggest_for(edit diary, request_of([blood, mri(minutes)]))
+  expect run.exit_code == 2 and run.stdout == "" and diary.calls.is_empty()
+  expect run.stderr.contains("visits[1].check_in_minutes")
+}
+
+test "a visit isn't offered if the walk would make me late for its check-in" {
+  expect ids_in(suggest_with_check_ins(request_of([blood, mri("38")]))) == ["b1", "m1", "b1", "m2"]
+  expect ids_in(suggest_with_check_ins(request_of([blood, mri("39")]))) == ["b1", "m2"]
+}
+
+test "a check-in has to be in my times, and counts toward my longest trip" {
+  (fits, does_not) = each<(Text, Text)>(
+    (hours([("tue", "09:30", "12:00")]), hours([("tue", "09:31", "12:00")])),
+    (`"longest_trip_minutes": 75`, `"longest_trip_minutes": 74`),
+  )
+  expect ids_in(suggest_with_check_ins(request_of([mri()], can_come: "\{{fits}}"))).has("m2")
+  expect suggest_with_check_ins(request_of([mri()], can_come: "\{{does_not}}"))
+    == nothing_fits([outside("mri (imaging)")])
+}
+
+test "I'm never told to check in before the command began" {
+  // It's 03:00 in Chicago.
+  var diary = Diary { openings: [slot("m1", "mri", "Pavilion", "2027-03-01T03:20:00-06:00", 45m)] }
+  expect ids_in(suggest_for(edit diary, request_of([mri("15")]), "--weeks 1")) == ["m1"]
+  expect suggest_for(edit diary, request_of([mri()]), "--weeks 1")
+    == CommandResult { exit_code: 1, stdout: "No itinerary fits in these weeks.\n" }
 }

@@ -98,8 +98,16 @@ fn is_circular(visit_count: Size, gaps: [Gap]) -> Bool {
 
 data RequestFile is Json { visits: List<VisitEntry>, gaps: List<GapEntry> = [], can_come: CanCome? }
 
-data VisitEntry { visit_type: Label, department: Department, name: Label? }
+data VisitEntry {
+  visit_type: Label,
+  department: Department,
+  name: Label?,
+  check_in_minutes: CheckInMinutes = 0,
+}
+
 VisitEntry is Json { visit_type as "type" }
+
+type CheckInMinutes = Int where 0 <= it <= 240
 
 data GapEntry { first: Label, then: Label, min_minutes: u32 = 0, max_minutes: u32? }
   where min_minutes <= (max_minutes else min_minutes), "min_minutes is above max_minutes"
@@ -123,6 +131,7 @@ spec fn is_visit_as_written(visit: Visit, entry: VisitEntry) -> Bool {
   visit.service.department == entry.department
     and visit.service.visit_type == entry.visit_type
     and visit.name == if entry.name is some(name) { name } else { entry.visit_type }
+    and visit.check_in.micros() == 60_000_000 * entry.check_in_minutes
 }
 
 spec fn is_gap_as_written(visits: [Visit], gap: Gap, entry: GapEntry) -> Bool {
@@ -154,7 +163,7 @@ pub fn parse(source: [u8]) -> Request {
     name = entry.name else entry.visit_type
     if visits.any(visit => visit.name == name) { fail Problem.repeated_name(name) }
     service = Service { department: entry.department, visit_type: entry.visit_type }
-    visits.push(Visit { name, service })
+    visits.push(Visit { name, service, check_in: 1m * entry.check_in_minutes })
   }
 
   gaps = file.gaps.map(entry => Gap {

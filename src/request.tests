@@ -68,3 +68,9 @@ test "personal details, other departments and unprintable names are refused" {
     )
   ) fails json.Error { .. }
 }
+
+test "a check-in may be any whole number of minutes from 0 to 240" {
+  minutes = each(0..=240)
+  visit = `{"type": "mri", "department": "imaging", "check_in_minutes": ` + "{minutes}}"
+  expect parse(`{"visits": [` + visit + "]}").visits[0].check_in == 1m * minutes
+}
