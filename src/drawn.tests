@@ -35,10 +35,11 @@ pub data Run {
   can_come: Times?,
 }
 
-pub fn draw(seed: u64, has_times: Bool) -> Run {
+pub fn draw(seed: u64, has_times: Bool, has_check_ins: Bool) -> Run {
   var rng = random.new(seed)
   clocks = Clocks.all[rng.below(Clocks.all.size)]
-  (asked, openings) = model.random_case(edit rng, clocks)
+  (plain, openings) = model.random_case(edit rng, clocks)
+  asked = if has_check_ins { model.random_check_ins(edit rng, plain) } else { plain }
 
   // A week often ends among the openings. In UTC they begin today, so some have already started.
   from = if clocks == :utc { clocks.first_day() } else { clocks.first_day() - 24h * rng.below(7) }
@@ -76,11 +77,12 @@ pub fn Run.options(self) -> Text { "--from {time.date(@from)} --weeks {@week_cou
 
 pub fn Run.request_file(self) -> Text {
   visits = @asked.visits.map(visit => {
-    json.object()
+    var entry = json.object()
       .put("name", visit.name)
       .put("type", visit.service.visit_type)
       .put("department", visit.service.department)
-      .finish()
+    if visit.check_in > 0m { entry = entry.put("check_in_minutes", visit.check_in / 1m) }
+    entry.finish()
   })
 
   gaps = @asked.gaps.map(gap => {
@@ -275,13 +277,14 @@ fn openings_in(run: Run, paragraph: Str) -> List<Opening> {
 // The model doesn't know the zones' names, which report.tests covers.
 fn without_zones(paragraph: Str) -> List<Text> {
   paragraph.lines().map(line => {
-    (times, some(rest)) = line.cut_text("  private-") else return Text(line)
+    words: Str = if line.contains("check in") { "  check in for private-" } else { "  private-" }
+    (times, some(rest)) = line.cut_text(words) else return Text(line)
     var bare = Text(times)
     for name in ["UTC", "CST", "CDT", "NZST", "NZDT", "-03", "-04", "+0545"] {
       bare = bare.replace(" {name}", "")
     }
 
-    "{bare}  private-{rest}"
+    "{bare}{words}{rest}"
   })
 }
 
@@ -295,15 +298,23 @@ fn expected_lines(run: Run, number: Int, rank: model.Rank, plan: [Opening]) -> L
     stop = plan[visit]
     place = ["Main", "Tower", "Annex"][Int(stop.building)]
     day = run.clocks.day_of(stop.start)
+    arrival = stop.start - run.asked.visits[visit].check_in
     if i == 0 or day != run.clocks.day_of(plan[order[i - 1]].start) {
       lines.push("  {date_in_words(day)}")
     } else {
       walk = model.walk(plan[order[i - 1]], stop)
-      wait = stop.start - plan[order[i - 1]].end - walk
+      wait = arrival - plan[order[i - 1]].end - walk
       var steps = List<Text>()
       if walk > 0m { steps.push("walk {in_words(walk)} to {place}") }
       if wait > 0m { steps.push("wait {in_words(wait)}") }
       if not steps.is_empty() { lines.push("      {steps.join(", then ")}") }
+    }
+
+    if arrival != stop.start {
+      own_day = run.clocks.day_of(arrival)
+      on = if own_day == day { Text("") } else { " (on {date_in_words(own_day)})" }
+      hour = zone.format("%R", run.clocks.wall_time(arrival))
+      lines.push("    {hour}{on}  check in for {run.asked.visits[visit].name} at {place}")
     }
 
     times = [stop.start, stop.end].map(moment => zone.format("%R", run.clocks.wall_time(moment)))
@@ -351,11 +362,14 @@ fn expected_week_notes(run: Run) -> List<Text> {
 fn expected_outside_notes(run: Run, now: Moment) -> List<Text> {
   var notes = List<Text>()
   for service in Set.of(run.asked.visits.map(visit => visit.service)) {
-    offers = List
-      .filled_by(run.week_count, week => run.delivered(service, week))
-      .flat_map(week => week.filter(offer => offer.start >= now))
-    if offers.is_empty()
-        or offers.any(offer => run.times(now).allow(run.clocks, offer.start, offer.end)) {
+    offers =
+      List.filled_by(run.week_count, week => run.delivered(service, week)).flat_map(week => week)
+    stays = run.asked.visits
+      .filter(visit => visit.service == service)
+      .flat_map(visit => offers.map(offer => (offer.start - visit.check_in, offer.end)))
+      .filter(((arrival, _)) => arrival >= now)
+    if stays.is_empty()
+        or stays.any(((arrival, end)) => run.times(now).allow(run.clocks, arrival, end)) {
       continue
     }
 

@@ -247,8 +247,8 @@ test "bad input is refused before any server is called" {
   })
 }
 
-fn compare_with_model(seed: u64, has_times: Bool = false) {
-  run = drawn.draw(seed, has_times)
+fn compare_with_model(seed: u64, has_times: Bool = false, has_check_ins: Bool = false) {
+  run = drawn.draw(seed, has_times, has_check_ins)
   var servers = drawn.Servers { run }, now = Moment.epoch(), outcome = CommandResult {}
   with Peers = edit servers {
     with_files(run.request_file(), run.clocks.campus_file(), () => {
@@ -263,8 +263,9 @@ fn compare_with_model(seed: u64, has_times: Bool = false) {
 test "it prints the best three of what's left after weeks fail and openings vanish" (
   seed: u64,
   has_times: Bool,
+  has_check_ins: Bool,
 ) {
-  compare_with_model(seed, has_times)
+  compare_with_model(seed, has_times, has_check_ins)
 }
 
 test "it does so in enough runs to meet each kind of failure in each time zone" {
@@ -275,6 +276,12 @@ test "it does so in enough runs to meet each kind of failure in each time zone" 
 test "it does so for someone who can only come at some times" {
   set_time_limit(120s)
   compare_with_model(u64(each(1_000..2_000)), has_times: true)
+}
+
+test "it does so when visits need a check-in" {
+  set_time_limit(120s)
+  seed = each(2_000..3_000)
+  compare_with_model(u64(seed), has_times: seed % 2 == 0, has_check_ins: true)
 }
 
 // ## Listings that are out of date
