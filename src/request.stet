@@ -83,6 +83,8 @@ pub fn Request.services(self) -> List<Service> {
   services
 }
 
+pub fn Request.has_check_ins(self) -> Bool { @visits.any(visit => visit.check_in > 0m) }
+
 // Each round keeps the gaps that can follow one that's left. Only a circle outlasts every round.
 fn is_circular(visit_count: Size, gaps: [Gap]) -> Bool {
   var left = copy gaps

@@ -185,7 +185,8 @@ fn Search.floor_with_trip(self, rest: Rest, group: Group, day: Size) -> Score? {
 
 // At first a floor ignores the gaps between its trips, so it may promise what can't be had. The
 // search would find that out again for each choice of days for the trips before them, and short
-// hours can call for many trips. This has the floors of the group's parts allow for those gaps.
+// hours or long check-ins can call for many trips. This has the floors of the group's parts allow
+// for those gaps.
 fn Search.raise_floors(edit self, options: [Window], whole: Group, trip_count: Size) {
   for group in 1..whole {
     visits = members(group)
@@ -213,7 +214,10 @@ fn Search.best_for(edit self, options: [Window], group: Group, count: Size) -> L
     if best.is_full() { break }
 
     // This only pays if visits with no gap between them may need trips of their own.
-    if trip_count >= 3 and @times.limits_trips() { @raise_floors(options, group, trip_count - 1) }
+    if trip_count >= 3 and (@times.limits_trips() or @asked.has_check_ins()) {
+      @raise_floors(options, group, trip_count - 1)
+    }
+
     @split(options, Rest { group, trip_count, first_day: 0 }, [], edit best)
   }
 

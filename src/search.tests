@@ -121,6 +121,24 @@ test "four short trips are soon found in a year, though a gap ties two visits to
     == List.filled(3, Score { trips: 4, waiting: 10m, finish: at(3, 10) })
 }
 
+test "so are four trips that can't be joined because of their check-ins" {
+  openings = each_day(364, "a", 9h)
+    + each_day(364, "b", 9h + 40m, 20m, "Tower")
+    + each_day(364, "c", 9h + 30m)
+    + each_day(364, "d", 11h)
+    + each_day(364, "e", 12h)
+  asked = asking_for(["a", "b", "c", "d", "e"], [gap(0, 1, most: 30m)])
+  found = best_itineraries(
+    with_check_ins(asked, [0m, 0m, 0m, 4h, 4h]),
+    hospital(),
+    any_time(),
+    openings,
+    3,
+  )
+  expect found.map(plan => plan.score(hospital()))
+    == List.filled(3, Score { trips: 4, waiting: 10m, finish: at(3, 10) })
+}
+
 // ## Against a slow model, which tries every combination
 
 fn compare_with_model(

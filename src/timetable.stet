@@ -71,7 +71,7 @@ fn Timetable.try_next(
   free_from = if is_same_trip { previous.map(last => options[last].first_end()) } else { none }
 
   visits = @trips[progress.trip].visits
-  needs_deadline = not is_same_trip and @times.limits_trips()
+  needs_deadline = not is_same_trip and (@times.limits_trips() or @asked.has_check_ins())
   last_end = if needs_deadline {
     visits.map(other => options[other].last_end()).max()
   } else {
@@ -79,21 +79,23 @@ fn Timetable.try_next(
   }
 
   wanted = @asked.visits[visit]
+  check_ins = @check_ins_after(visit, visits)
   openings = options[visit].openings
   for at, opening in openings {
     wait = opening.start - (free_from else opening.start)
     var next = Progress { ..progress, waiting: progress.waiting + wait }
 
     // Later openings only add to the waiting and the finish.
-    if not best.wants(@floor(next, next.waiting, opening.start)) { break }
+    if not best.wants(@floor(next, next.waiting + check_ins, opening.start)) { break }
     if not @placed.all(stop => can_reach(@map, options[stop].openings[0], wanted, opening)) {
       continue
     }
 
-    // A trip's first stop settles when it has to be over.
+    // A trip's first stop settles when it has to be over. Check-ins can make it too long for the
+    // day's own openings, whatever my times.
     if last_end is some(limit) {
       deadline = @times.deadline(wanted.due_at(opening.start), limit)
-      if deadline < limit { next.deadline = deadline }
+      if deadline < limit or @asked.has_check_ins() { next.deadline = deadline }
     }
 
     if next.deadline is some(deadline) and opening.end > deadline { continue }
@@ -107,6 +109,17 @@ fn Timetable.try_next(
 
     _ = @placed.pop()
   }
+}
+
+// Returns how long the trip's other visits that aren't placed take to check in. All of that is
+// waiting.
+fn Timetable.check_ins_after(self, visit: Size, visits: [Size]) -> Duration {
+  var total = 0m
+  for other in visits {
+    if other != visit and not @placed.has(other) { total += @asked.visits[other].check_in }
+  }
+
+  total
 }
 
 // Leaves the visits that aren't placed only what can follow `latest`, or returns false.

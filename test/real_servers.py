@@ -37,15 +37,22 @@ def check_itinerary(request, text):
         length = minutes_between(by_type[gap["first"]], by_type[gap["then"]])
         assert gap.get("min_minutes", 0) <= length <= gap.get("max_minutes", length), text
 
+    check_ins = {visit["type"]: visit.get("check_in_minutes", 0) for visit in request["visits"]}
     for first, then in itertools.combinations(stops, 2):
         ends = frozenset([first["building"], then["building"]])
-        assert minutes_between(first, then) >= (walks[ends] if len(ends) == 2 else 0), text
+        walk = walks[ends] if len(ends) == 2 else 0
+        assert minutes_between(first, then) >= walk + check_ins[then["type"]], text
+
+    printed = re.findall(r"(\d\d:\d\d) \w+  check in for (\S+) .*\n +(\d\d:\d\d)-.*  \2 at ", text)
+    assert {kind: datetime.strptime(start, "%H:%M") - datetime.strptime(due, "%H:%M")
+            for due, kind, start in printed} == {
+        kind: timedelta(minutes=minutes) for kind, minutes in check_ins.items() if minutes}, text
 
     # The servers' openings are all in Chicago's daytime, so a trip is one of UTC's days too.
     can_come = request.get("can_come", {})
     for _, same_day in itertools.groupby(stops, key=lambda stop: stop["start"][:10]):
         trip = list(same_day)
-        length = -minutes_between(trip[-1], trip[0])
+        length = check_ins[trip[0]["type"]] - minutes_between(trip[-1], trip[0])
         assert length <= can_come.get("longest_trip_minutes", length), text
 
     if "hours" in can_come:
@@ -103,3 +110,9 @@ assert all("2 trips," in title for title in titles), titles
 gaps = [{"first": "blood-draw", "then": "x-ray", "max_minutes": 30}]
 titles = check_run({"visits": visits, "gaps": gaps, "can_come": {"longest_trip_minutes": 45}}, weeks=52)
 assert all("4 trips," in title for title in titles), titles
+
+# Check-ins add hours of waiting to every trip, and at 105 minutes one trip only just doesn't fit.
+for minutes, trips in [(60, "1 trip,"), (105, "2 trips,")]:
+    early = [{**visit, "check_in_minutes": minutes} for visit in visits]
+    titles = check_run({"visits": early, "gaps": []}, weeks=52)
+    assert all(trips in title for title in titles), titles
