@@ -195,9 +195,31 @@ fn gather(
   }
 
   var openings = List<Opening>(), unmapped_buildings = Set<Text>()
-  for reading in readings {
+  for i, reading in readings {
+    invariant every seen in readings[..i] {
+      if seen.status is :open(offers) | :read_in_part(offers, _) {
+        every offer in offers {
+          not suits_a_visit(asked, times, seen.service, offer, now)
+            or unmapped_buildings.has(offer.building)
+            or any kept in openings { is_same_opening(map, seen.service.department, offer, kept) }
+        }
+      }
+    }
+
     :open(listing) | :read_in_part(listing, _) = reading.status else continue
-    for listed in listing {
+    spec had = openings
+    spec missing = unmapped_buildings
+    for j, listed in listing {
+      invariant every kept in had { openings.has(kept) }
+      invariant every name in missing { unmapped_buildings.has(name) }
+      invariant every offer in listing[..j] {
+        not suits_a_visit(asked, times, reading.service, offer, now)
+          or unmapped_buildings.has(offer.building)
+          or any kept in openings {
+            is_same_opening(map, reading.service.department, offer, kept)
+          }
+      }
+
       if not can_take(asked, times, reading.service, listed, now) { continue }
       if to_opening(map, reading.service.department, listed) is some(opening) {
         openings.push(opening)
@@ -222,9 +244,10 @@ spec fn suits_a_visit(
   listed: departments.Listed,
   now: Moment,
 ) -> Bool {
+  opaque
   any visit in asked.visits {
     visit.service == service
-      and listed.start - now >= visit.check_in
+      and listed.start - visit.check_in >= now
       and times.allows(listed.start - visit.check_in, listed.end)
   }
 }

@@ -129,6 +129,7 @@ pub fn checked(asked: Request, map: Campus, times: MyTimes, openings: [Opening])
 }
 
 fn fits_times(asked: Request, map: Campus, times: MyTimes, openings: [Opening]) -> Bool {
+  require openings.size == asked.visits.size
   claim result == respects_times(asked, map, times, openings)
 
   for i, first in openings {
@@ -147,7 +148,7 @@ fn allows(gap: Gap, length: Duration) -> Bool { gap.least <= length <= (gap.most
 
 // Whether someone who leaves `from` as it ends is on time to check in for this visit at `to`.
 pub fn can_reach(map: Campus, from: Opening, visit: Visit, to: Opening) -> Bool {
-  map.walk(from.building, to.building) <= visit.due_at(to.start) - from.end
+  map.walk(from.building, to.building) <= to.start - from.end - visit.check_in
 }
 
 // ## Trips, and how itineraries compare

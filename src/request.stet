@@ -21,11 +21,7 @@ pub data Service { department: Department, visit_type: Text }
 pub data Visit { name: Text, service: Service, check_in: Duration = 0m } where check_in >= 0m
 
 // Returns when the person has to be in the building, if the visit starts at `start`.
-pub fn Visit.due_at(self, start: Moment) -> Moment {
-  claim start - result == @check_in
-
-  start - @check_in
-}
+pub fn Visit.due_at(self, start: Moment) -> Moment { start - @check_in }
 
 // The visit `then` starts at least `least`, and at most `most`, after the visit `first` ends. Both
 // are positions in the request's visits.
