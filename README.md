@@ -42,6 +42,18 @@ type, or by an optional `name`, which lets you ask for one type twice. Each of i
 the visit `first` comes before the visit `then`, with optional `min_minutes` and `max_minutes` from
 the end of one to the start of the other. Any other field, such as a patient's name, is refused.
 
+**Checking in.** A visit may have `check_in_minutes`, a whole number from 0 to 240, and 0 if it's
+left out. I'm due in its building that many elapsed minutes before it starts, so any earlier visit
+and walk have to be over by then. An opening that it's too late to check in for is left out.
+
+        09:00-09:10 CST  blood at Main (clinic opening b1)
+          walk 12 min to Pavilion, then wait 8 min
+        09:30 CST  check in for mri at Pavilion
+        10:00-10:45 CST  mri at Pavilion (imaging opening m1)
+
+A check-in on the day before stays under its visit's date, as "23:40 CST (on Mon 6 Jan 2031)". Gaps,
+a visit's day and the time "between visits" go by the visit's start, and not by its check-in.
+
 **When I can come** is the request's optional `can_come`. Each of its four fields is optional too.
 
     "can_come": {
@@ -56,12 +68,13 @@ the end of one to the start of the other. Any other field, such as a patient's n
 |-|-|
 | `hours` | When I can come each week, `mon` to `sun`. Without it, any hour will do. Entries that touch or overlap join, even across midnight. Only here may `to` be "24:00". |
 | `away` | When I can't, whatever my hours. Either end may be a date, which includes that whole day. |
-| `notice_minutes` | No visit starts sooner than this after the command does. |
-| `longest_trip_minutes` | The most that a trip may last, from its first start to its last end. |
+| `notice_minutes` | No visit or check-in starts sooner than this after the command does. |
+| `longest_trip_minutes` | The most that a trip may last, from its first check-in or start to its last end. |
 
 My times are the moments that pass the first three. Dates and times are what the hospital's clocks
-read, `from` is included and `to` isn't, and minutes are elapsed time. All of a trip, with its walks
-and waits, has to lie in my times without a break. A bad `can_come` is refused, by its field.
+read, `from` is included and `to` isn't, and minutes are elapsed time. All of a trip, with its
+check-ins, walks and waits, has to lie in my times without a break. A bad `can_come` is refused, by
+its field.
 
 An opening that couldn't be a trip by itself is passed over. If that's all of a type's, a note says
 "Outside your times", and the last line says "fits your times" where it would say "fits". Every week
@@ -93,10 +106,11 @@ type has changed on rechecking, it's left out, and the last line says that somet
 - A trip is the visits that start on one calendar day at the hospital, however far apart. So an
   overnight study and a test the next morning are two trips. A walk between two trips is allowed
   for, but isn't printed.
-- Waiting is all the time between the visits of a trip, so walking counts as waiting.
+- Waiting is all the time between the visits of a trip, so walking and checking in count as
+  waiting. The check-in for a trip's first visit doesn't, so a long one tends to be put first.
 - I can't come twice in a day. Two visits that start on one day are one trip, so they're never put
   on each side of a break in my times.
-- Without `notice_minutes`, an opening may have started by the time that it's printed.
+- Without `notice_minutes`, an opening or its check-in may have started by the time that it's printed.
 - The calls for the weeks give away nothing of my times, but the servers see which openings are
   rechecked, and those all suit me.
 - Rechecking stops after two minutes, once the round that it's in has ended. So a very stale listing
@@ -108,21 +122,23 @@ The proofs are about runs that finish. None says that it can't panic, or how lon
 
 **Checked on every run.** Each itinerary that the search proposes has to pass a check, and to use
 only openings that the search was given, or the command panics and prints nothing. The check is
-proved to accept exactly those that have each visit once, respect every gap and walk, and have
-every moment of each trip in my times and no trip longer than I allow. It's proved never to accept
-visits that overlap or are out of order.
+proved to accept exactly those that have each visit once, respect every gap, end every walk by
+the check-in, and have every moment of each trip in my times, from its first check-in on, and no
+trip longer than I allow. It's proved never to accept visits that overlap or are out of order, or a
+check-in during another visit or check-in.
 
 **Proved.**
-- The visits, gaps, times and walks that the check goes by are those in the two files, as they're
-  decoded. Every printed itinerary passed it for that request and that campus.
+- The visits, check-ins, gaps, times and walks that the check goes by are those in the two files, as
+  they're decoded. Every printed itinerary passed it for that request and that campus.
 - The weeks are as many as were asked for, seven days each from the first day, with no time between
   them. Each is read for every requested type.
 - A week is only marked fully booked if its own call returned 200 and an empty list, with no other
   field that isn't null, no Content-Range header and no Link that was seen to mention `next`. If the
   call failed or has one of those signs, it's marked unknown. Each such week gets a line with its
   own type, dates and status, and "Fully booked" begins the note of no other week.
-- Every opening in a week that was read, wholly or in part, is searched, unless it has started,
-  couldn't be a trip by itself or is in a building that isn't on the map. No other is printed.
+- Every opening in a week that was read, wholly or in part, is given to the search, unless it or
+  its check-in has started, it couldn't be a trip by itself or it's in a building that isn't on the
+  map. No other is printed.
 - Every printed opening was rechecked, and each time its department returned the same id, type,
   building and times.
 - An opening is only marked as gone if the HTTP library reported 404 or 410 for its recheck, and
@@ -132,6 +148,9 @@ visits that overlap or are out of order.
 - Each itinerary is printed with one line for each visit, under its date. The line has that
   opening's own times, building and id, and the date on which it ends if that's another. Given good
   input, it prints only the report.
+- Every visit that needs a check-in has a line for it straight above its own, and no other visit
+  has. The line has the visit's name and building, the time exactly that many minutes before it
+  starts, and the date if that's another.
 - It exits with 0 if it printed an itinerary. If not, it says that nothing fits and exits with 1
   just when no week with a moment in my times is unknown, no building was marked as missing from the
   map, no recheck went unanswered or found a change, and it didn't give up. Otherwise, with or
@@ -145,7 +164,8 @@ visits that overlap or are out of order.
   outside UTC, most in the days around a change of the clocks. The whole command's output is
   compared too, in 1,000 drawn runs in which weeks fail or come in part, and openings vanish or
   change. With `can_come`, there are 14,000 more hospitals, about 1,200 with short trips, and 1,000
-  more runs.
+  more runs. With check-ins, there are as many again.
+- That a request with no check-in minutes gets the same answer as before, by the earlier tests.
 - How the days, dates and times in `can_come` become readings of the clocks, which the claims share
   with the code. It's compared with a slow model, also in the hours around a change of the clocks.
 - Reading the options, the files' bytes and the present time. So are the names of the JSON fields,
@@ -158,8 +178,8 @@ visits that overlap or are out of order.
 - Which reason a note gives, and that it's in plain words. Some reasons are the HTTP and JSON
   libraries' own, so the tests try every status, drawn breakdowns of a call and damaged bodies.
 - That the last round rechecks every printed opening again, and that it stops in time.
-- The rest of the text: the counts of trips and waiting, the lines about walks and the other notes,
-  such as "Outside your times". Also that an opening that's passed over gets no note about its
-  building.
+- The rest of the text: the counts of trips and waiting, the lines about walks and waits, and the
+  other notes, such as "Outside your times". Also that an opening that's passed over gets no note
+  about its building.
 - That the servers are sent only visit types, dates and their own ids, and that a recheck asks not
   to be answered from a cache.
