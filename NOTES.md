@@ -1,11 +1,11 @@
 # Notes
 
 ## Open questions
-- **Does a trip begin at its first check-in?** It does, since I have to be there. So the check-in has
-  to be in my times and leave me my notice, and it counts toward `longest_trip_minutes`. The
+- **Does a trip begin at its first check-in?** It does, since I have to be there. So the check-in
+  has to be in my times and leave me my notice, and it counts toward `longest_trip_minutes`. The
   alternative is to measure the longest trip from the first visit's start, as before.
-- **May a check-in overlap another visit in the same building?** It may not, since I'm being screened
-  and changing. The alternative would offer tighter trips, on which I could be turned away.
+- **May a check-in overlap another visit in the same building?** It may not, since I'm being
+  screened and changing. The alternative would offer tighter trips, on which I could be turned away.
 
 ## Rules that must always hold
 1. Every itinerary has each visit that I asked for, exactly once.
@@ -29,8 +29,8 @@
 - A week is seven days from the first day searched, whichever weekday that is.
 - `--from` can't be in the past. An opening is left out, with no note, if it or its check-in starts
   before the command does. A check-in may be on the day before `--from`.
-- Without `notice_minutes`, hours that have already passed aren't among my times. So if my only hours
-  in an unknown week were earlier today, it hides nothing.
+- Without `notice_minutes`, hours that have already passed aren't among my times. So if my only
+  hours in an unknown week were earlier today, it hides nothing.
 - A gap's limits are inclusive, and are elapsed minutes, even when the clocks change. A request
   whose order is a circle is refused. One whose gaps merely can't be met has no itinerary.
 - When the clocks go back, my hours and away periods apply both times that the clocks read them.

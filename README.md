@@ -110,7 +110,8 @@ type has changed on rechecking, it's left out, and the last line says that somet
   waiting. The check-in for a trip's first visit doesn't, so a long one tends to be put first.
 - I can't come twice in a day. Two visits that start on one day are one trip, so they're never put
   on each side of a break in my times.
-- Without `notice_minutes`, an opening or its check-in may have started by the time that it's printed.
+- Without `notice_minutes`, an opening or its check-in may have started by the time that it's
+  printed.
 - The calls for the weeks give away nothing of my times, but the servers see which openings are
   rechecked, and those all suit me.
 - Rechecking stops after two minutes, once the round that it's in has ended. So a very stale listing
