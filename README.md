@@ -119,44 +119,51 @@ type has changed on rechecking, it's left out, and the last line says that somet
 - The three itineraries are the best three, even if they share openings or differ by a few minutes.
 
 ## How sure it is
-The proofs are about runs that finish. None says that it can't panic, or how long it takes.
+The proofs are about runs that finish. None says that it can't panic, or how long it takes. None
+says that the search finds every itinerary, so "the best three", "no itinerary fits" and "no other
+itinerary fits" all rest on tests.
 
 **Checked on every run.** Each itinerary that the search proposes has to pass a check, and to use
 only openings that the search was given, or the command panics and prints nothing. The check is
-proved to accept exactly those that have each visit once, respect every gap, end every walk by
-the check-in, and have every moment of each trip in my times, from its first check-in on, and no
-trip longer than I allow. It's proved never to accept visits that overlap or are out of order, or a
-check-in during another visit or check-in.
+proved to accept an itinerary exactly when:
+- it has each visit once, and respects every gap;
+- every walk is over by the next visit's check-in, or by its start if it has none;
+- all of each trip, from its first check-in on, is in my times, and no trip is longer than I allow.
+
+It's also proved never to accept visits that overlap or are out of order, or a check-in during
+another visit or check-in.
 
 **Proved.**
 - The visits, check-ins, gaps, times and walks that the check goes by are those in the two files, as
   they're decoded. Every printed itinerary passed it for that request and that campus.
 - The weeks are as many as were asked for, seven days each from the first day, with no time between
   them. Each is read for every requested type.
-- A week is only marked fully booked if its own call returned 200 and an empty list, with no other
-  field that isn't null, no Content-Range header and no Link that was seen to mention `next`. If the
-  call failed or has one of those signs, it's marked unknown. Each such week gets a line with its
-  own type, dates and status, and "Fully booked" begins the note of no other week.
+- A week is only called fully booked if its own call returned 200 and an empty list, with no sign of
+  more. The signs are another field that isn't null, a Content-Range header, and a Link in which
+  `next` was found. If the call failed or has one of them, the week is called unknown.
+- Each week that's fully booked or unknown gets a line that says which, with its type and dates.
 - Every opening in a week that was read, wholly or in part, is given to the search, unless it or
   its check-in has started, it couldn't be a trip by itself or it's in a building that isn't on the
-  map. No other is printed.
+  map. Only openings that were given to the search are printed.
 - Every printed opening was rechecked, and each time its department returned the same id, type,
   building and times.
 - An opening is only marked as gone if the HTTP library reported 404 or 410 for its recheck, and
   only as changed if its department described it differently.
-- An opening is only dropped if its recheck failed. What's suggested is all that the search finds
-  without those, unless it gave up after at least five unanswered rechecks or two minutes.
+- Rechecking only drops an opening that's gone, has changed or got no usable answer. What's
+  suggested is all that the search finds without those, unless it stopped early.
+- It only stops early after at least five unanswered rechecks, or after two minutes. Those include
+  the search's own time, so after a slow search, one dropped opening is enough.
 - Each itinerary is printed with one line for each visit, under its date. The line has that
   opening's own times, building and id, and the date on which it ends if that's another. Given good
   input, it prints only the report.
 - Every visit that needs a check-in has a line for it straight above its own, and no other visit
   has. The line has the visit's name and building, the time exactly that many minutes before it
   starts, and the date if that's another.
-- It exits with 0 if it printed an itinerary. If not, it says that nothing fits and exits with 1
-  just when no week with a moment in my times is unknown, no building was marked as missing from the
-  map, no recheck went unanswered or found a change, and it didn't give up. Otherwise, with or
-  without an itinerary, its last line says that something may have been missed, and not that nothing
-  else fits.
+- The last line says that something may have been missed, and not that nothing else fits, whenever
+  a week with a moment in my times is unknown, an opening was left out for its building, a recheck
+  went unanswered or found a change, or it stopped early.
+- It exits with 0 if it printed an itinerary. With none, it exits with 3 if something may have been
+  missed, and otherwise says that nothing fits and exits with 1.
 - The only calls that it makes are GETs with no body.
 
 **Only tested.**
