@@ -1,0 +1,68 @@
+// Draws hospitals whose weekdays are all alike, and so have a great many itineraries that tie. They
+// are too large for the model, so each is built to have a best score that can be written down. A
+// search that tried the ties one by one would run into the tests' limit.
+import random
+import ./itinerary { Opening, Score }
+import ./request { Gap }
+import ./samples { any_time, asking_for, at, gap, hospital, opening, times_of, with_check_ins }
+import ./search
+
+const types: [Str] = ["a", "b", "c", "d", "e"]
+
+// A day's openings, as their lengths by the times at which they start.
+type Hours = Map<Duration, Duration>
+
+fn quarters(from: Duration, to: Duration, step: Duration) -> Hours {
+  Map.of_pairs(List.filled_by((to - from) / step, n => (from + step * n, 15m)))
+}
+
+// Returns the scores of the three best itineraries. It draws the order in which the visits are
+// listed, their check-ins and a `can_come`, none of which is tight enough to change those.
+fn best_scores(edit rng: random.Rng, hours: [Hours], gaps: [Gap], week_count: Size) -> List<Score> {
+  var places = [0, 1, 2, 3, 4]
+  rng.shuffle(edit places)
+
+  var openings = List<Opening>()
+  for day in 0..7 * week_count {
+    if day % 7 >= 5 { continue }
+    for visit, lengths in hours {
+      for time, length in lengths {
+        openings.push(opening(types[places[visit]], at(day, 0) + time, length))
+      }
+    }
+  }
+
+  listed = gaps.map(rule => Gap { ..rule, first: places[rule.first], then: places[rule.then] })
+  longest_check_in = [0, 15][rng.below(2)]
+  check_ins = types.map(_ => 1m * rng.below(longest_check_in + 1))
+  asked = with_check_ins(asking_for(types, listed), check_ins)
+  times = if rng.below(2) == 0 { any_time() } else { times_of(`{"longest_trip_minutes": 480}`) }
+  search.best_itineraries(asked, hospital(), times, openings, 3).map(plan => plan.score(hospital()))
+}
+
+// Visit 0 is over by 10:10 and visit 4 is at 15:00, so the best trip has the other three between
+// them, with their longest openings.
+test "one trip is soon found, whichever openings are longer than the rest" {
+  var rng = random.new(u64(each(0..30)))
+  var hours = [quarters(8h, 10h, 5m)] + List.filled(3, quarters(8h, 17h, 5m))
+  hours.push(quarters(15h, 17h, 15m))
+  hours[0][8h] += 15m * rng.below(3)
+  hours[4][16h] += 15m * rng.below(4)
+
+  var waiting = 15h - (10h + 10m), gaps = List<Gap>()
+  for visit in 1..4 {
+    is_between = rng.below(3) == 0
+    time = if is_between { 10h + 1h * visit } else { [8h, 16h][rng.below(2)] }
+    hours[visit][time] += 15m * rng.below(3)
+    waiting -= if is_between { hours[visit][time] } else { 15m }
+  }
+
+  for visit in 0..4 {
+    most = [none, none, some(5h + 1h * rng.below(4))][rng.below(3)]
+    if rng.below(3) != 0 { gaps.push(gap(visit, 4, most: most)) }
+  }
+
+  scores = best_scores(edit rng, hours, gaps, week_count: 4)
+  expect scores[0] == Score { trips: 1, waiting, finish: at(0, 15, 15) }
+  expect scores.map(score => (score.trips, score.waiting)) == List.filled(3, (1, waiting))
+}
