@@ -267,3 +267,39 @@ pub fn random_check_ins(edit rng: random.Rng, asked: Request) -> Request {
   lengths = [0m, 0m, 5m, 10m, 10m, 30m, 1h, 4h]
   samples.with_check_ins(asked, asked.visits.map(_ => lengths[rng.below(8)]))
 }
+
+// Makes a hospital whose types each have a few openings close together, on one day or on two.
+pub fn random_close_case(edit rng: random.Rng) -> (Request, List<Opening>) {
+  count = 3 + rng.below(3)
+  types = [Str("a"), "b", "c", "d", "e"][..count]
+  places: [Str] = ["Main", "Main", "Main", "Tower", "Tower", "Annex"]
+  day_count = 1 + rng.below(3)
+
+  // Late in the day, a trip's walks can rule out the first openings of the next.
+  hour = [8, 22][rng.below(2)]
+  var openings = List<Opening>(), starts = List<Moment>()
+  for name in types {
+    start = at(rng.below(day_count), hour, 10 * rng.below(18))
+    starts.push(start)
+    usual_place = places[rng.below(6)]
+    for number in 0..[12, 6, 4][count - 3] {
+      place = if rng.below(4) == 0 { places[rng.below(6)] } else { usual_place }
+      offer = opening(name, start + 10m * rng.below(8), [10m, 10m, 10m, 30m][rng.below(4)], place)
+      openings.push(Opening { ..offer, id: "{name}-{number}" })
+    }
+  }
+
+  // Each gap is about as long as its visits are apart, so that some of their openings meet it.
+  var gaps = List<Gap>()
+  for first, from in starts {
+    for then, to in starts {
+      if from >= to or rng.below(3) != 0 { continue }
+      least = max(to - from - 10m * rng.below(8), 0m)
+      most = if rng.below(2) == 0 { some(least + 10m * rng.below(8)) } else { none }
+      gaps.push(gap(first, then, least, most))
+    }
+  }
+
+  asked = samples.asking_for(types, gaps)
+  (samples.with_check_ins(asked, types.map(_ => [0m, 0m, 0m, 10m][rng.below(4)])), openings)
+}

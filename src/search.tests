@@ -76,6 +76,16 @@ test "an opening that runs past my longest trip doesn't hide a later, shorter on
     == [[at(0, 9), at(0, 9, 40)]]
 }
 
+test "an earlier opening doesn't hide a later one that a visit on another day calls for" {
+  // The first c is too soon after the a that the second d needs, and the first d is too far away.
+  openings = [9, 11].map(hour => opening("a", at(0, hour)))
+    + [opening("b", at(1, 8)), opening("c", at(1, 9, 30)), opening("c", at(1, 11, 30))]
+    + [opening("d", at(1, 10), place: "Annex"), opening("d", at(1, 12))]
+  gaps = [gap(0, 2, 24h), gap(0, 3, most: 25h), gap(2, 3)]
+  expect starts(asking_for(["a", "b", "c", "d"], gaps), openings)
+    == [[at(0, 11), at(1, 8), at(1, 11, 30), at(1, 12)]]
+}
+
 test "of two visits of one type, only the one whose check-in is still to come takes the first" {
   openings = [opening("a", at(0, 9)), opening("a", at(0, 11))]
   times = MyTimes(none, hospital().clock, at(0, 8, 45))
@@ -245,6 +255,18 @@ test "it does so when my trips are short, and so there are many" {
     times = model.Times { longest_trip: 10m * (3 + rng.below(9)) }
     expect_best(:utc, hospital(), times, asked, openings)
     expect_best(:utc, hospital(), times, model.random_check_ins(edit rng, asked), openings)
+  }
+}
+
+// In the other drawn cases, one opening can seldom stand in for another. Here the visits are near
+// each other, with openings close together, and their gaps often have upper limits.
+test "it does so when a visit has many openings that are nearly as good as each other" {
+  set_time_limit(120s)
+  for seed in 0..2_000 {
+    var rng = random.new(u64(seed))
+    (asked, openings) = model.random_close_case(edit rng)
+    times = model.Times { longest_trip: if seed % 3 == 0 { some(3h) } else { none } }
+    expect_best(:utc, hospital(), times, asked, openings)
   }
 }
 

@@ -3,7 +3,7 @@
 import ./campus { Building, Campus }
 import ./itinerary { Opening, Score, Stop, can_reach, no_trips }
 import ./my_times { MyTimes }
-import ./request { Request }
+import ./request { Gap, Request }
 import ./shortlist { Entry, Shortlist }
 import ./windows { Window, narrow }
 
@@ -15,6 +15,7 @@ type Timetable {
   times: read MyTimes,
   asked: read Request,
   trips: [Trip],
+  gaps: List<Gap>,
   placed: List<Size> = [],  // in order of time. Each has a window of one opening.
 }
 
@@ -36,14 +37,25 @@ pub fn fill(
   options: [Window],
   edit best: Shortlist,
 ) {
-  var timetable = Timetable { map, times, asked, trips }
-  timetable.extend(options, Progress {}, edit best)
+  // Having to follow a visit that's never placed could call for a later opening, so that none could
+  // stand in for another. Only floors leave visits out, and ignoring a gap can only lower those.
+  gaps =
+    asked.gaps.filter(gap => gap.most is not none or trips.any(trip => trip.visits.has(gap.first)))
+  var timetable = Timetable { map, times, asked, trips, gaps }
+  _ = timetable.extend(options, Progress {}, edit best)
 }
 
-fn Timetable.extend(edit self, options: [Window], progress: Progress, edit best: Shortlist) {
+// Returns false if the branch is a dead end, with no timetable that's good enough for `best`.
+fn Timetable.extend(
+  edit self,
+  options: [Window],
+  progress: Progress,
+  edit best: Shortlist,
+) -> Bool {
   if progress.trip == @trips.size {
     stops = @placed.map(visit => Stop { visit, opening: options[visit].openings[0] })
-    return best.offer(Entry { score: progress.earlier, stops })
+    best.offer(Entry { score: progress.earlier, stops })
+    return true
   }
 
   visits = @trips[progress.trip].visits
@@ -53,19 +65,23 @@ fn Timetable.extend(edit self, options: [Window], progress: Progress, edit best:
     return @extend(options, Progress { trip: progress.trip + 1, earlier }, edit best)
   }
 
+  var has_offered = false
   for visit in visits {
-    if not @placed.has(visit) { @try_next(visit, options, progress, edit best) }
+    if @placed.has(visit) { continue }
+    if @try_next(visit, options, progress, edit best) { has_offered = true }
   }
+
+  has_offered
 }
 
-// Tries each of this visit's openings as the next stop.
+// Tries each of this visit's openings as the next stop, and returns false if all are dead ends.
 fn Timetable.try_next(
   edit self,
   visit: Size,
   options: [Window],
   progress: Progress,
   edit best: Shortlist,
-) {
+) -> Bool {
   previous = @placed.last()
   is_same_trip = previous is some(last) and @trips[progress.trip].visits.has(last)
   free_from = if is_same_trip { previous.map(last => options[last].first_end()) } else { none }
@@ -81,7 +97,9 @@ fn Timetable.try_next(
   wanted = @asked.visits[visit]
   check_ins = @check_ins_after(visit, visits)
   openings = options[visit].openings
+  var has_offered = false, dead_ends = List<read Opening>()
   for at, opening in openings {
+    if dead_ends.any(tried => is_as_good(tried, opening)) { continue }
     wait = opening.start - (free_from else opening.start)
     var next = Progress { ..progress, waiting: progress.waiting + wait }
 
@@ -103,12 +121,39 @@ fn Timetable.try_next(
     var narrowed = copy options
     narrowed[visit] = Window(openings[at..at + 1])
     @placed.push(visit)
-    if @make_room(opening, next, edit narrowed) and best.wants(@outlook(opening, narrowed, next)) {
-      @extend(narrowed, next, edit best)
-    }
-
+    leads_on = @make_room(opening, next, edit narrowed)
+      and best.wants(@outlook(opening, narrowed, next))
+      and @extend(narrowed, next, edit best)
     _ = @placed.pop()
+
+    // A later first stop would cut the wait for the second, so an earlier one can't stand in for
+    // it.
+    if leads_on {
+      has_offered = true
+    } else if (is_same_trip or visits.size == 1) and @can_stand_in(visit, opening, options) {
+      dead_ends.push(opening)
+    }
   }
+
+  has_offered
+}
+
+// Whether `tried` leaves as much time for whatever could follow `later`, and no more of it is spent
+// waiting. If it's a dead end then so is `later`, and a long wait isn't filled in every way.
+fn is_as_good(tried: Opening, later: Opening) -> Bool {
+  tried.building == later.building
+    and tried.end <= later.end
+    and tried.end - tried.start >= later.end - later.start
+}
+
+// Whether this opening may take the place of the visit's later ones, as far as the gaps go. One
+// with an upper limit may call for a later opening.
+fn Timetable.can_stand_in(self, visit: Size, opening: Opening, options: [Window]) -> Bool {
+  @gaps.all(gap => {
+    most = gap.most else return true
+    if gap.first == visit { return opening.end + most >= options[gap.then].last_start() }
+    gap.then != visit or @placed.has(gap.first)
+  })
 }
 
 // Returns how long the trip's other visits that aren't placed take to check in. All of that is
@@ -132,10 +177,10 @@ fn Timetable.make_room(self, latest: Opening, progress: Progress, edit options: 
     }
   }
 
-  deadline = progress.deadline else return narrow(edit options, @asked.gaps)
+  deadline = progress.deadline else return narrow(edit options, @gaps)
   left = @trips[progress.trip].visits.filter(visit => not @placed.has(visit))
   for visit in left { options[visit].end_by(deadline) }
-  narrow(edit options, @asked.gaps) and @can_follow(latest, left, options, deadline)
+  narrow(edit options, @gaps) and @can_follow(latest, left, options, deadline)
 }
 
 // Whether these visits could follow `latest` by the deadline, if there were no gaps. Without this,
@@ -170,18 +215,20 @@ fn Timetable.can_follow(
 
 // Returns a score that no timetable can beat, if it carries on from `latest` with these options.
 fn Timetable.outlook(self, latest: Opening, options: [Window], progress: Progress) -> Score {
-  // The trip can't end before each visit has, and it's all waiting but for the visits themselves.
-  var trip_end = latest.end, busy = 0m
+  // Until a visit starts, it's all waiting but for the other visits. Its own length is in both
+  // `last_end` and `busy`, and so makes no difference.
+  var last_end = latest.end, busy = 0m, finish = latest.end
   for visit in @trips[progress.trip].visits {
     if @placed.has(visit) { continue }
-    trip_end = max(trip_end, options[visit].first_end())
-    busy += options[visit].longest
+    longest = options[visit].longest()
+    last_end = max(last_end, options[visit].first_start() + longest)
+    busy += longest
+    finish = max(finish, options[visit].first_end())
   }
 
-  var finish = trip_end
   for visit in @trips[@trips.size - 1].visits { finish = max(finish, options[visit].first_end()) }
 
-  @floor(progress, progress.waiting + max(trip_end - latest.end - busy, 0m), finish)
+  @floor(progress, progress.waiting + max(last_end - latest.end - busy, 0m), finish)
 }
 
 // Returns a score that no timetable can beat, if its current trip has at least this much waiting

@@ -3,16 +3,27 @@
 import ./itinerary { Opening }
 import ./request { Gap }
 
-// A run of one visit's openings, in order of their starts. None of them lasts more than `longest`.
-pub type Window { pub readonly openings: [Opening], pub readonly longest: Duration }
+// A run of one visit's openings, in order of their starts. None lasts more than `length_limit`.
+pub type Window { pub readonly openings: [Opening], length_limit: Duration }
 
 pub fn Window.new(openings: [Opening]) -> Window {
   var longest = 0m
   for opening in openings { longest = max(longest, opening.end - opening.start) }
-  Window { openings, longest }
+  Window { openings, length_limit: longest }
 }
 
 pub fn Window.is_empty(self) -> Bool { @openings.is_empty() }
+
+// Narrowing may have dropped the longest openings that the window began with.
+pub fn Window.longest(self) -> Duration {
+  var longest = 0m
+  for opening in @openings {
+    longest = max(longest, opening.end - opening.start)
+    if longest == @length_limit { break }
+  }
+
+  longest
+}
 
 // ## The earliest and latest times in a window that isn't empty
 
@@ -34,7 +45,7 @@ pub fn Window.first_end(self) -> Moment {
 pub fn Window.last_end(self) -> Moment {
   var end = @openings[0].end
   for opening in reverse @openings {
-    if opening.start + @longest <= end { break }
+    if opening.start + @length_limit <= end { break }
     end = max(end, opening.end)
   }
 
@@ -61,7 +72,7 @@ pub fn Window.end_by(edit self, latest: Moment) {
 // Both the first and the last opening are held to both limits. Otherwise a long opening could meet
 // one and a short opening the other, and a window with nothing that fits would seem to have some.
 fn Window.end_between(edit self, earliest: Moment, latest: Moment) {
-  @start_from(earliest - @longest)
+  @start_from(earliest - @length_limit)
   @start_by(latest)
   while @openings.first() is some(first) and not (earliest <= first.end <= latest) {
     @openings = @openings[1..]
