@@ -88,3 +88,23 @@ for fields in [in_order, {}, {**in_order, **notice}, notice]:
     check_run(consultation, fields, 4, title, ["Mon 6"], ends)
 check_run(consultation, in_order, 4, title, ["Mon 6"], ends, check_in_minutes=10)
 check_run(consultation, in_order, 8, title, ["Tue 7"], ends, taken="consult.2031-01-06.900")
+
+
+def heart_monitor(step):
+    all_day = steps(8, 17, step)
+    return {"assess": all_day, "blood": steps(8, 10, step), "fit": all_day, "return": all_day,
+            "consult": steps(15, 17, step)}
+
+
+# A monitor is fitted after a morning blood test, and returned before the next day's consultation.
+in_order = {"gaps": [{"first": "assess", "then": "blood", "min_minutes": 1440},
+                     {"first": "blood", "then": "fit"},
+                     {"first": "fit", "then": "return", "min_minutes": 1380, "max_minutes": 1500},
+                     {"first": "return", "then": "consult"}]}
+title, days, ends = "3 trips, 3 h 20 min", ["Mon 6", "Tue 7", "Wed 8"], (None, "15:00 consult")
+for fields in [in_order, {**in_order, **notice}]:
+    check_run(heart_monitor(5), fields, 4, title, days, ends)
+check_run(heart_monitor(5), in_order, 4, title, days, ends, check_in_minutes=10)
+check_run(heart_monitor(15), in_order, 52, "3 trips, 3 h 30 min", ["Thu 9"], ends,
+          taken="consult.2031-01-08.900")
+check_run(heart_monitor(5), in_order, 26, title, days, ends)
