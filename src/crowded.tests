@@ -66,3 +66,29 @@ test "one trip is soon found, whichever openings are longer than the rest" {
   expect scores[0] == Score { trips: 1, waiting, finish: at(0, 15, 15) }
   expect scores.map(score => (score.trips, score.waiting)) == List.filled(3, (1, waiting))
 }
+
+// Visit 1 is over by 10:00, and comes before 2. Some days later, 3 is at about the same time of day
+// as 2, and comes before 4 at 15:00. So the two trips share a wait, though neither would have any
+// by itself. Visit 0 needs a third trip, before them, between them or after them.
+test "three trips are soon found in a year, whichever two of them a gap ties together" {
+  seed = each(0..12)
+  var rng = random.new(u64(seed))
+  all_day = quarters(8h, 17h, 15m)
+  hours = [all_day, quarters(8h, 10h, 15m), all_day, all_day, quarters(15h, 17h, 15m)]
+
+  place = seed % 3
+  days = [1, 7, 28][if place == 1 { 1 + rng.below(2) } else { rng.below(3) }]
+  slack = 15m * rng.below(5)
+  around: List<Gap> = match place {
+    0 => [gap(0, 1, 24h)]
+    1 => [gap(2, 0, 24h), gap(0, 3, 24h)]
+    else => [gap(4, 0, 24h)]
+  }
+
+  gaps = [gap(1, 2), gap(2, 3, 24h * days - slack, 24h * days + slack), gap(3, 4)] + around
+
+  waiting = 15h - 10h - 30m - slack
+  finish = [at(1 + days, 15, 15), at(days, 15, 15), at(1 + days, 15, 30)][place]
+  scores = best_scores(edit rng, hours, gaps, week_count: 52)
+  expect scores == List.filled(3, Score { trips: 3, waiting, finish })
+}
