@@ -30,16 +30,16 @@ pub fn best_itineraries(
   for list in offered { options.push(Window(list)) }
   if not narrow(edit options, asked.gaps) { return [] }
 
-  var search = Search { asked, map, times, days: days_of(map, options) }
-  search.find_floors(options)
+  var search = Search { asked, map, times, options, days: days_of(map, options) }
+  search.find_floors()
 
   // If some of the visits can't be made together, the whole search would find that out again for
   // each way of placing the others. A group's parts come before it.
   for group in 1..search.everyone() {
-    if search.best_for(options, group, 1).is_empty() { return [] }
+    if search.best_for(group, 1).is_empty() { return [] }
   }
 
-  search.best_for(options, search.everyone(), count)
+  search.best_for(search.everyone(), count)
     .map(entry => to_itinerary(asked, map, times, openings, entry))
 }
 
@@ -113,6 +113,9 @@ fn is_within(part: Group, whole: Group) -> Bool { (part & whole) == part }
 
 // ## The search
 
+// A trip whose times haven't been chosen.
+data Outing { day: Size, group: Group }
+
 // Some visits that are still to be made, in exactly this many trips, on this day or later.
 data Rest { group: Group, trip_count: Size, first_day: Size }
 
@@ -125,8 +128,10 @@ type Search {
   asked: read Request,
   map: read Campus,
   times: read MyTimes,
+  options: [Window],
   days: List<Day>,
-  trip_floors: Map<(Size, Group), Score> = Map(),  // by day
+  trip_floors: Map<Outing, Score> = Map(),
+  tied_floors: Map<List<Outing>, Score?> = Map(),  // worked out as they're needed
   rest_floors: Map<Rest, Score> = Map(),
   raised: Set<(Group, Size)> = Set(),  // by trip count
 }
@@ -134,10 +139,11 @@ type Search {
 fn Search.everyone(self) -> Group { (1 << @asked.visits.size) - 1 }
 
 // Each floor is worked out from those of smaller groups and later days.
-fn Search.find_floors(edit self, options: [Window]) {
+fn Search.find_floors(edit self) {
   for day in reverse 0..@days.size {
     for group in 1..=@everyone() {
-      if @best_trip(options, day, group) is some(floor) { @trip_floors[(day, group)] = floor }
+      outing = Outing { day, group }
+      if @best_trip(outing) is some(floor) { @trip_floors[outing] = floor }
       for trip_count in 1..=@asked.visits.size {
         rest = Rest { group, trip_count, first_day: day }
         if @best_rest(rest) is some(floor) { @rest_floors[rest] = floor }
@@ -146,20 +152,36 @@ fn Search.find_floors(edit self, options: [Window]) {
   }
 }
 
-fn Search.best_trip(self, options: [Window], day: Size, group: Group) -> Score? {
+fn Search.best_trip(self, outing: Outing) -> Score? {
   // If some of the visits don't fit in the day, finding that out again with more would be slow.
-  for part in 1..group {
-    if is_within(part, group) and not @trip_floors.has((day, part)) { return none }
+  for part in 1..outing.group {
+    if not is_within(part, outing.group) { continue }
+    if not @trip_floors.has(Outing { ..outing, group: part }) { return none }
   }
 
-  trip = Trip { visits: members(group), floor: no_trips }
-  var narrowed = copy options
-  for visit in trip.visits { @days[day].restrict(edit narrowed[visit]) }
-  if not narrow(edit narrowed, @asked.gaps) { return none }
+  @best_score([outing])
+}
 
+// Returns the best score of just these trips. Any other visit only has to be left an opening.
+fn Search.best_score(self, outings: [Outing]) -> Score? {
+  var narrowed = copy @options
+  for outing in outings {
+    for visit in members(outing.group) { @days[outing.day].restrict(edit narrowed[visit]) }
+  }
+
+  if not narrow(edit narrowed, @asked.gaps) { return none }
   var best = Shortlist(1)
-  timetable.fill(@map, @times, @asked, [trip], narrowed, edit best)
+  @fill(narrowed, outings, edit best)
   best.entries.first()?.score
+}
+
+fn Search.fill(self, options: [Window], outings: [Outing], edit best: Shortlist) {
+  // A trip has no floor while that's being worked out.
+  trips = outings.map(outing => {
+    Trip { visits: members(outing.group), floor: @trip_floors.get(outing) else no_trips }
+  })
+
+  timetable.fill(@map, @times, @asked, trips, options, edit best)
 }
 
 // Either the first day has no trip, or it has one for some of the visits.
@@ -180,14 +202,13 @@ fn Search.rest_floor(self, rest: Rest) -> Score? {
 // Returns the floor for `rest`, if its first trip is for this group on this day.
 fn Search.floor_with_trip(self, rest: Rest, group: Group, day: Size) -> Score? {
   if not is_within(group, rest.group) { return none }
-  (try @trip_floors.get((day, group))).plus(try @rest_floor(rest.after_trip(group, day)))
+  (try @trip_floors.get(Outing { day, group })).plus(try @rest_floor(rest.after_trip(group, day)))
 }
 
 // At first a floor ignores the gaps between its trips, so it may promise what can't be had. The
-// search would find that out again for each choice of days for the trips before them, and short
-// hours or long check-ins can call for many trips. This has the floors of the group's parts allow
-// for those gaps.
-fn Search.raise_floors(edit self, options: [Window], whole: Group, trip_count: Size) {
+// search would find that out again for each choice of days for the trips before them. This has the
+// floors of the group's parts allow for those gaps.
+fn Search.raise_floors(edit self, whole: Group, trip_count: Size) {
   for group in 1..whole {
     visits = members(group)
     has_gap = @asked.gaps.any(gap => visits.has(gap.first) and visits.has(gap.then))
@@ -197,7 +218,7 @@ fn Search.raise_floors(edit self, options: [Window], whole: Group, trip_count: S
     var best = Shortlist(1)
     for day in reverse 0..@days.size {
       rest = Rest { group, trip_count, first_day: day }
-      @split_at(options, rest, [], no_trips, edit best)
+      @split_at(@options, rest, [], no_trips, edit best)
       match best.entries.first() {
         some(entry) => @rest_floors[rest] = entry.score
         none => _ = @rest_floors.swap_remove(rest)
@@ -208,30 +229,32 @@ fn Search.raise_floors(edit self, options: [Window], whole: Group, trip_count: S
 
 // Returns the best ways to make this group's visits. Any other visit only has to be left an
 // opening.
-fn Search.best_for(edit self, options: [Window], group: Group, count: Size) -> List<Entry> {
+fn Search.best_for(edit self, group: Group, count: Size) -> List<Entry> {
   var best = Shortlist(count)
   for trip_count in 1..=members(group).size {
     if best.is_full() { break }
-
-    // This only pays if visits with no gap between them may need trips of their own.
-    if trip_count >= 3 and (@times.limits_trips() or @asked.has_check_ins()) {
-      @raise_floors(options, group, trip_count - 1)
-    }
-
-    @split(options, Rest { group, trip_count, first_day: 0 }, [], edit best)
+    if trip_count >= 3 { @raise_floors(group, trip_count - 1) }
+    @split(@options, Rest { group, trip_count, first_day: 0 }, [], edit best)
   }
 
   best.entries
 }
 
 // Tries each way of following the trips that are `planned` with trips for the rest.
-fn Search.split(self, options: [Window], rest: Rest, planned: [Trip], edit best: Shortlist) {
-  if rest.trip_count == 0 {
-    return timetable.fill(@map, @times, @asked, planned, options, edit best)
+fn Search.split(edit self, options: [Window], rest: Rest, planned: [Outing], edit best: Shortlist) {
+  tied = planned.filter(outing => planned.any(other => @are_tied(outing, other)))
+  if rest.trip_count == 0 and tied == planned { return @fill(options, planned, edit best) }
+
+  var so_far = @tied_floor(tied) else return
+  for outing in planned {
+    if not tied.has(outing) { so_far = so_far.plus(@trip_floors[outing]) }
   }
 
-  var so_far = no_trips
-  for trip in planned { so_far = so_far.plus(trip.floor) }
+  if rest.trip_count == 0 {
+    if best.wants(so_far) { @fill(options, planned, edit best) }
+    return
+  }
+
   for window in options { so_far.finish = max(so_far.finish, window.first_end()) }
 
   visits = members(rest.group)
@@ -245,10 +268,10 @@ fn Search.split(self, options: [Window], rest: Rest, planned: [Trip], edit best:
 
 // Tries just the ways that have a trip on the rest's first day.
 fn Search.split_at(
-  self,
+  edit self,
   options: [Window],
   rest: Rest,
-  planned: [Trip],
+  planned: [Outing],
   so_far: Score,
   edit best: Shortlist,
 ) {
@@ -257,11 +280,35 @@ fn Search.split_at(
     floor = @floor_with_trip(rest, group, day) else continue
     if not best.wants(so_far.plus(floor)) { continue }
 
-    trip = Trip { visits: members(group), floor: @trip_floors[(day, group)] }
     later = rest.after_trip(group, day)
     var narrowed = copy options
-    for visit in trip.visits { @days[day].restrict(edit narrowed[visit]) }
+    for visit in members(group) { @days[day].restrict(edit narrowed[visit]) }
     for visit in members(later.group) { narrowed[visit].start_from(@days[day + 1].first_start) }
-    if narrow(edit narrowed, @asked.gaps) { @split(narrowed, later, planned + [trip], edit best) }
+    if narrow(edit narrowed, @asked.gaps) {
+      @split(narrowed, later, planned + [Outing { day, group }], edit best)
+    }
   }
+}
+
+// Whether a gap between these trips may limit their times. Most choices of days leave it so much
+// room that it can't.
+fn Search.are_tied(self, a: Outing, b: Outing) -> Bool {
+  (earlier, later) = if a.day < b.day { (a, b) } else { (b, a) }
+  from = @days[earlier.day]
+  to = @days[later.day]
+  a != b and @asked.gaps.any(gap => {
+    shortest = to.first_start - from.last_start - @options[gap.first].length_limit
+    longest = to.last_start - from.first_start
+    is_within(1 << gap.first, earlier.group)
+      and is_within(1 << gap.then, later.group)
+      and (shortest < gap.least or longest > (gap.most else longest))
+  })
+}
+
+// Trips that are tied may have more waiting together than apart. Without this, they'd be timetabled
+// again for each choice of days for the other trips.
+fn Search.tied_floor(edit self, tied: [Outing]) -> Score? {
+  if tied.is_empty() { return no_trips }
+  if not @tied_floors.has(tied) { @tied_floors[copy tied] = @best_score(tied) }
+  @tied_floors[tied]
 }

@@ -4,7 +4,7 @@ import ./itinerary { Opening }
 import ./request { Gap }
 
 // A run of one visit's openings, in order of their starts. None lasts more than `length_limit`.
-pub type Window { pub readonly openings: [Opening], length_limit: Duration }
+pub type Window { pub readonly openings: [Opening], pub readonly length_limit: Duration }
 
 pub fn Window.new(openings: [Opening]) -> Window {
   var longest = 0m
