@@ -92,3 +92,13 @@ test "three trips are soon found in a year, whichever two of them a gap ties tog
   scores = best_scores(edit rng, hours, gaps, week_count: 52)
   expect scores == List.filled(3, Score { trips: 3, waiting, finish })
 }
+
+// The same wait, but visit 0 passes it on, from the day after 2 to the day before 3.
+test "so are three trips that are all tied together" {
+  var rng = random.new(1)
+  all_day = quarters(8h, 17h, 5m)
+  hours = [all_day, quarters(8h, 10h, 5m), all_day, all_day, quarters(15h, 17h, 5m)]
+  gaps = [gap(1, 2), gap(2, 0, 23h, 25h), gap(0, 3, 23h, 25h), gap(3, 4)]
+  expect best_scores(edit rng, hours, gaps, week_count: 26)
+    == List.filled(3, Score { trips: 3, waiting: 2h + 5m, finish: at(2, 15, 15) })
+}

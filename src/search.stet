@@ -243,6 +243,8 @@ fn Search.best_for(edit self, group: Group, count: Size) -> List<Entry> {
 // Tries each way of following the trips that are `planned` with trips for the rest.
 fn Search.split(edit self, options: [Window], rest: Rest, planned: [Outing], edit best: Shortlist) {
   tied = planned.filter(outing => planned.any(other => @are_tied(outing, other)))
+
+  // Finding the floor of all the trips would only be timetabling them twice.
   if rest.trip_count == 0 and tied == planned { return @fill(options, planned, edit best) }
 
   var so_far = @tied_floor(tied) else return

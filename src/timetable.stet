@@ -5,7 +5,7 @@ import ./itinerary { Opening, Score, Stop, can_reach, no_trips }
 import ./my_times { MyTimes }
 import ./request { Gap, Request }
 import ./shortlist { Entry, Shortlist }
-import ./windows { Window, narrow }
+import ./windows { Extent, Window, narrow }
 
 // Some visits on one day. No choice of their times scores better than `floor`.
 pub data Trip { visits: List<Size>, floor: Score }
@@ -17,6 +17,8 @@ type Timetable {
   trips: [Trip],
   gaps: List<Gap>,
   placed: List<Size> = [],  // in order of time. Each has a window of one opening.
+  // The least waiting with which the later trips have come to nothing, by what was left for them.
+  dead_ends: Map<List<Extent>, Duration> = Map(),
 }
 
 // Where a branch has got to: its current trip, the waiting in that so far, and the trips before it.
@@ -52,17 +54,11 @@ fn Timetable.extend(
   progress: Progress,
   edit best: Shortlist,
 ) -> Bool {
-  if progress.trip == @trips.size {
-    stops = @placed.map(visit => Stop { visit, opening: options[visit].openings[0] })
-    best.offer(Entry { score: progress.earlier, stops })
-    return true
-  }
-
   visits = @trips[progress.trip].visits
   if visits.all(visit => @placed.has(visit)) {
     finish = options[@placed[@placed.size - 1]].first_end()
     earlier = progress.earlier.plus(Score { trips: 1, waiting: progress.waiting, finish })
-    return @extend(options, Progress { trip: progress.trip + 1, earlier }, edit best)
+    return @begin_trip(options, Progress { trip: progress.trip + 1, earlier }, edit best)
   }
 
   var has_offered = false
@@ -72,6 +68,44 @@ fn Timetable.extend(
   }
 
   has_offered
+}
+
+// Many timetables for the earlier trips leave just the same choices for the later ones.
+fn Timetable.begin_trip(
+  edit self,
+  options: [Window],
+  progress: Progress,
+  edit best: Shortlist,
+) -> Bool {
+  if progress.trip == @trips.size {
+    stops = @placed.map(visit => Stop { visit, opening: options[visit].openings[0] })
+    best.offer(Entry { score: progress.earlier, stops })
+    return true
+  }
+
+  var left = List<Extent>()
+  for visit, window in options {
+    if not @placed.has(visit) { left.push(window.extent()) }
+  }
+
+  waiting = progress.earlier.waiting
+  if @dead_ends.get(left) is some(least) and least <= waiting { return false }
+  if @extend(options, progress, edit best) { return true }
+
+  // If a walk was in the way, the same choices could lead somewhere after other stops.
+  is_all_in_reach = @trips[progress.trip..].all(trip => {
+    trip.visits.all(
+      visit => options[visit].openings.all(opening => @can_reach(options, visit, opening))
+    )
+  })
+
+  if is_all_in_reach { @dead_ends[left] = waiting }
+  false
+}
+
+// Whether there's time to walk to this opening from each stop that's placed.
+fn Timetable.can_reach(self, options: [Window], visit: Size, opening: Opening) -> Bool {
+  @placed.all(stop => can_reach(@map, options[stop].openings[0], @asked.visits[visit], opening))
 }
 
 // Tries each of this visit's openings as the next stop, and returns false if all are dead ends.
@@ -97,17 +131,15 @@ fn Timetable.try_next(
   wanted = @asked.visits[visit]
   check_ins = @check_ins_after(visit, visits)
   openings = options[visit].openings
-  var has_offered = false, dead_ends = List<read Opening>()
+  var has_offered = false, failed = List<read Opening>()
   for at, opening in openings {
-    if dead_ends.any(tried => is_as_good(tried, opening)) { continue }
+    if failed.any(tried => is_as_good(tried, opening)) { continue }
     wait = opening.start - (free_from else opening.start)
     var next = Progress { ..progress, waiting: progress.waiting + wait }
 
     // Later openings only add to the waiting and the finish.
     if not best.wants(@floor(next, next.waiting + check_ins, opening.start)) { break }
-    if not @placed.all(stop => can_reach(@map, options[stop].openings[0], wanted, opening)) {
-      continue
-    }
+    if not @can_reach(options, visit, opening) { continue }
 
     // A trip's first stop settles when it has to be over. Check-ins can make it too long for the
     // day's own openings, whatever my times.
@@ -126,12 +158,11 @@ fn Timetable.try_next(
       and @extend(narrowed, next, edit best)
     _ = @placed.pop()
 
-    // A later first stop would cut the wait for the second, so an earlier one can't stand in for
-    // it.
+    // A first stop can't stand in for a later one, which would cut the wait for the second.
     if leads_on {
       has_offered = true
     } else if (is_same_trip or visits.size == 1) and @can_stand_in(visit, opening, options) {
-      dead_ends.push(opening)
+      failed.push(opening)
     }
   }
 

@@ -4,13 +4,22 @@ import ./itinerary { Opening }
 import ./request { Gap }
 
 // A run of one visit's openings, in order of their starts. None lasts more than `length_limit`.
-pub type Window { pub readonly openings: [Opening], pub readonly length_limit: Duration }
+pub type Window {
+  pub readonly openings: [Opening],
+  pub readonly length_limit: Duration,
+  skipped: Size = 0,
+}
 
 pub fn Window.new(openings: [Opening]) -> Window {
   var longest = 0m
   for opening in openings { longest = max(longest, opening.end - opening.start) }
   Window { openings, length_limit: longest }
 }
+
+// Which of the openings that a window began with are still in it.
+pub data Extent { skipped: Size, size: Size }
+
+pub fn Window.extent(self) -> Extent { Extent { skipped: @skipped, size: @openings.size } }
 
 pub fn Window.is_empty(self) -> Bool { @openings.is_empty() }
 
@@ -54,8 +63,13 @@ pub fn Window.last_end(self) -> Moment {
 
 // ## Narrowing
 
+fn Window.skip(edit self, count: Size) {
+  @openings = @openings[count..]
+  @skipped += count
+}
+
 pub fn Window.start_from(edit self, earliest: Moment) {
-  @openings = @openings[@openings.partition_point(opening => opening.start < earliest)..]
+  @skip(@openings.partition_point(opening => opening.start < earliest))
 }
 
 pub fn Window.start_by(edit self, latest: Moment) {
@@ -74,9 +88,7 @@ pub fn Window.end_by(edit self, latest: Moment) {
 fn Window.end_between(edit self, earliest: Moment, latest: Moment) {
   @start_from(earliest - @length_limit)
   @start_by(latest)
-  while @openings.first() is some(first) and not (earliest <= first.end <= latest) {
-    @openings = @openings[1..]
-  }
+  while @openings.first() is some(first) and not (earliest <= first.end <= latest) { @skip(1) }
 
   while @openings.last() is some(last) and not (earliest <= last.end <= latest) {
     @openings = @openings[..@openings.size - 1]
