@@ -903,3 +903,67 @@ test "I'm never told to check in before the command began" {
   expect suggest_for(edit diary, request_of([mri()]), "--weeks 1")
     == CommandResult { exit_code: 1, stdout: "No itinerary fits in these weeks.\n" }
 }
+
+// ## Outages
+
+// For `length` from the call that's `first_failed` among the rechecks, they all get `failure`.
+shared type Outage {
+  openings: List<Listed>,
+  length: Duration,
+  failure: FakeResponse = FakeResponse { status: 503 },
+  first_failed: Size = 0,
+  rechecks: List<(Text, Moment)> = [],
+}
+
+Outage is Peers {
+  fn respond(edit self, call: PeerRequest) -> FakeResponse {
+    [_, "openings", id] = call.route else {
+      offers = @openings.filter(offer => offer.visit_type == call.query["type"])
+      return week_of(offers.map(offer => json.encode(offer)))
+    }
+
+    @rechecks.push((id, call.at))
+    if @rechecks.get(@first_failed) is some((_, began)) and call.at - began < @length {
+      return @failure
+    }
+
+    FakeResponse { body: json.encode(@openings.filter(offer => offer.id == id)[0]) }
+  }
+}
+
+fn suggest_during(edit outage: Outage) -> CommandResult {
+  types = Set.of(outage.openings.map(offer => offer.visit_type)).keys()
+  visits = types.map(name => json.object().put("type", name).put("department", "imaging").finish())
+  var run = CommandResult {}
+  with Peers = edit outage {
+    with_files(json.object().raw_list("visits", visits).finish(), chicago, () => {
+      run = suggest("--from 2031-01-06 --weeks 1")
+    })
+  }
+
+  run
+}
+
+fn one_mri() -> List<Listed> {
+  [slot("m1", "mri", "Main", "2031-01-06T10:00:00-06:00", 45m)]
+}
+
+test "a two-second outage loses no opening" {
+  var outage = Outage { openings: one_mri(), length: 2s }
+  expect suggest_during(edit outage) == CommandResult {
+    stdout: """
+      Itinerary 1: 1 trip, no waiting
+        Mon 6 Jan 2031
+          10:00-10:45 CST  mri at Main (imaging opening m1)
+
+      No other itinerary fits in these weeks. Nothing has been booked.
+
+      """,
+  }
+}
+
+test "an opening is left out after three tries if the outage never ends" {
+  var outage = Outage { openings: one_mri(), length: 24h }
+  expect suggest_during(edit outage) == nothing_found([left_out("the peer responded with 503")])
+  expect outage.rechecks.size == 3
+}
