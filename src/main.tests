@@ -967,3 +967,48 @@ test "an opening is left out after three tries if the outage never ends" {
   expect suggest_during(edit outage) == nothing_found([left_out("the peer responded with 503")])
   expect outage.rechecks.size == 3
 }
+
+// Three types have five openings each, on every day of the week.
+fn many_scans() -> List<Listed> {
+  List.filled_by(105, n => {
+    start = "2031-01-{(6 + n / 15).zero_pad(2)}T{(8 + n % 15).zero_pad(2)}:00:00-06:00"
+    slot("s{n}", ["mri", "echo", "xray"][n % 3], "Main", start, 45m)
+  })
+}
+
+// Each answer that's tried again. A status of 0 drops the call, and a delay of 6 s is too long.
+fn passing_failures() -> List<FakeResponse> {
+  [429, 500, 502, 503, 504, 0].map(status => FakeResponse { status })
+    + ["0", "1"].map(wait => FakeResponse { status: 503, headers: [("Retry-After", Text(wait))] })
+    + [FakeResponse { status: 503, delay_ms: 6_000 }]
+}
+
+test "no outage of up to three seconds changes what's printed, whenever it begins" {
+  var calm = Outage { openings: many_scans(), length: 0s }
+  var outage = Outage {
+    openings: many_scans(),
+    length: each(200ms, 1500ms, 3s),
+    failure: each(passing_failures()),
+    first_failed: each(0, 1, 4),
+  }
+
+  expect suggest_during(edit outage) == suggest_during(edit calm)
+  expect outage.rechecks.size > calm.rechecks.size
+}
+
+test "however long an outage is, an opening has three tries over three seconds before it's dropped" {
+  var outage = Outage { openings: many_scans(), length: 24h, failure: each(passing_failures()) }
+  expect suggest_during(edit outage).stdout.contains("The search stopped early")
+  for id in Set.of(outage.rechecks.map(call => call.0)) {
+    tries = outage.rechecks.filter(call => call.0 == id).map(call => call.1)
+    expect tries.size == 3 and tries[2] - tries[0] >= 3s
+  }
+}
+
+test "a week's three tries take under half a second" {
+  with_hospital(() => {
+    set_peer("imaging", :status(503))
+    began = Clock.monotonic()
+    expect suggest().exit_code == 3 and Clock.monotonic() - began < 500ms
+  })
+}
