@@ -51,7 +51,9 @@
   read" even if the reply also has a sign of more.
 - A week that "may have been read only in part" gives the first reason that applies: a field, a
   Link, and then Content-Range.
-- A call is tried up to three times, for 5 s each, with no more than 20 s in all.
+- A call is tried up to three times, for 5 s each, with no more than 20 s in all. A recheck waits
+  1 s and then 2 s between its tries, so a shorter outage loses nothing. A week waits no more than
+  0.1 s and then 0.2 s. Either waits longer if the server's Retry-After asks it to.
 - An opening whose time, building or type has changed on rechecking is left out, and counted apart
   from those that are gone. The run may then have missed something. Its week isn't read again, and a
   change doesn't count toward the five rounds below.

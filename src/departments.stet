@@ -11,13 +11,25 @@ pub fn Departments.new(clinic: Url, imaging: Url) -> Departments {
   Departments { clinic: client_for(clinic), imaging: client_for(imaging) }
 }
 
-// Every call only reads, so it's safe to try again. A cached answer would defeat the recheck.
+// A cached answer would defeat the recheck.
 fn client_for(url: Url) -> web.Client {
-  web.Client {
-    site: web.site(url),
-    headers: [("cache-control", "no-cache")],
-    timeout: 5s,
-    retry: web.Retry { max_attempts: 3, statuses: [429, 500, 502, 503, 504], time_limit: 20s },
+  web.Client { site: web.site(url), headers: [("cache-control", "no-cache")], timeout: 5s }
+}
+
+// `subject` names the value that's put in the call's path.
+table Purpose | subject: Str {
+  week        | "type"
+  recheck     | "id"
+}
+
+// Every call only reads, so it's safe to try again.
+fn Purpose.retry(self) -> web.Retry {
+  usual = web.Retry { max_attempts: 3, statuses: [429, 500, 502, 503, 504], time_limit: 20s }
+  match self {
+    :week => usual
+    // Waits of 1 s and 2 s outlast a short outage. Jitter would shorten them, and the budget would
+    // take away the tries once a server had been failing for a few rounds.
+    :recheck => web.Retry { ..usual, first_delay: 1s, jitter: false, budget: false }
   }
 }
 
@@ -28,21 +40,23 @@ fn Departments.server(self, department: Department) -> read web.Client {
   }
 }
 
-// Any other 2xx, such as 202 or 206, has no answer yet or only a part of one. `subject` names the
-// value that was put in the path.
-fn Departments.get(self, department: Department, path: Url, subject: Str) -> web.Response {
+// Any other 2xx, such as 202 or 206, has no answer yet or only a part of one.
+fn Departments.get(self, department: Department, path: Url, purpose: Purpose) -> web.Response {
   claim if succeeds {
     result.status == 200
       and last web.Client.send(server, _, _) returned sent
-      and identical(server, if department is :clinic { @clinic } else { @imaging })
+      and identical(server, web.Client {
+        ..(if department is :clinic { @clinic } else { @imaging }),
+        retry: purpose.retry(),
+      })
       and last web.SendResult.require_success(checked, _) returned response
       and identical(checked, sent)
       and identical(response, result)
   }
 
   call = web.Request { decompress: true }
-  sent = @server(department).send(path, call)
-  if own_reason(sent, subject) is some(reason) { fail error.other(reason) }
+  sent = web.Client { ..@server(department), retry: purpose.retry() }.send(path, call)
+  if own_reason(sent, purpose.subject) is some(reason) { fail error.other(reason) }
   response = sent.require_success(call)
   if response.status != 200 { fail error.other(wrong_status(response.status)) }
   response
@@ -117,7 +131,7 @@ pub fn Departments.list(self, service: Service, from: Moment, to: Moment) -> Pag
   }
 
   path: Url = "/openings?type={service.visit_type}&from={from}&to={to}"
-  response = @get(service.department, path, "type")
+  response = @get(service.department, path, :week)
   listing = decode<Listing>(response)
 
   // Filtering these out would make the answer to some other question look like a full week.
@@ -161,7 +175,7 @@ pub fn Departments.look_up(self, department: Department, id: Str) -> Listed? {
     any Departments.get(_, _, _, _) failed error.Error(e) { e.code is "404" | "410" }
   }
 
-  response = @get(department, "/openings/{id}", "id") catch e {
+  response = @get(department, "/openings/{id}", :recheck) catch e {
     if e.code is "404" | "410" { return none }
     fail e
   }

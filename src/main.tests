@@ -968,11 +968,12 @@ test "an opening is left out after three tries if the outage never ends" {
   expect outage.rechecks.size == 3
 }
 
-// Three types have five openings each, on every day of the week.
+// Each day has three runs of five types, so that no two of the best itineraries share an opening.
 fn many_scans() -> List<Listed> {
   List.filled_by(105, n => {
-    start = "2031-01-{(6 + n / 15).zero_pad(2)}T{(8 + n % 15).zero_pad(2)}:00:00-06:00"
-    slot("s{n}", ["mri", "echo", "xray"][n % 3], "Main", start, 45m)
+    hour = 6 + 6 * ((n / 5) % 3) + n % 5
+    start = "2031-01-{(6 + n / 15).zero_pad(2)}T{hour.zero_pad(2)}:00:00-06:00"
+    slot("s{n}", "scan{n % 5}", "Main", start, 45m)
   })
 }
 
@@ -980,7 +981,7 @@ fn many_scans() -> List<Listed> {
 fn passing_failures() -> List<FakeResponse> {
   [429, 500, 502, 503, 504, 0].map(status => FakeResponse { status })
     + ["0", "1"].map(wait => FakeResponse { status: 503, headers: [("Retry-After", Text(wait))] })
-    + [FakeResponse { status: 503, delay_ms: 6_000 }]
+    + [2_000, 6_000].map(delay_ms => FakeResponse { status: 503, delay_ms })
 }
 
 test "no outage of up to three seconds changes what's printed, whenever it begins" {
