@@ -513,6 +513,25 @@ fn left_out(reason: Str) -> Text {
   "Left out: 1 imaging opening that couldn't be rechecked: {reason}"
 }
 
+test "a reply that isn't what the API describes is reported by where it's wrong" {
+  not_json = "the response isn't the expected JSON"
+  numbered = m1().replace(`"2031-01-06T09:30:00-06:00"`, "5")
+  (week, reason) = each<(FakeResponse, Text)>(
+    (FakeResponse { body: `{"openings": null}` }, "{not_json}, at openings"),
+    (FakeResponse { body: `{}` }, "{not_json}, at openings"),
+    (week_of([numbered]), "{not_json}, at openings[0].start"),
+    (week_of([m1(), listed("m2", "mri", "Main", "11:00", "11:00")]), "{not_json}, at openings[1]"),
+    (FakeResponse { body: "<html>" }, not_json),
+    (FakeResponse { status: 403 }, "the server responded with 403, and not 200"),
+  )
+  var monday = Monday { week }
+  expect suggest_on(edit monday) == nothing_found(["{unknown_week}, couldn't be read: {reason}"])
+
+  monday = Monday {}
+  monday.rechecks["m1"] = FakeResponse { body: numbered }
+  expect suggest_on(edit monday) == nothing_found([left_out("{not_json}, at start")])
+}
+
 test "an id that can't be sent is reported in plain words" {
   id = each<Str>("..", ".", "a/../b", "%2e%2e")
   var monday = Monday { week: week_of([listed(id, "mri", "Pavilion", "09:30", "10:15")]) }
