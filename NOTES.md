@@ -23,7 +23,9 @@
 10. A week whose openings merely don't suit me is never called fully booked.
 11. The weeks that are asked for don't depend on my times.
 12. Every visit that needs a check-in is printed with one, exactly that long before it starts.
-13. A request with no check-in minutes gets the answer that it got before there were check-ins.
+13. Given the same openings, a request with no check-in minutes gets the itineraries that it got
+    before there were check-ins.
+14. No reason in a note gives advice to a programmer, whatever a server sends.
 
 ## Other rules
 - A week is seven days from the first day searched, whichever weekday that is.
@@ -63,9 +65,13 @@
   early after five rounds in which a recheck went unanswered, or if a round drops an opening two
   minutes or more after the first search began. It then says so, and shows only those of the last
   round's itineraries that passed.
-- No reason in a note names a setting or function of the code, or says how to mend it. Any 3xx reads
-  "the server responded with 302, and not 200", with its own status, and isn't followed. An id such
+- A status that's given as a reason reads "the server responded with 403, and not 200", with its own
+  number. One that isn't 2xx is the reason whatever its body, and a 3xx isn't followed. An id such
   as `..` reads "the id can't be put in an address", and a 2xx of over 16 MiB "the reply was too
-  large". An error status is reported as that status, whatever its body.
+  large".
+- A body that isn't what the API describes reads "the response isn't the expected JSON". A fault in
+  the list, an opening of it or an opening's field adds its place, as in ", at openings[0].start",
+  or ", at start" for a recheck. Bad syntax has no place, and nor has a field beside the list. An
+  opening of another type, week or id has a reason of its own.
 - Times are compared exactly, but are printed without their seconds.
 - Dropped openings are counted, but never named.

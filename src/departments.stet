@@ -2,6 +2,7 @@
 import error
 import format
 import json { Json }
+import system
 import web
 import ./request { Department, Label, Service }
 
@@ -54,10 +55,24 @@ fn Departments.get(self, department: Department, path: Url, purpose: Purpose) ->
       and identical(response, result)
   }
 
+  // Rewording a failure keeps the library's code, which is what says that an opening is gone.
+  claim if fails error.Error(e) and e.code is "404" | "410" {
+    any web.SendResult.require_success(_, _) failed error.Error(cause) { cause.code == e.code }
+  }
+
   call = web.Request { decompress: true }
   sent = web.Client { ..@server(department), retry: purpose.retry() }.send(path, call)
   if own_reason(sent, purpose.subject) is some(reason) { fail error.other(reason) }
-  response = sent.require_success(call)
+
+  status = sent.status()
+  response = sent.require_success(call) catch e {
+    if status is some(number) and number is not 200..=299 {
+      fail error.with_code(error.other(wrong_status(number)), e.code)
+    }
+
+    fail e
+  }
+
   if response.status != 200 { fail error.other(wrong_status(response.status)) }
   response
 }
@@ -67,7 +82,6 @@ fn wrong_status(status: u16) -> LogLine { "the server responded with {status}, a
 // Patients read why a call failed. This words the failures for which the library would name its
 // settings or advise a programmer, and returns none for anything else.
 fn own_reason(sent: web.SendResult, subject: Str) -> LogLine? {
-  if sent.status() is some(status) and 300 <= status < 400 { return wrong_status(status) }
   match sent {
     :invalid(_) => "the {subject} can't be put in an address"
     :too_large(200..=299, _) => "the reply was too large"
@@ -83,10 +97,17 @@ fn own_reason(sent: web.SendResult, subject: Str) -> LogLine? {
   }
 }
 
-// The library says plainly what's wrong with a field, but gives advice on syntax and compression.
-fn decode<T: Json + Owned>(response: web.Response) -> T {
-  response.parse_json<T>() catch e {
-    if error.field_of(e) != "" and not response.headers.has("content-encoding") { fail e }
+// The library's messages advise a programmer, so this only says where the fault is. It looks for
+// that in `Known`, the part of `T` that the API describes, since a server chooses any other names.
+fn decode<T: Json + Owned, Known: Json + Owned>(response: web.Response) -> T {
+  response.parse_json<T>() catch _ {
+    _ = response.parse_json<Known>() catch e {
+      place = error.field_of(e)
+      if place != "" {
+        fail error.other("the response isn't the expected JSON, at {system.unquoted_line(place)}")
+      }
+    }
+
     fail error.other("the response isn't the expected JSON")
   }
 }
@@ -99,6 +120,7 @@ pub Listed is Json { visit_type as "type" }
 
 // `openings` has no default, or a reply of {} or null would look like a full week.
 data Listing is Json { openings: List<Listed>, other_fields: format.Flat<Map<Text, json.Tree>> }
+data ListAlone is Json { openings: List<Listed> }
 
 // What shows that a server may have more openings than it listed.
 pub table Sign  | reason: Str {
@@ -132,7 +154,7 @@ pub fn Departments.list(self, service: Service, from: Moment, to: Moment) -> Pag
 
   path: Url = "/openings?type={service.visit_type}&from={from}&to={to}"
   response = @get(service.department, path, :week)
-  listing = decode<Listing>(response)
+  listing = decode<Listing, ListAlone>(response)
 
   // Filtering these out would make the answer to some other question look like a full week.
   for listed in listing.openings {
@@ -180,7 +202,7 @@ pub fn Departments.look_up(self, department: Department, id: Str) -> Listed? {
     fail e
   }
 
-  listed = decode<Listed>(response)
+  listed = decode<Listed, Listed>(response)
   if listed.id != id {
     fail error.other("the server answered about another opening")
   }

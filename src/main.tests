@@ -752,7 +752,7 @@ test "an unknown week only leaves a doubt if I could come in it" {
   can_come = "\{{monday_afternoon()}, {away([(from, to)])}}"
   run = suggest_in(edit diary, can_come, options: "--from 2031-01-06 --weeks 2")
 
-  week = "Mon 13 Jan 2031 to Sun 19 Jan 2031, couldn't be read: the peer responded with 500"
+  week = "Mon 13 Jan 2031 to Sun 19 Jan 2031, couldn't be read: the server responded with 500, and not 200"
   notes: [Str] = [
     "Unknown: blood (clinic), {week}",
     "Unknown: mri (imaging), {week}",
@@ -983,7 +983,8 @@ test "a two-second outage loses no opening" {
 
 test "an opening is left out after three tries if the outage never ends" {
   var outage = Outage { openings: one_mri(), length: 24h }
-  expect suggest_during(edit outage) == nothing_found([left_out("the peer responded with 503")])
+  expect suggest_during(edit outage)
+    == nothing_found([left_out("the server responded with 503, and not 200")])
   expect outage.rechecks.size == 3
 }
 
