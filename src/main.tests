@@ -795,6 +795,30 @@ test "a visit that runs past the last week can't run into time away" {
     == nothing_fits([outside("sleep (clinic)")])
 }
 
+// ## Which days were searched
+
+test "when a gap is longer than the weeks, I'm told which days were searched" {
+  var diary = Diary { openings: [] }
+  for day in 0..70 {
+    if day % 7 >= 5 { continue }
+    for name in ["blood", "mri"] {
+      first = slot("{name}{day}", name, "Main", "2031-01-06T10:00:00-06:00", 30m)
+      diary.openings.push(Listed {
+        ..first,
+        start: first.start + 24h * day,
+        end: first.end + 24h * day,
+      })
+    }
+  }
+
+  gap = `{"first": "blood", "then": "mri", "min_minutes": 60480}`
+  expect suggest_for(edit diary, request_of([blood, mri("0")], [gap]), "--from 2031-01-06")
+    == CommandResult {
+      exit_code: 1,
+      stdout: "Searched: Mon 6 Jan 2031 to Sun 2 Feb 2031\n\nNo itinerary fits in these weeks.\n",
+    }
+}
+
 // ## Checking in
 
 const blood: Str = `{"type": "blood", "department": "clinic"}`
