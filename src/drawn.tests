@@ -239,7 +239,14 @@ pub fn check(servers: Servers, now: Moment, outcome: CommandResult) {
     expect without_zones(printed[i]) == expected_lines(run, i + 1, best[i], plan)
   }
 
-  notes = paragraphs[printed.size..].join("\n")
+  // With no itinerary, the first note says which days were searched. No other note does.
+  after = paragraphs[printed.size..].join("\n")
+  days = [0, 7 * run.week_count - 1].map(day => date_in_words(run.from + 24h * day))
+  searched: Text = if plans.is_empty() { "Searched: {days.join(" to ")}\n" } else { "" }
+  expect after.starts_with(searched)
+  notes = after[searched.size..]
+  expect not notes.contains("Searched")
+
   expect week_notes_in(notes) == expected_week_notes(run)
   outside = expected_outside_notes(run, now)
   expect notes.count("Outside your times") == outside.size
