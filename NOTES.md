@@ -26,6 +26,7 @@
 13. Given the same openings, a request with no check-in minutes gets the itineraries that it got
     before there were check-ins.
 14. No reason in a note gives advice to a programmer, whatever a server sends.
+15. When I get no itinerary, I'm told which days were searched.
 
 ## Other rules
 - A week is seven days from the first day searched, whichever weekday that is.

@@ -90,16 +90,17 @@ spec fn answers(inputs: Inputs, survey: Survey, suggestions: Suggestions) -> Boo
 }
 
 fn main() -> u8 {
-  claim before report.text(asked, map, survey, suggestions) {
+  claim before report.text(asked, map, weeks, survey, suggestions) {
     any read_inputs(_, _) returned inputs {
       identical(asked, inputs.asked)
         and identical(map, inputs.map)
+        and weeks == inputs.weeks
         and answers(inputs, survey, suggestions)
     }
   }
 
   // What's reported is just what was read and rechecked, and every opening was searched.
-  claim before report.text(asked, map, survey, suggestions) {
+  claim before report.text(asked, map, _, survey, suggestions) {
     (any availability.survey(_, for_request, on_map, in_times, _, _) returned found {
       identical(for_request, asked)
         and identical(on_map, map)
@@ -118,7 +119,7 @@ fn main() -> u8 {
   // Given good input, it prints that report and nothing else, and its exit code agrees.
   claim after read_inputs(_, _) returned _ { report.text called }
   claim if report.text called {
-    any report.text(_, _, survey, suggestions) returned text {
+    any report.text(_, _, _, survey, suggestions) returned text {
       io.printed() == "{text}\n"
         and (result == 0) == (suggestions.itineraries.size > 0)
         and (result == 0 or result == if missed_nothing(survey, suggestions) { 1 } else { 3 })
@@ -135,7 +136,7 @@ fn main() -> u8 {
   with Http = client.new_pool(quiet: true) {
     survey = availability.survey(servers, asked, map, times, weeks, now)
     suggestions = recheck.suggest(servers, asked, map, times, survey.openings)
-    Console.print(report.text(asked, map, survey, suggestions))
+    Console.print(report.text(asked, map, weeks, survey, suggestions))
     report.outcome(survey, suggestions).exit_code
   }
 }

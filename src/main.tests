@@ -146,7 +146,8 @@ test "today is the hospital's date, and not UTC's" {
   with_files(request_file, samples.campus_file.replace("UTC", "Pacific/Honolulu"), () => {
     set_peer("imaging", :down)
     run = suggest(each("--weeks 1", "--weeks 1 --from 2027-02-28"))
-    expect run.stdout.starts_with("Unknown: mri (imaging), Sun 28 Feb 2027 to Sat 6 Mar 2027,")
+    week = "Sun 28 Feb 2027 to Sat 6 Mar 2027"
+    expect run.stdout.starts_with("Searched: {week}\nUnknown: mri (imaging), {week},")
     expect suggest("--from 2027-02-27").stderr.contains("--from is in the past")
   })
 }
@@ -406,9 +407,11 @@ const unknown_week: Str = "Unknown: mri (imaging), Mon 6 Jan 2031 to Sun 12 Jan 
 const better: Str =
   "There may be better ones among what's unknown or left out. Nothing has been booked."
 
-fn nothing_found(notes: [Str]) -> CommandResult {
+const first_week: Str = "Mon 6 Jan 2031 to Sun 12 Jan 2031"
+
+fn nothing_found(notes: [Str], days: Str = first_week) -> CommandResult {
   maybe = "No itinerary was found, but one may exist among what's unknown or left out."
-  CommandResult { exit_code: 3, stdout: "{notes.join("\n")}\n\n{maybe}\n" }
+  CommandResult { exit_code: 3, stdout: "Searched: {days}\n{notes.join("\n")}\n\n{maybe}\n" }
 }
 
 test "an empty page with a Content-Range header isn't a fully booked week" {
@@ -452,7 +455,7 @@ test "an opening from a week that was read in part is rechecked like any other" 
 test "a malformed opening loses the whole week, whatever is beside the list" {
   var monday = Monday { week: FakeResponse { body: with_request_id([m1(), `{"id": "x"}`]) } }
   run = suggest_on(edit monday)
-  note = run.stdout.lines()[0]
+  note = run.stdout.lines()[1]
   expect note.starts_with("{unknown_week}, couldn't be read: ") and run == nothing_found([note])
   expect not monday.rechecked.has("m1")
 }
@@ -721,9 +724,9 @@ test "a bad can_come is refused by its field, before any server is called" {
 
 fn outside(service: Str) -> Text { "Outside your times: every {service} opening that was read" }
 
-fn nothing_fits(notes: [Str]) -> CommandResult {
+fn nothing_fits(notes: [Str], days: Str = first_week) -> CommandResult {
   none_fits = "No itinerary fits your times in these weeks."
-  CommandResult { exit_code: 1, stdout: "{notes.join("\n")}\n\n{none_fits}\n" }
+  CommandResult { exit_code: 1, stdout: "Searched: {days}\n{notes.join("\n")}\n\n{none_fits}\n" }
 }
 
 fn monday_afternoon() -> Text { hours([("mon", "12:00", "18:00")]) }
@@ -758,7 +761,8 @@ test "an unknown week only leaves a doubt if I could come in it" {
     "Unknown: mri (imaging), {week}",
     outside("mri (imaging)"),
   ]
-  expect run == if is_in_doubt { nothing_found(notes) } else { nothing_fits(notes) }
+  days = "Mon 6 Jan 2031 to Sun 19 Jan 2031"
+  expect run == if is_in_doubt { nothing_found(notes, days) } else { nothing_fits(notes, days) }
   expect diary.calls.size == 4
 }
 
@@ -783,7 +787,7 @@ test "my hours go by the clocks, and my longest trip by elapsed time" {
     ["1 trip, no waiting"],
     ["s1"],
   )
-  too_long = nothing_fits([outside("sleep (clinic)")])
+  too_long = nothing_fits([outside("sleep (clinic)")], "Mon 3 Mar 2031 to Sun 9 Mar 2031")
   expect suggest_sleep("06:00", `"longest_trip_minutes": 419`) == too_long
   expect suggest_sleep("05:59", `"longest_trip_minutes": 420`) == too_long
 }
@@ -943,8 +947,10 @@ test "I'm never told to check in before the command began" {
   // It's 03:00 in Chicago.
   var diary = Diary { openings: [slot("m1", "mri", "Pavilion", "2027-03-01T03:20:00-06:00", 45m)] }
   expect ids_in(suggest_for(edit diary, request_of([mri("15")]), "--weeks 1")) == ["m1"]
-  expect suggest_for(edit diary, request_of([mri()]), "--weeks 1")
-    == CommandResult { exit_code: 1, stdout: "No itinerary fits in these weeks.\n" }
+  expect suggest_for(edit diary, request_of([mri()]), "--weeks 1") == CommandResult {
+    exit_code: 1,
+    stdout: "Searched: Mon 1 Mar 2027 to Sun 7 Mar 2027\n\nNo itinerary fits in these weeks.\n",
+  }
 }
 
 // ## Outages

@@ -33,14 +33,21 @@ pub fn outcome(survey: Survey, suggestions: Suggestions) -> Outcome {
   if survey.is_complete() and suggestions.is_complete() { :nothing_fits } else { :cannot_tell }
 }
 
-pub fn text(asked: Request, map: Campus, survey: Survey, suggestions: Suggestions) -> Text {
+// `weeks` are those that were searched.
+pub fn text(
+  asked: Request,
+  map: Campus,
+  weeks: [Week],
+  survey: Survey,
+  suggestions: Suggestions,
+) -> Text {
   // It has the words for each of the layout's lines, and nothing else.
   claim result
-    == layout(asked, map, survey, suggestions)
+    == layout(asked, map, weeks, survey, suggestions)
       .map(lines => lines.map(line => words_for(asked, map, line)).join("\n"))
       .join("\n\n")
 
-  paragraphs = layout(asked, map, survey, suggestions)
+  paragraphs = layout(asked, map, weeks, survey, suggestions)
   paragraphs.map(lines => lines.map(line => words_for(asked, map, line)).join("\n")).join("\n\n")
 }
 
@@ -53,6 +60,7 @@ type Line =
   | check_in(Stop)
   | stop(Stop)
   | between(Text)
+  | searched(first_day: Date, last_day: Date)
   | fully_booked(Service, Week)
   | read_in_part(Service, Week, Sign)
   | unread(Service, Week, reason: Text)
@@ -62,6 +70,7 @@ type Line =
 fn layout(
   asked: Request,
   map: Campus,
+  weeks: [Week],
   survey: Survey,
   suggestions: Suggestions,
 ) -> List<List<Line>> {
@@ -69,7 +78,14 @@ fn layout(
   claim result.size > suggestions.itineraries.size
   claim every i, plan in suggestions.itineraries { shows(asked, map, plan, result[i]) }
   claim every i in suggestions.itineraries.size..result.size {
-    every line in result[i] { is_true_note(survey, line) }
+    every line in result[i] {
+      is_true_note(survey, line) or (suggestions.itineraries.is_empty() and names_days(weeks, line))
+    }
+  }
+
+  // With no itinerary, it begins by saying which days were searched.
+  claim if suggestions.itineraries.is_empty() {
+    result[0].first() is some(line) and names_days(weeks, line)
   }
 
   claim every reading in survey.readings {
@@ -84,7 +100,12 @@ fn layout(
     paragraphs.push(describe(asked, map, index + 1, plan))
   }
 
-  notes = survey_notes(survey) + recheck_notes(suggestions)
+  var notes = List<Line>()
+  if suggestions.itineraries.is_empty() {
+    notes.push(:searched(weeks[0].first_day, weeks[weeks.size - 1].last_day))
+  }
+
+  notes += survey_notes(survey) + recheck_notes(suggestions)
   if not notes.is_empty() { paragraphs.push(notes) }
   paragraphs.push([:remark(conclusion(asked, survey, suggestions))])
   paragraphs
@@ -202,6 +223,12 @@ fn between(map: Campus, from: Opening, visit: Visit, to: Opening) -> Text? {
 
 // ## Notes
 
+spec fn names_days(weeks: [Week], line: Line) -> Bool {
+  line is :searched(first_day, last_day)
+    and weeks.first()?.first_day == first_day
+    and weeks.last()?.last_day == last_day
+}
+
 // Whether the line gives this reading's own service, week and status.
 spec fn reports(reading: Reading, line: Line) -> Bool {
   match line {
@@ -293,6 +320,7 @@ fn words_for(asked: Request, map: Campus, line: Line) -> Text {
   claim if line is :check_in(stop) { result == "    {check_in_line(asked, map, stop)}" }
   claim if line is :stop(stop) { result == "    {stop_line(asked, map, stop)}" }
   claim if line is :remark(words) { result == words }
+  claim if line is :searched(first, last) { result == "Searched: {day(first)} to {day(last)}" }
 
   claim result.starts_with("Fully booked") == (line is :fully_booked(_, _)) or line is :remark(_)
   claim if line is :fully_booked(service, week) { result.ends_with(week_name(service, week)) }
@@ -306,6 +334,7 @@ fn words_for(asked: Request, map: Campus, line: Line) -> Text {
     :check_in(stop) => "    {check_in_line(asked, map, stop)}"
     :stop(stop) => "    {stop_line(asked, map, stop)}"
     :between(steps) => "      {steps}"
+    :searched(first, last) => "Searched: {day(first)} to {day(last)}"
     :fully_booked(service, week) => "Fully booked: {week_name(service, week)}"
     :read_in_part(service, week, sign) =>
       "Unknown: {week_name(service, week)}, may have been read only in part: {sign.reason}"

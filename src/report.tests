@@ -2,9 +2,13 @@ import ./availability { Status }
 import ./recheck { Checked }
 import ./samples { any_time, asking_for, at, hospital, opening, service, with_check_ins }
 
-fn survey_of(statuses: [Status]) -> Survey {
-  weeks = availability.weeks_from(hospital(), time.date(at(0, 0)), statuses.size)
+fn first_weeks(count: Size) -> List<Week> {
+  availability.weeks_from(hospital(), time.date(at(0, 0)), count)
     else panic("they're in the calendar")
+}
+
+fn survey_of(statuses: [Status]) -> Survey {
+  weeks = first_weeks(statuses.size)
   Survey {
     readings: List.filled_by(weeks.size, i => {
       Reading { service: service("a"), week: weeks[i], status: statuses[i] }
@@ -27,7 +31,7 @@ test "an itinerary shows its trips in order, with the walks and waits" {
   ]
   plan = itinerary.checked(asked, hospital(), any_time(), openings) else panic("it's valid")
   suggestions = Suggestions { ..nothing_found(), itineraries: [plan] }
-  expect text(asked, hospital(), survey_of([]), suggestions) == """
+  expect text(asked, hospital(), first_weeks(1), survey_of([]), suggestions) == """
     Itinerary 1: 2 trips, 3 h 15 min between visits
       Mon 1 Mar 2027
         09:00-09:30 UTC  b at Main (clinic opening {openings[1].id})
@@ -54,7 +58,7 @@ test "a check-in is straight above its visit, and ends the wait before it" {
   ]
   plan = itinerary.checked(asked, hospital(), any_time(), openings) else panic("it's valid")
   suggestions = Suggestions { ..nothing_found(), itineraries: [plan] }
-  expect text(asked, hospital(), survey_of([]), suggestions) == """
+  expect text(asked, hospital(), first_weeks(1), survey_of([]), suggestions) == """
     Itinerary 1: 2 trips, 1 h 30 min between visits
       Mon 1 Mar 2027
         08:55 UTC  check in for a at Main
@@ -77,7 +81,8 @@ test "a check-in is straight above its visit, and ends the wait before it" {
 
 test "an unknown week and a full one are told apart" {
   survey = survey_of([:fully_booked, :unread("no reply")])
-  expect text(asking_for(["a"]), hospital(), survey, nothing_found()) == """
+  expect text(asking_for(["a"]), hospital(), first_weeks(2), survey, nothing_found()) == """
+    Searched: Mon 1 Mar 2027 to Sun 14 Mar 2027
     Fully booked: a (clinic), Mon 1 Mar 2027 to Sun 7 Mar 2027
     Unknown: a (clinic), Mon 8 Mar 2027 to Sun 14 Mar 2027, couldn't be read: no reply
 
@@ -94,7 +99,9 @@ test "openings that were dropped are counted, and not shown" {
     Checked { opening: opening("a", at(1, 9)), answer: :unanswered("no reply") },
     Checked { opening: opening("a", at(2, 9)), answer: :unanswered("no reply") },
   ]
-  expect text(asking_for(["a"]), hospital(), survey, nothing_found(dropped, gave_up: true)) == """
+  suggestions = nothing_found(dropped, gave_up: true)
+  expect text(asking_for(["a"]), hospital(), first_weeks(1), survey, suggestions) == """
+    Searched: Mon 1 Mar 2027 to Sun 7 Mar 2027
     Left out: openings at Van, which isn't in the campus file
     Gone on rechecking: 1 opening
     Changed on rechecking, and left out: 1 opening
