@@ -3,7 +3,7 @@
 import ./campus { Building, Campus }
 import ./itinerary { Opening, Score, Stop, can_reach, no_trips }
 import ./my_times { MyTimes }
-import ./request { Gap, Request }
+import ./request { Request }
 import ./shortlist { Entry, Shortlist }
 import ./windows { Extent, Window, narrow }
 
@@ -15,7 +15,6 @@ type Timetable {
   times: read MyTimes,
   asked: read Request,
   trips: [Trip],
-  gaps: List<Gap>,
   placed: List<Size> = [],  // in order of time. Each has a window of one opening.
   // The least waiting with which the later trips have come to nothing, by what was left for them.
   dead_ends: Map<List<Extent>, Duration> = Map(),
@@ -39,11 +38,7 @@ pub fn fill(
   options: [Window],
   edit best: Shortlist,
 ) {
-  // Having to follow a visit that's never placed could call for a later opening, so that none could
-  // stand in for another. Only floors leave visits out, and ignoring a gap can only lower those.
-  gaps =
-    asked.gaps.filter(gap => gap.most is not none or trips.any(trip => trip.visits.has(gap.first)))
-  var timetable = Timetable { map, times, asked, trips, gaps }
+  var timetable = Timetable { map, times, asked, trips }
   _ = timetable.extend(options, Progress {}, edit best)
 }
 
@@ -180,11 +175,18 @@ fn is_as_good(tried: Opening, later: Opening) -> Bool {
 // Whether this opening may take the place of the visit's later ones, as far as the gaps go. One
 // with an upper limit may call for a later opening.
 fn Timetable.can_stand_in(self, visit: Size, opening: Opening, options: [Window]) -> Bool {
-  @gaps.all(gap => {
+  follows_left_out = @asked.gaps.any(gap => gap.then == visit and @leaves_out(gap.first))
+  @asked.gaps.all(gap => {
     most = gap.most else return true
     if gap.first == visit { return opening.end + most >= options[gap.then].last_start() }
-    gap.then != visit or @placed.has(gap.first)
+
+    // An early opening pulls forward the visits before it, and their upper limits pull others.
+    not (follows_left_out and @leaves_out(gap.first))
   })
+}
+
+fn Timetable.leaves_out(self, visit: Size) -> Bool {
+  not @trips.any(trip => trip.visits.has(visit))
 }
 
 // Returns how long the trip's other visits that aren't placed take to check in. All of that is
@@ -208,10 +210,10 @@ fn Timetable.make_room(self, latest: Opening, progress: Progress, edit options: 
     }
   }
 
-  deadline = progress.deadline else return narrow(edit options, @gaps)
+  deadline = progress.deadline else return narrow(edit options, @asked.gaps)
   left = @trips[progress.trip].visits.filter(visit => not @placed.has(visit))
   for visit in left { options[visit].end_by(deadline) }
-  narrow(edit options, @gaps) and @can_follow(latest, left, options, deadline)
+  narrow(edit options, @asked.gaps) and @can_follow(latest, left, options, deadline)
 }
 
 // Whether these visits could follow `latest` by the deadline, if there were no gaps. Without this,
