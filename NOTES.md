@@ -1,11 +1,7 @@
 # Notes
 
 ## Open questions
-- **Does a trip begin at its first check-in?** It does, since I have to be there. So the check-in
-  has to be in my times and leave me my notice, and it counts toward `longest_trip_minutes`. The
-  alternative is to measure the longest trip from the first visit's start, as before.
-- **May a check-in overlap another visit in the same building?** It may not, since I'm being
-  screened and changing. The alternative would offer tighter trips, on which I could be turned away.
+None.
 
 ## Rules that must always hold
 1. Every itinerary has each visit that I asked for, exactly once.

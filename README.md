@@ -23,10 +23,10 @@ It prints three itineraries like this one, and then any weeks that are fully boo
           walk 15 min to Heart Center, then wait 55 min
         16:55-17:25 CST  cardiology at Heart Center (clinic opening cardiology.2027-01-28.107)
 
-It searches four weeks from today, unless you pass `--weeks N` or `--from YYYY-MM-DD`. Five visits
-over a year, with 110,000 openings, take a few seconds and about 70 MB. If all five have an opening
-every five minutes, each in its own building, a search takes about a second for each week. A tight
-gap, with a longest trip that only just rules out one trip, can take that year to about 15 s.
+It searches four weeks from today, unless you pass `--weeks N` or `--from YYYY-MM-DD`. If it finds no
+itinerary, its first note says which days those were:
+
+    Searched: Mon 6 Jan 2031 to Sun 2 Feb 2031
 
 | Exit code | Meaning |
 |-|-|
@@ -100,6 +100,28 @@ An OPENING is `{"id": "i7", "type": "mri", "building": "Main", "start": "2027-03
 "end": "2027-03-01T09:45:00-06:00"}`. Any other fields in it are ignored. If its time, building or
 type has changed on rechecking, it's left out, and the last line says that something may be missed.
 
+## How long it takes
+These are for five visits, on one core, with servers that answer at once. The first two timetables
+are in [test/timetables.py](test/timetables.py). A year takes about 70 MB.
+
+| Request | Four weeks | A year |
+|-|-|-|
+| One trip with a long wait, and openings of mixed lengths that start every five minutes | 0.2 s | 1.5 s |
+| Three trips, two of them tied by a gap of 23 to 25 hours, with openings every five minutes | 0.3 s | 4 s |
+| The same, with openings every 15 minutes | 0.1 s | 0.6 s |
+| One trip to five buildings, with openings every five minutes | 0.3 s | 3.5 s |
+
+Those in the test take about as long with `can_come` or check-ins. Each round of rechecks that drops
+an opening searches again. These kinds of request are known to stay slow:
+- **Gaps with `max_minutes` inside one trip,** among visits that have openings every five minutes in
+  more than one building. The worst that was found takes 3.5 s for four weeks, and 45 s for a year.
+- **Two trips that are tied by a narrow gap, with a third between them.** With openings every five
+  minutes, that takes 0.6 s for four weeks, and 11 s for a year.
+- **Tied trips with openings every minute.** The second row then takes 25 s for four weeks, so a
+  year would take minutes.
+- **A longest trip that only just rules out one trip,** with a tight gap. A year of 110,000 openings
+  then takes 7 s or more, and not 2 s.
+
 ## Limits
 - It only speaks the API above. Only 404 or 410 says that an opening is taken, so one that comes
   back with a field such as `"status": "booked"` counts as open.
@@ -114,6 +136,8 @@ type has changed on rechecking, it's left out, and the last line says that somet
   printed.
 - The calls for the weeks give away nothing of my times, but the servers see which openings are
   rechecked, and those all suit me.
+- A recheck's three tries outlast an outage of three seconds. A longer one drops the openings that
+  it hits, and a week's tries are too close together to outlast one.
 - Rechecking stops after two minutes, once the round that it's in has ended. So a very stale listing
   can hide an itinerary, and it then says that it stopped early.
 - The three itineraries are the best three, even if they share openings or differ by a few minutes.
@@ -162,6 +186,7 @@ another visit or check-in.
 - The last line says that something may have been missed, and not that nothing else fits, whenever
   a week with a moment in my times is unknown, an opening was left out for its building, a recheck
   went unanswered or found a change, or it stopped early.
+- With no itinerary, the first line gives the first and last days of the weeks that were searched.
 - It exits with 0 if it printed an itinerary. With none, it exits with 3 if something may have been
   missed, and otherwise says that nothing fits and exits with 1.
 - The only calls that it makes are GETs with no body.
@@ -172,8 +197,10 @@ another visit or check-in.
   outside UTC, most in the days around a change of the clocks. The whole command's output is
   compared too, in 1,000 drawn runs in which weeks fail or come in part, and openings vanish or
   change. With `can_come`, there are 14,000 more hospitals, about 1,200 with short trips, and 1,000
-  more runs. With check-ins, there are as many again.
-- That a request with no check-in minutes gets the same answer as before, by the earlier tests.
+  more runs. With check-ins, there are as many again. Another 2,000 hospitals have openings close
+  together, since the search skips those that can be no better than one it has tried.
+- That the search is quick, on drawn timetables with a great many ties and a known best score.
+- That a request with no check-in minutes gets the same itineraries as before, by the earlier tests.
 - How the days, dates and times in `can_come` become readings of the clocks, which the claims share
   with the code. It's compared with a slow model, also in the hours around a change of the clocks.
 - Reading the options, the files' bytes and the present time. So are the names of the JSON fields,
@@ -183,11 +210,13 @@ another visit or check-in.
 - The calls' addresses, which setting is whose server, that a good reply is accepted, and finding
   `next` in a Link header. The whole command runs against servers that fail, stall and lose
   openings.
-- Which reason a note gives, and that it's in plain words. Some reasons are the HTTP and JSON
-  libraries' own, so the tests try every status, drawn breakdowns of a call and damaged bodies.
-- That the last round rechecks every printed opening again, and that it stops in time.
+- Which reason a note gives, and that it's in plain words. The tests give the exact words for
+  every status and for drawn wrong values in a body. The reasons for a call that breaks down are
+  mostly the HTTP library's own, and drawn ones are only searched for advice and names from code.
+- That the last round rechecks every printed opening again, that it stops in time, and that its
+  tries outlast a short outage.
 - The rest of the text: the counts of trips and waiting, the lines about walks and waits, and the
   other notes, such as "Outside your times". Also that an opening that's passed over gets no note
-  about its building.
+  about its building, and that a report with an itinerary has no "Searched" note.
 - That the servers are sent only visit types, dates and their own ids, and that a recheck asks not
   to be answered from a cache.
