@@ -23,8 +23,8 @@ It prints three itineraries like this one, and then any weeks that are fully boo
           walk 15 min to Heart Center, then wait 55 min
         16:55-17:25 CST  cardiology at Heart Center (clinic opening cardiology.2027-01-28.107)
 
-It searches four weeks from today, unless you pass `--weeks N` or `--from YYYY-MM-DD`. If it finds no
-itinerary, its first note says which days those were:
+It searches four weeks from today, unless you pass `--weeks N` or `--from YYYY-MM-DD`. If it finds
+no itinerary, its first note says which days those were:
 
     Searched: Mon 6 Jan 2031 to Sun 2 Feb 2031
 

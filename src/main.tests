@@ -755,7 +755,8 @@ test "an unknown week only leaves a doubt if I could come in it" {
   can_come = "\{{monday_afternoon()}, {away([(from, to)])}}"
   run = suggest_in(edit diary, can_come, options: "--from 2031-01-06 --weeks 2")
 
-  week = "Mon 13 Jan 2031 to Sun 19 Jan 2031, couldn't be read: the server responded with 500, and not 200"
+  reason = "the server responded with 500, and not 200"
+  week = "Mon 13 Jan 2031 to Sun 19 Jan 2031, couldn't be read: {reason}"
   notes: [Str] = [
     "Unknown: blood (clinic), {week}",
     "Unknown: mri (imaging), {week}",
@@ -1047,7 +1048,7 @@ test "no outage of up to three seconds changes what's printed, whenever it begin
   expect outage.rechecks.size > calm.rechecks.size
 }
 
-test "however long an outage is, an opening has three tries over three seconds before it's dropped" {
+test "however long an outage is, each opening that's dropped had three tries over three seconds" {
   var outage = Outage { openings: many_scans(), length: 24h, failure: each(passing_failures()) }
   expect suggest_during(edit outage).stdout.contains("The search stopped early")
   for id in Set.of(outage.rechecks.map(call => call.0)) {
