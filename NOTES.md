@@ -1,31 +1,25 @@
 # Notes
-
-## Open questions
-None.
+"I" is the person who needs the visits, here and in the code. "My times" are when I can come.
 
 ## Rules that must always hold
-1. Every itinerary has each visit that I asked for, exactly once.
-2. My visits are in the order that I need, with the gaps that I need.
-3. I'm never due in two places at once, and I always have time to walk between buildings. I'm due
+1. Every itinerary has each visit that I asked for exactly once, in the order and with the gaps that
+   I need.
+2. I'm never due in two places at once, and I always have time to walk between buildings. I'm due
    at a visit from its check-in to its end.
-4. I'm only shown openings that came back unchanged on rechecking.
-5. A week that couldn't be read, or may have been read only in part, is called unknown, never fully
-   booked.
-6. No itinerary that fits my times and has fewer trips, or as many and less waiting, is passed over.
-7. Nothing is booked, and the servers learn nothing about who I am.
-8. I'm told that nothing fits, or that nothing else does, only if nothing could have been missed.
-9. No part of any trip is outside my times, and no trip is longer than I allow. Its check-ins are
+3. No part of any trip is outside my times, and no trip is longer than I allow. Its check-ins are
    part of it.
-10. A week whose openings merely don't suit me is never called fully booked.
-11. The weeks that are asked for don't depend on my times.
-12. Every visit that needs a check-in is printed with one, exactly that long before it starts.
-13. Given the same openings, a request with no check-in minutes gets the itineraries that it got
-    before there were check-ins.
-14. No reason in a note gives advice to a programmer, whatever a server sends.
-15. When I get no itinerary, I'm told which days were searched.
+4. Every visit that needs a check-in is printed with one, exactly that long before it starts.
+5. I'm only shown openings that came back unchanged on rechecking.
+6. No itinerary that fits my times and has fewer trips, or as many and less waiting, is passed over.
+7. A week is never called fully booked because it couldn't be read, may have been read only in part,
+   or has no opening that suits me. In the first two cases it's called unknown.
+8. I'm told that nothing fits, or that nothing else does, only if nothing could have been missed.
+   Whenever I get no itinerary, I'm told which days were searched.
+9. Nothing is booked, and the servers learn nothing about who I am. The weeks that they're asked for
+   don't depend on my times.
+10. No reason in a note gives advice to a programmer, whatever a server sends.
 
 ## Other rules
-- A week is seven days from the first day searched, whichever weekday that is.
 - `--from` can't be in the past. An opening is left out, with no note, if it or its check-in starts
   before the command does. A check-in may be on the day before `--from`.
 - Without `notice_minutes`, hours that have already passed aren't among my times. So if my only
@@ -51,11 +45,10 @@ None.
 - A week that "may have been read only in part" gives the first reason that applies: a field, a
   Link, and then Content-Range.
 - A call is tried up to three times, for 5 s each, with no more than 20 s in all. A recheck waits
-  1 s and then 2 s between its tries, so a shorter outage loses nothing. A week waits no more than
-  0.1 s and then 0.2 s. Either waits longer if the server's Retry-After asks it to.
-- An opening whose time, building or type has changed on rechecking is left out, and counted apart
-  from those that are gone. The run may then have missed something. Its week isn't read again, and a
-  change doesn't count toward the five rounds below.
+  1 s and then 2 s between its tries, and a week no more than 0.1 s and then 0.2 s. Either waits
+  longer if the server's Retry-After asks it to.
+- An opening that has changed on rechecking is counted apart from those that are gone. Its week
+  isn't read again, and a change doesn't count toward the five rounds below.
 - If a server lists one id twice with different details, each listing is rechecked by itself. The
   one that comes back unchanged may be shown, and one that doesn't counts as changed.
 - After a recheck drops an opening, it searches again and rechecks all of the new choices. It stops

@@ -23,8 +23,9 @@ It prints three itineraries like this one, and then any weeks that are fully boo
           walk 15 min to Heart Center, then wait 55 min
         16:55-17:25 CST  cardiology at Heart Center (clinic opening cardiology.2027-01-28.107)
 
-It searches four weeks from today, unless you pass `--weeks N` or `--from YYYY-MM-DD`. If it finds
-no itinerary, its first note says which days those were:
+It searches four weeks from today, unless you pass `--weeks N` or `--from YYYY-MM-DD`. A week is
+seven days from the first day searched, whichever weekday that is. If it finds no itinerary, its
+first note says which days it searched:
 
     Searched: Mon 6 Jan 2031 to Sun 2 Feb 2031
 
@@ -200,7 +201,6 @@ another visit or check-in.
   more runs. With check-ins, there are as many again. Another 2,000 hospitals have openings close
   together, since the search skips those that can be no better than one it has tried.
 - That the search is quick, on drawn timetables with a great many ties and a known best score.
-- That a request with no check-in minutes gets the same itineraries as before, by the earlier tests.
 - How the days, dates and times in `can_come` become readings of the clocks, which the claims share
   with the code. It's compared with a slow model, also in the hours around a change of the clocks.
 - Reading the options, the files' bytes and the present time. So are the names of the JSON fields,
