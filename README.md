@@ -126,9 +126,17 @@ an opening searches again. These kinds of request are known to stay slow:
 ## Limits
 - It only speaks the API above. Only 404 or 410 says that an opening is taken, so one that comes
   back with a field such as `"status": "booked"` counts as open.
+- Any 404 to a recheck means that the opening is taken, even from a server that has no such route.
+  A recheck asks for a fresh answer, but a cached one is trusted.
+- It only knows the signs of paging that are listed above. Others, such as an X-Next-Page header,
+  aren't noticed, so an empty page that has one is called fully booked.
+- Reading the weeks has no time limit in all, so a server that hangs can hold up a long search for
+  minutes. It asks for eight weeks at once, which can swamp a small server and leave weeks unknown.
+- A time zone such as `EST` is accepted, but has no summer time. Use one such as `America/New_York`.
 - A trip is the visits that start on one calendar day at the hospital, however far apart. So an
   overnight study and a test the next morning are two trips. A walk between two trips is allowed
   for, but isn't printed.
+- A stay over midnight can outlast the longest trip, since each of its two trips is measured alone.
 - Waiting is all the time between the visits of a trip, so walking and checking in count as
   waiting. The check-in for a trip's first visit doesn't, so a long one tends to be put first.
 - I can't come twice in a day. Two visits that start on one day are one trip, so they're never put
