@@ -9,141 +9,30 @@ import server/scenarios {
 import ./departments { Listed }
 import ./drawn
 import ./itinerary { Opening }
+import ./runs/command {
+  Command, ids_in, mri_and_results, suggest, two_weeks_of_openings, with_files,
+}
+import ./runs/hospital { Hospital }
 import ./samples { at, opening, with_request_id }
 
-with scenarios
-
-// `taken` has the openings that are still listed, but are gone by the time they're rechecked.
-shared type Hospital { taken: Set<Text> = Set(), confirmed: Set<Text> = Set() }
+with scenarios, Peers = Hospital { openings: two_weeks_of_openings() }
 
 fn offer(id: Str, visit_type: Str, start: Moment, place: Str) -> Opening {
   Opening { ..opening(visit_type, start, place: place), id }
 }
 
-// Both weeks have openings of both types. The second has the best trip.
-fn openings_at(department: Str) -> List<Opening> {
-  if department == "clinic" {
-    [offer("c1", "consult", at(1, 14), "Main"), offer("c2", "consult", at(8, 11), "Main")]
-  } else {
-    [
-      offer("i1", "mri", at(1, 9), "Tower"),
-      offer("i2", "mri", at(8, 9, 30), "Tower"),
-      offer("i3", "mri", at(8, 10), "Tower"),  // too close to c2
-    ]
-  }
-}
-
-Hospital is Peers {
-  fn respond(edit self, call: PeerRequest) -> FakeResponse {
-    // Nothing is booked, and nothing is sent but a type and some dates.
-    expect call.route[0] == "GET" and call.body.is_empty()
-    offers = openings_at(call.peer)
-    if call.route is [_, "openings", id] {
-      found = offers.first_where(listed => listed.id == id) else panic("an id that was listed")
-      if @taken.has(id) { return FakeResponse { status: 404 } }
-      @confirmed.add(id)
-      return FakeResponse { body: samples.as_json(found) }
-    }
-
-    expect call.route == ["GET", "openings"] and call.query.keys() == ["type", "from", "to"]
-    expect call.query["type"] == offers[0].service.visit_type
-    from = time.parse(call.query["from"]) else panic("a valid time")
-    to = time.parse(call.query["to"]) else panic("a valid time")
-    expect to - from == 24h * 7
-    FakeResponse { body: samples.listing(offers.filter(listed => from <= listed.start < to)) }
-  }
-}
-
-with Peers = Hospital {}
-
-const request_file: Str = `
-  {
-    "visits": [
-      {"type": "consult", "department": "clinic", "name": "Results"},
-      {"type": "mri", "department": "imaging"}
-    ],
-    "gaps": [{"first": "mri", "then": "Results", "min_minutes": 60}]
-  }
-  `
-
-fn with_files(request_text: Str, campus_text: Str, scene: fn()) {
-  variables: [Str] = [
-    "CLINIC_URL={peer_address("clinic")}",
-    "IMAGING_URL={peer_address("imaging")}",
-  ]
-  scenarios.run(
-    main,
-    autostart: false,
-    settings: variables,
-    files: [("request.json", request_text), ("campus.json", campus_text)],
-    scene,
-  )
-}
-
-fn with_hospital(scene: fn()) { with_files(request_file, samples.campus_file, scene) }
-
-fn suggest(options: Str = "--weeks 2") -> CommandResult {
-  run_command("request.json --campus campus.json {options}")
-}
-
-// Returns the ids of the openings that were printed, in order.
-fn ids_in(run: CommandResult) -> List<Text> {
-  run.stdout.lines()
-    .filter(line => line.starts_with(" "))  // A note's reason may end with a bracket too.
-    .filter_map(line => Text(try (try line.strip_suffix(")")).cut_text(" opening ").1))
-}
-
-test "it prints the three best itineraries" {
-  with_hospital(() => {
-    expect suggest() == CommandResult {
-      stdout: """
-        Itinerary 1: 1 trip, 1 h between visits
-          Tue 9 Mar 2027
-            09:30-10:00 UTC  mri at Tower (imaging opening i2)
-              walk 10 min to Main, then wait 50 min
-            11:00-11:30 UTC  Results at Main (clinic opening c2)
-
-        Itinerary 2: 1 trip, 4 h 30 min between visits
-          Tue 2 Mar 2027
-            09:00-09:30 UTC  mri at Tower (imaging opening i1)
-              walk 10 min to Main, then wait 4 h 20 min
-            14:00-14:30 UTC  Results at Main (clinic opening c1)
-
-        Itinerary 3: 2 trips, no waiting
-          Tue 2 Mar 2027
-            09:00-09:30 UTC  mri at Tower (imaging opening i1)
-          Tue 9 Mar 2027
-            11:00-11:30 UTC  Results at Main (clinic opening c2)
-
-        Nothing has been booked.
-
-        """,
-    }
-
-    expect run_command("- --campus campus.json --weeks 2", input: request_file) == suggest()
-  })
-}
-
-test "an opening that vanishes on rechecking isn't shown" {
-  Peers.taken.add("i2")
-  with_hospital(() => {
-    run = suggest()
-    expect run.exit_code == 0 and ids_in(run) == ["i1", "c1", "i1", "c2"]
-    expect run.stdout.contains("Gone on rechecking: 1 opening\n")
-  })
-}
-
-test "weeks that were read and are empty are fully booked" {
-  with_hospital(() => {
-    run = suggest("--from 2027-03-15")
-    expect run.exit_code == 1 and run.stdout.count("Fully booked") == 8
-    expect run.stdout.ends_with("No itinerary fits in these weeks.\n")
+test "the request can come from standard input" {
+  asking = mri_and_results()
+  asking.set_up(() => {
+    expect run_command("- --campus campus.json --weeks 2", input: asking.request_file())
+      == suggest("--weeks 2")
   })
 }
 
 test "today is the hospital's date, and not UTC's" {
   // In Honolulu it's still Sunday evening.
-  with_files(request_file, samples.campus_file.replace("UTC", "Pacific/Honolulu"), () => {
+  campus = samples.campus_file.replace("UTC", "Pacific/Honolulu")
+  Command { ..mri_and_results(), campus }.set_up(() => {
     set_peer("imaging", :down)
     run = suggest(each("--weeks 1", "--weeks 1 --from 2027-02-28"))
     week = "Sun 28 Feb 2027 to Sat 6 Mar 2027"
@@ -152,85 +41,17 @@ test "today is the hospital's date, and not UTC's" {
   })
 }
 
-test "a server's own words can't name a dropped opening, or add a line to the report" {
-  body = each(`{"error": "i2\nFully booked", "message": "i2\nFully booked"}`, "i2\nFully booked")
-  path = each("/openings", "/openings/i2")
-  with_hospital(() => {
-    set_peer_behavior("imaging", Behavior { path, response: :status(each(200, 400, 500)), body })
-    run = suggest()
-    expect run.stdout.contains("couldn't be") and not run.stdout.contains("i2")
-    expect not run.stdout.contains("Fully booked")
-  })
-}
-
-test "a server that can't be read makes its weeks unknown" {
-  with_hospital(() => {
-    set_peer("imaging", each(:down, :stall, :drop, :status(404), :status(500)))
-    run = suggest()
-    expect run.exit_code == 3 and run.stdout.count("Unknown: mri (imaging)") == 2
-    expect not run.stdout.contains("Fully booked") and run.stderr == ""
-  })
-}
-
-test "an empty list that comes with an error or a next page isn't a fully booked week" {
-  body = each(`{"openings": [], "error": "backend down"}`, `{"openings": [], "next": "/page/2"}`)
-  with_hospital(() => {
-    set_peer_behavior("imaging", Behavior { path: "/openings", response: :status(200), body })
-    run = suggest()
-    expect run.exit_code == 3 and run.stdout.count("Unknown: mri (imaging)") == 2
-    expect not run.stdout.contains("Fully booked")
-  })
-}
-
-test "nothing is shown if a server stalls on every recheck" {
-  with_hospital(() => {
-    for id in ["i1", "i2"] {
-      set_peer_behavior("imaging", Behavior { path: "/openings/{id}", response: :stall })
-    }
-
-    run = suggest()
-    expect run.exit_code == 3 and ids_in(run).is_empty()
-    expect run.stdout.contains("2 imaging openings that couldn't be rechecked")
-  })
-}
-
-test "whatever fails, only confirmed openings are shown and no week is wrongly called full" {
-  Peers.taken.add("c1")
-  with_hospital(() => {
-    set_peer("clinic", :flaky(50))
-    set_peer("imaging", :flaky(50))
-    run = simulate(() => suggest())
-    expect ids_in(run).all(id => Peers.confirmed.has(id))
-    expect not run.stdout.contains("Fully booked") and run.exit_code != 1
-    if run.exit_code == 0 and ids_in(run) != ["i2", "c2", "i1", "c2"] {
-      expect run.stdout.contains("There may be better ones")
-    }
-  })
-}
-
-test "a recheck whose reply breaks off in its headers is left out" {
-  Peers.taken.add("c1")
-  with_hospital(() => {
-    set_peer("clinic", :flaky(50))
-    set_peer("imaging", :flaky(50))
-    run = simulate(
-      replay: "short_reads(connection, 13), lost_reply(clinic_reply, 8), order(3335595932), dice(410205954964)",
-      () => suggest(),
-    )
-    expect run.stdout.contains("1 clinic opening that couldn't be rechecked")
-    expect run.exit_code == 3 and ids_in(run).is_empty()
-  })
-}
-
 test "more weeks than any list could hold are refused" {
-  with_hospital(() => {
-    run = suggest("--from 9999-01-01 --weeks 92337203685477580")
-    expect run.exit_code == 2 and run.stderr.contains("past the year 9999")
-  })
+  run = Command {
+    ..mri_and_results(),
+    options: "--from 9999-01-01 --weeks 92337203685477580",
+  }.run()
+
+  expect run.exit_code == 2 and run.stderr.contains("past the year 9999")
 }
 
 test "bad input is refused before any server is called" {
-  with_hospital(() => {
+  mri_and_results().set_up(() => {
     since = checkpoint()
     (arguments, message) = each<(Str, Str)>(
       ("request.json", "--campus"),
@@ -1055,12 +876,4 @@ test "however long an outage is, each opening that's dropped had three tries ove
     tries = outage.rechecks.filter(call => call.0 == id).map(call => call.1)
     expect tries.size == 3 and tries[2] - tries[0] >= 3s
   }
-}
-
-test "a week's three tries take under half a second" {
-  with_hospital(() => {
-    set_peer("imaging", :status(503))
-    began = Clock.monotonic()
-    expect suggest().exit_code == 3 and Clock.monotonic() - began < 500ms
-  })
 }

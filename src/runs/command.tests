@@ -1,0 +1,96 @@
+// Runs the real main on a simulated machine, against whichever servers the test provides. A test
+// begins just after 09:00 UTC on Monday 1 March 2027, which is 03:00 in Chicago.
+import json
+import server/scenarios { CommandResult, peer_address, run_command }
+import ../main
+import ../samples { at }
+import ./hospital { Offer, department_of, offer }
+
+// ## What's asked
+
+pub data Command { visits: List<Text>, gaps: List<Text> = [], campus: Text, options: Text }
+
+pub fn visit(visit_type: Str, name: Str? = none) -> Text {
+  var entry = json.object().put("type", visit_type).put("department", department_of(visit_type))
+  if name is some(text) { entry = entry.put("name", text) }
+  entry.finish()
+}
+
+pub fn gap(first: Str, then: Str, min_minutes: Int) -> Text {
+  json.object().put("first", first).put("then", then).put("min_minutes", min_minutes).finish()
+}
+
+pub fn Command.request_file(self) -> Text {
+  var file = json.object().raw_list("visits", @visits)
+  if not @gaps.is_empty() { file = file.raw_list("gaps", @gaps) }
+  file.finish()
+}
+
+// ## Running it
+
+pub fn Command.run(self) -> CommandResult {
+  @run_after(() => {})
+}
+
+// `prepare` may call `set_peer`, which needs the servers to exist.
+pub fn Command.run_after(self, prepare: fn()) -> CommandResult {
+  var run = CommandResult {}
+  @set_up(() => {
+    prepare()
+    run = suggest(@options)
+  })
+
+  run
+}
+
+// This is for a test that calls `suggest` or `run_command` itself, in `scene`.
+pub fn Command.set_up(self, scene: fn()) { with_files(@request_file(), @campus, scene) }
+
+pub fn with_files(request_text: Str, campus_text: Str, scene: fn()) {
+  variables: [Str] = [
+    "CLINIC_URL={peer_address("clinic")}",
+    "IMAGING_URL={peer_address("imaging")}",
+  ]
+  scenarios.run(
+    main.main,
+    autostart: false,
+    settings: variables,
+    files: [("request.json", request_text), ("campus.json", campus_text)],
+    scene,
+  )
+}
+
+pub fn suggest(options: Str) -> CommandResult {
+  run_command("request.json --campus campus.json {options}")
+}
+
+// ## What's printed
+
+// Returns the ids of the openings that were printed, in order.
+pub fn ids_in(run: CommandResult) -> List<Text> {
+  run.stdout.lines()
+    .filter(line => line.starts_with(" "))  // A note's reason may end with a bracket too.
+    .filter_map(line => Text(try (try line.strip_suffix(")")).cut_text(" opening ").1))
+}
+
+// ## An MRI and then its results, in the two weeks from today in UTC
+
+pub fn mri_and_results() -> Command {
+  Command {
+    visits: [visit("consult", name: "Results"), visit("mri")],
+    gaps: [gap("mri", "Results", 60)],
+    campus: samples.campus_file,
+    options: "--weeks 2",
+  }
+}
+
+// Both weeks have openings of both types. The second has the best trip.
+pub fn two_weeks_of_openings() -> List<Offer> {
+  [
+    offer("c1", "consult", "Main", at(1, 14), 30m),
+    offer("c2", "consult", "Main", at(8, 11), 30m),
+    offer("i1", "mri", "Tower", at(1, 9), 30m),
+    offer("i2", "mri", "Tower", at(8, 9, 30), 30m),
+    offer("i3", "mri", "Tower", at(8, 10), 30m),  // too close to c2
+  ]
+}
