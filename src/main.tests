@@ -3,17 +3,17 @@ import json
 import random
 import time
 import server/scenarios {
-  Behavior, CommandResult, FakeResponse, PeerRequest, Peers, checkpoint, peer_address, run_command,
-  set_peer, set_peer_behavior,
+  CommandResult, FakeResponse, PeerRequest, Peers, checkpoint, run_command, set_peer,
 }
 import ./departments { Listed }
 import ./drawn
 import ./itinerary { Opening }
 import ./runs/command {
-  Command, ids_in, mri_and_results, suggest, two_weeks_of_openings, with_files,
+  Command, chicago, first_week, ids_in, left_out, mri_and_results, nothing_found, suggest,
+  two_weeks_of_openings, with_files,
 }
 import ./runs/hospital { Hospital }
-import ./samples { at, opening, with_request_id }
+import ./samples { at, opening }
 
 with scenarios, Peers = Hospital { openings: two_weeks_of_openings() }
 
@@ -168,204 +168,8 @@ test "however stale the listing and slow the server, it ends in time and says wh
   }
 }
 
-// ## A blood test and an MRI, on Monday 6 January 2031 in Chicago
-
-fn listed(id: Str, visit_type: Str, building: Str, start: Str, end: Str) -> Text {
-  json.object()
-    .put("id", id)
-    .put("type", visit_type)
-    .put("building", building)
-    .put("start", "2031-01-06T{start}:00-06:00")
-    .put("end", "2031-01-06T{end}:00-06:00")
-    .finish()
-}
-
-fn b1() -> Text { listed("b1", "blood", "Main", "09:00", "09:10") }
-fn m1() -> Text { listed("m1", "mri", "Pavilion", "09:30", "10:15") }
-
 fn week_of(openings: [Text]) -> FakeResponse {
   FakeResponse { body: json.object().raw_list("openings", openings).finish() }
-}
-
-// Imaging gives these replies, and the clinic lists and confirms b1.
-shared type Monday {
-  week: FakeResponse = week_of([m1()]),
-  rechecks: Map<Text, FakeResponse> = Map.of_pairs([(Text("m1"), FakeResponse { body: m1() })]),
-  rechecked: Set<Text> = Set(),
-}
-
-Monday is Peers {
-  fn respond(edit self, call: PeerRequest) -> FakeResponse {
-    [_, "openings", id] = call.route
-      else return if call.peer == "imaging" { @week } else { week_of([b1()]) }
-    @rechecked.add(id)
-    if call.peer == "imaging" { @rechecks[id] } else { FakeResponse { body: b1() } }
-  }
-}
-
-const chicago: Str = `
-  {
-    "time_zone": "America/Chicago",
-    "buildings": ["Main", "Pavilion"],
-    "walks": [{"between": ["Main", "Pavilion"], "minutes": 12}]
-  }
-  `
-
-fn suggest_on(edit monday: Monday) -> CommandResult {
-  visits = `
-    {"visits": [{"type": "blood", "department": "clinic"}, {"type": "mri", "department": "imaging"}]}
-    `
-  var run = CommandResult {}
-  with Peers = edit monday {
-    with_files(visits, chicago, () => { run = suggest("--from 2031-01-06 --weeks 1") })
-  }
-
-  run
-}
-
-const unknown_week: Str = "Unknown: mri (imaging), Mon 6 Jan 2031 to Sun 12 Jan 2031"
-
-const better: Str =
-  "There may be better ones among what's unknown or left out. Nothing has been booked."
-
-const first_week: Str = "Mon 6 Jan 2031 to Sun 12 Jan 2031"
-
-fn nothing_found(notes: [Str], days: Str = first_week) -> CommandResult {
-  maybe = "No itinerary was found, but one may exist among what's unknown or left out."
-  CommandResult { exit_code: 3, stdout: "Searched: {days}\n{notes.join("\n")}\n\n{maybe}\n" }
-}
-
-test "an empty page with a Content-Range header isn't a fully booked week" {
-  var monday = Monday {
-    week: FakeResponse { ..week_of([]), headers: [("Content-Range", "items */40")] },
-  }
-
-  note = "{unknown_week}, may have been read only in part: the reply has a Content-Range header"
-  expect suggest_on(edit monday) == nothing_found([note])
-}
-
-fn field_note() -> Text {
-  "{unknown_week}, may have been read only in part: "
-    + "the reply has more than a list of openings, such as an error or a next page"
-}
-
-test "an opening is offered even if there's a field beside its list" {
-  var monday = Monday { week: FakeResponse { body: with_request_id([m1()]) } }
-  expect suggest_on(edit monday) == CommandResult {
-    stdout: """
-      Itinerary 1: 1 trip, 20 min between visits
-        Mon 6 Jan 2031
-          09:00-09:10 CST  blood at Main (clinic opening b1)
-            walk 12 min to Pavilion, then wait 8 min
-          09:30-10:15 CST  mri at Pavilion (imaging opening m1)
-
-      {field_note()}
-
-      {better}
-
-      """,
-  }
-}
-
-test "an opening from a week that was read in part is rechecked like any other" {
-  var monday = Monday { week: FakeResponse { body: with_request_id([m1()]) } }
-  monday.rechecks["m1"] = FakeResponse { status: 404 }
-  expect suggest_on(edit monday) == nothing_found([field_note(), "Gone on rechecking: 1 opening"])
-}
-
-test "a malformed opening loses the whole week, whatever is beside the list" {
-  var monday = Monday { week: FakeResponse { body: with_request_id([m1(), `{"id": "x"}`]) } }
-  run = suggest_on(edit monday)
-  note = run.stdout.lines()[1]
-  expect note.starts_with("{unknown_week}, couldn't be read: ") and run == nothing_found([note])
-  expect not monday.rechecked.has("m1")
-}
-
-test "an opening that has moved isn't shown, but nor is it said that nothing fits" {
-  var monday = Monday {}
-  monday.rechecks["m1"] = FakeResponse { body: listed("m1", "mri", "Pavilion", "09:45", "10:30") }
-  expect suggest_on(edit monday)
-    == nothing_found(["Changed on rechecking, and left out: 1 opening"])
-}
-
-test "of two listings with one id, the one that comes back unchanged is shown" {
-  var monday = Monday { week: week_of([listed("m1", "mri", "Pavilion", "11:00", "11:45"), m1()]) }
-  run = suggest_on(edit monday)
-  expect ids_in(run) == ["b1", "m1"] and run.stdout.contains("09:30-10:15")
-  expect run.stdout.ends_with("Changed on rechecking, and left out: 1 opening\n\n{better}\n")
-}
-
-test "openings that changed are counted after those that are gone" {
-  m2 = listed("m2", "mri", "Pavilion", "11:00", "11:45")
-  m3 = listed("m3", "mri", "Pavilion", "12:00", "12:45")
-  m4 = listed("m4", "mri", "Pavilion", "13:00", "13:45")
-  var monday = Monday { week: week_of([m1(), m2, m3, m4]) }
-  monday.rechecks["m1"] = FakeResponse { body: m1().replace("Pavilion", "Main") }
-  monday.rechecks["m2"] = FakeResponse { body: m2 }
-  monday.rechecks["m3"] = FakeResponse { status: 410 }
-  monday.rechecks["m4"] = FakeResponse { body: m4.replace("13:45", "14:00") }
-  expect suggest_on(edit monday) == CommandResult {
-    stdout: """
-      Itinerary 1: 1 trip, 1 h 50 min between visits
-        Mon 6 Jan 2031
-          09:00-09:10 CST  blood at Main (clinic opening b1)
-            walk 12 min to Pavilion, then wait 1 h 38 min
-          11:00-11:45 CST  mri at Pavilion (imaging opening m2)
-
-      Gone on rechecking: 1 opening
-      Changed on rechecking, and left out: 2 openings
-
-      {better}
-
-      """,
-  }
-}
-
-test "a redirect is reported by its status" {
-  status = each(301, 302, 307)
-  redirect = FakeResponse { status, headers: [("Location", "/elsewhere")] }
-  reason = "the server responded with {status}, and not 200"
-  var monday = Monday { week: redirect }
-  expect suggest_on(edit monday) == nothing_found(["{unknown_week}, couldn't be read: {reason}"])
-
-  monday = Monday {}
-  monday.rechecks["m1"] = redirect
-  expect suggest_on(edit monday) == nothing_found([left_out(reason)])
-}
-
-fn left_out(reason: Str) -> Text {
-  "Left out: 1 imaging opening that couldn't be rechecked: {reason}"
-}
-
-test "a reply that isn't what the API describes is reported by where it's wrong" {
-  not_json = "the response isn't the expected JSON"
-  numbered = m1().replace(`"2031-01-06T09:30:00-06:00"`, "5")
-  (week, reason) = each<(FakeResponse, Text)>(
-    (FakeResponse { body: `{"openings": null}` }, "{not_json}, at openings"),
-    (FakeResponse { body: `{}` }, "{not_json}, at openings"),
-    (week_of([numbered]), "{not_json}, at openings[0].start"),
-    (week_of([m1(), listed("m2", "mri", "Main", "11:00", "11:00")]), "{not_json}, at openings[1]"),
-    (FakeResponse { body: "<html>" }, not_json),
-    (FakeResponse { status: 403 }, "the server responded with 403, and not 200"),
-  )
-  var monday = Monday { week }
-  expect suggest_on(edit monday) == nothing_found(["{unknown_week}, couldn't be read: {reason}"])
-
-  monday = Monday {}
-  monday.rechecks["m1"] = FakeResponse { body: numbered }
-  expect suggest_on(edit monday) == nothing_found([left_out("{not_json}, at start")])
-}
-
-test "an id that can't be sent is reported in plain words" {
-  id = each<Str>("..", ".", "a/../b", "%2e%2e")
-  var monday = Monday { week: week_of([listed(id, "mri", "Pavilion", "09:30", "10:15")]) }
-  expect suggest_on(edit monday) == nothing_found([left_out("the id can't be put in an address")])
-}
-
-test "so is an oversized reply" {
-  var monday = Monday { week: FakeResponse { body: " ".repeat(17 << 20) } }
-  note = "{unknown_week}, couldn't be read: the reply was too large"
-  expect suggest_on(edit monday) == nothing_found([note])
 }
 
 // ## When I can come

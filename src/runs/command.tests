@@ -4,11 +4,24 @@ import json
 import server/scenarios { CommandResult, peer_address, run_command }
 import ../main
 import ../samples { at }
-import ./hospital { Offer, department_of, offer }
+import ./hospital { Offer, department_of, january, offer }
 
 // ## What's asked
 
-pub data Command { visits: List<Text>, gaps: List<Text> = [], campus: Text, options: Text }
+pub const chicago: Str = `
+  {
+    "time_zone": "America/Chicago",
+    "buildings": ["Main", "Pavilion"],
+    "walks": [{"between": ["Main", "Pavilion"], "minutes": 12}]
+  }
+  `
+
+pub data Command {
+  visits: List<Text>,
+  gaps: List<Text> = [],
+  campus: Text = chicago,
+  options: Text = "--from 2031-01-06 --weeks 1",
+}
 
 pub fn visit(visit_type: Str, name: Str? = none) -> Text {
   var entry = json.object().put("type", visit_type).put("department", department_of(visit_type))
@@ -72,6 +85,31 @@ pub fn ids_in(run: CommandResult) -> List<Text> {
     .filter(line => line.starts_with(" "))  // A note's reason may end with a bracket too.
     .filter_map(line => Text(try (try line.strip_suffix(")")).cut_text(" opening ").1))
 }
+
+pub const first_week: Str = "Mon 6 Jan 2031 to Sun 12 Jan 2031"
+
+pub const may_be_better: Str =
+  "There may be better ones among what's unknown or left out. Nothing has been booked."
+
+pub fn nothing_found(notes: [Str], days: Str = first_week) -> CommandResult {
+  maybe = "No itinerary was found, but one may exist among what's unknown or left out."
+  CommandResult { exit_code: 3, stdout: "Searched: {days}\n{notes.join("\n")}\n\n{maybe}\n" }
+}
+
+pub fn unread_mri_week(reason: Str) -> Text {
+  "Unknown: mri (imaging), {first_week}, couldn't be read: {reason}"
+}
+
+pub fn left_out(reason: Str) -> Text {
+  "Left out: 1 imaging opening that couldn't be rechecked: {reason}"
+}
+
+// ## A blood test and an MRI, in the week from Monday 6 January 2031 in Chicago
+
+pub fn blood_and_mri() -> Command { Command { visits: [visit("blood"), visit("mri")] } }
+
+pub fn b1() -> Offer { offer("b1", "blood", "Main", january(6, 9), 10m) }
+pub fn m1() -> Offer { offer("m1", "mri", "Pavilion", january(6, 9, 30), 45m) }
 
 // ## An MRI and then its results, in the two weeks from today in UTC
 

@@ -26,6 +26,11 @@ pub fn Offer.as_json(self) -> Text {
 
 pub fn moment(text: Str) -> Moment { time.parse(text) else panic("a valid time") }
 
+// Returns when Chicago's clocks show this time, on this day of January 2031. The 6th is a Monday.
+pub fn january(day: Int, hour: Int, minute: Int = 0) -> Moment {
+  moment("2031-01-01T00:00:00-06:00") + 24h * (day - 1) + 1h * hour + 1m * minute
+}
+
 pub fn department_of(visit_type: Str) -> Str {
   if visit_type == "mri" { "imaging" } else { "clinic" }
 }
@@ -39,10 +44,13 @@ pub fn week_of(offers: [Offer]) -> FakeResponse {
   FakeResponse { body: json.object().raw_list("openings", entries).finish() }
 }
 
+pub fn describing(listed: Offer) -> FakeResponse { FakeResponse { body: listed.as_json() } }
+
 // ## The servers
 
 pub shared data Hospital {
   openings: List<Offer> = [],
+  week_replies: Map<Text, FakeResponse> = Map(),     // by type, in place of each week's list
   recheck_replies: Map<Text, FakeResponse> = Map(),  // by id, in place of the opening
 
   // What has happened so far.
@@ -67,6 +75,7 @@ fn Hospital.list_week(self, call: PeerRequest) -> FakeResponse {
   to = moment(call.query["to"])
   expect call.peer == department_of(visit_type) and to - from == 24h * 7
 
+  if @week_replies.get(visit_type) is some(reply) { return reply }
   week_of(@openings.filter(listed => listed.visit_type == visit_type and from <= listed.start < to))
 }
 
@@ -76,5 +85,10 @@ fn Hospital.recheck(edit self, id: Str, call: PeerRequest) -> FakeResponse {
 
   if @recheck_replies.get(id) is some(reply) { return reply }
   @confirmed.add(id)
-  FakeResponse { body: found.as_json() }
+  describing(found)
+}
+
+// Returns when each try at rechecking this opening arrived.
+pub fn Hospital.rechecks_of(self, id: Str) -> List<Moment> {
+  @calls.filter(call => call.route == ["GET", "openings", id]).map(call => call.at)
 }

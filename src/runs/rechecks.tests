@@ -1,22 +1,68 @@
 // What's shown when openings vanish, change or can't be rechecked.
-import server/scenarios { Behavior, Peers, set_peer, set_peer_behavior }
-import ./command { ids_in, mri_and_results, suggest, two_weeks_of_openings }
-import ./hospital { Hospital, gone }
+import server/scenarios {
+  Behavior, CommandResult, FakeResponse, Peers, set_peer, set_peer_behavior,
+}
+import ./command {
+  b1, blood_and_mri, ids_in, m1, may_be_better, mri_and_results, nothing_found, suggest,
+  two_weeks_of_openings,
+}
+import ./hospital { Hospital, Offer, describing, gone, january, offer }
 
-with scenarios, Peers = Hospital { openings: two_weeks_of_openings() }
+with scenarios, Peers = Hospital { openings: [b1(), m1()] }
 
 // ## Openings that have gone or changed
 
 test "an opening that vanishes on rechecking isn't shown" {
+  Peers.openings = two_weeks_of_openings()
   Peers.recheck_replies["i2"] = gone
   run = mri_and_results().run()
   expect run.exit_code == 0 and ids_in(run) == ["i1", "c1", "i1", "c2"]
   expect run.stdout.contains("Gone on rechecking: 1 opening\n")
 }
 
+test "an opening that has moved isn't shown, but nor is it said that nothing fits" {
+  Peers.recheck_replies["m1"] = describing(offer("m1", "mri", "Pavilion", january(6, 9, 45), 45m))
+  expect blood_and_mri().run() == nothing_found(["Changed on rechecking, and left out: 1 opening"])
+}
+
+test "of two listings with one id, the one that comes back unchanged is shown" {
+  Peers.openings = [b1(), offer("m1", "mri", "Pavilion", january(6, 11), 45m), m1()]
+  Peers.recheck_replies["m1"] = describing(m1())
+  run = blood_and_mri().run()
+  expect ids_in(run) == ["b1", "m1"] and run.stdout.contains("09:30-10:15")
+  expect run.stdout.ends_with("Changed on rechecking, and left out: 1 opening\n\n{may_be_better}\n")
+}
+
+test "openings that changed are counted after those that are gone" {
+  Peers.openings += [
+    offer("m2", "mri", "Pavilion", january(6, 11), 45m),
+    offer("m3", "mri", "Pavilion", january(6, 12), 45m),
+    offer("m4", "mri", "Pavilion", january(6, 13), 45m),
+  ]
+  Peers.recheck_replies["m1"] = describing(Offer { ..m1(), building: "Main" })
+  Peers.recheck_replies["m3"] = FakeResponse { status: 410 }
+  Peers.recheck_replies["m4"] = describing(offer("m4", "mri", "Pavilion", january(6, 13), 1h))
+  expect blood_and_mri().run() == CommandResult {
+    stdout: """
+      Itinerary 1: 1 trip, 1 h 50 min between visits
+        Mon 6 Jan 2031
+          09:00-09:10 CST  blood at Main (clinic opening b1)
+            walk 12 min to Pavilion, then wait 1 h 38 min
+          11:00-11:45 CST  mri at Pavilion (imaging opening m2)
+
+      Gone on rechecking: 1 opening
+      Changed on rechecking, and left out: 2 openings
+
+      {may_be_better}
+
+      """,
+  }
+}
+
 // ## Rechecks that go unanswered
 
 test "nothing is shown if a server stalls on every recheck" {
+  Peers.openings = two_weeks_of_openings()
   run = mri_and_results().run_after(() => {
     for id in ["i1", "i2"] {
       set_peer_behavior("imaging", Behavior { path: "/openings/{id}", response: :stall })
@@ -28,6 +74,7 @@ test "nothing is shown if a server stalls on every recheck" {
 }
 
 test "whatever fails, only confirmed openings are shown and no week is wrongly called full" {
+  Peers.openings = two_weeks_of_openings()
   Peers.recheck_replies["c1"] = gone
   mri_and_results().set_up(() => {
     set_peer("clinic", :flaky(50))
@@ -42,6 +89,7 @@ test "whatever fails, only confirmed openings are shown and no week is wrongly c
 }
 
 test "a recheck whose reply breaks off in its headers is left out" {
+  Peers.openings = two_weeks_of_openings()
   Peers.recheck_replies["c1"] = gone
   mri_and_results().set_up(() => {
     set_peer("clinic", :flaky(50))
