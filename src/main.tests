@@ -1,25 +1,19 @@
 // These run the real main against two fake servers. Each begins on day 0 at 09:00 UTC.
 import json
-import random
 import time
 import server/scenarios {
   CommandResult, FakeResponse, PeerRequest, Peers, checkpoint, run_command, set_peer,
 }
 import ./departments { Listed }
 import ./drawn
-import ./itinerary { Opening }
 import ./runs/command {
-  Command, chicago, first_week, ids_in, left_out, mri_and_results, nothing_found, suggest,
+  Command, chicago, first_week, ids_in, mri_and_results, nothing_found, suggest,
   two_weeks_of_openings, with_files,
 }
 import ./runs/hospital { Hospital }
-import ./samples { at, opening }
+import ./samples
 
 with scenarios, Peers = Hospital { openings: two_weeks_of_openings() }
-
-fn offer(id: Str, visit_type: Str, start: Moment, place: Str) -> Opening {
-  Opening { ..opening(visit_type, start, place: place), id }
-}
 
 test "the request can come from standard input" {
   asking = mri_and_results()
@@ -104,68 +98,6 @@ test "it does so when visits need a check-in" {
   set_time_limit(120s)
   seed = each(2_000..3_000)
   compare_with_model(u64(seed), has_times: seed % 2 == 0, has_check_ins: true)
-}
-
-// ## Listings that are out of date
-
-// It lists an MRI for every five minutes of six days, but only those in `open` pass a recheck.
-shared type StaleHospital { open: Set<Text>, delay_ms: Int }
-
-fn stale_listing() -> List<Opening> {
-  List.filled_by(6 * 288, i => offer("{i}", "mri", at(1, 0) + 5m * i, "Tower"))
-}
-
-StaleHospital is Peers {
-  fn respond(edit self, call: PeerRequest) -> FakeResponse {
-    [_, "openings", id] = call.route
-      else return FakeResponse { body: samples.listing(stale_listing()) }
-    if not @open.has(id) { return FakeResponse { status: 404, delay_ms: @delay_ms } }
-    listed = stale_listing().filter(listed => listed.id == id)
-    FakeResponse { body: samples.as_json(listed[0]), delay_ms: @delay_ms }
-  }
-}
-
-// Asks for one MRI, and also returns how long that took.
-fn suggest_at(take hospital: StaleHospital) -> (CommandResult, Duration) {
-  var run = CommandResult {}, length = 0s
-  with Peers = take hospital {
-    with_files(
-      `{"visits": [{"type": "mri", "department": "imaging"}]}`,
-      samples.campus_file,
-      () => {
-        began = Clock.monotonic()
-        run = suggest("--weeks 1")
-        length = Clock.monotonic() - began
-      },
-    )
-  }
-
-  (run, length)
-}
-
-test "it doesn't work through a whole listing whose openings have all gone" {
-  (run, length) = suggest_at(StaleHospital { open: Set(), delay_ms: 1_000 })
-  expect length < 3m
-  expect run.exit_code == 3 and run.stdout.contains("The search stopped early")
-}
-
-test "however stale the listing and slow the server, it ends in time and says what it knows" {
-  var rng = random.new(u64(each(0..40)))
-  first = rng.below([30, 300, 1_500][rng.below(3)])
-  open = List.filled_by(rng.below(4), i => Text("{first + 20 * i}"))
-  delay_ms = 500 + rng.below(4_000)
-  (run, length) = suggest_at(StaleHospital { open: Set.of(open), delay_ms })
-
-  // It has two minutes, and then finishes the round that it's in.
-  expect length < 2m + 10s
-  shown = ids_in(run)
-  if run.stdout.contains("The search stopped early") {
-    expect length >= 2m and shown == open.first_items(shown.size)
-    expect run.exit_code == if shown.is_empty() { 3 } else { 0 }
-    expect run.stdout.contains("what's unknown or left out")
-  } else {
-    expect run.exit_code == 0 and shown == open
-  }
 }
 
 fn week_of(openings: [Text]) -> FakeResponse {
@@ -576,108 +508,5 @@ test "I'm never told to check in before the command began" {
   expect suggest_for(edit diary, request_of([mri()]), "--weeks 1") == CommandResult {
     exit_code: 1,
     stdout: "Searched: Mon 1 Mar 2027 to Sun 7 Mar 2027\n\nNo itinerary fits in these weeks.\n",
-  }
-}
-
-// ## Outages
-
-// For `length` from the call that's `first_failed` among the rechecks, they all get `failure`.
-shared type Outage {
-  openings: List<Listed>,
-  length: Duration,
-  failure: FakeResponse = FakeResponse { status: 503 },
-  first_failed: Size = 0,
-  rechecks: List<(Text, Moment)> = [],
-}
-
-Outage is Peers {
-  fn respond(edit self, call: PeerRequest) -> FakeResponse {
-    [_, "openings", id] = call.route else {
-      offers = @openings.filter(offer => offer.visit_type == call.query["type"])
-      return week_of(offers.map(offer => json.encode(offer)))
-    }
-
-    @rechecks.push((id, call.at))
-    if @rechecks.get(@first_failed) is some((_, began)) and call.at - began < @length {
-      return @failure
-    }
-
-    FakeResponse { body: json.encode(@openings.filter(offer => offer.id == id)[0]) }
-  }
-}
-
-fn suggest_during(edit outage: Outage) -> CommandResult {
-  types = Set.of(outage.openings.map(offer => offer.visit_type)).keys()
-  visits = types.map(name => json.object().put("type", name).put("department", "imaging").finish())
-  var run = CommandResult {}
-  with Peers = edit outage {
-    with_files(json.object().raw_list("visits", visits).finish(), chicago, () => {
-      run = suggest("--from 2031-01-06 --weeks 1")
-    })
-  }
-
-  run
-}
-
-fn one_mri() -> List<Listed> {
-  [slot("m1", "mri", "Main", "2031-01-06T10:00:00-06:00", 45m)]
-}
-
-test "a two-second outage loses no opening" {
-  var outage = Outage { openings: one_mri(), length: 2s }
-  expect suggest_during(edit outage) == CommandResult {
-    stdout: """
-      Itinerary 1: 1 trip, no waiting
-        Mon 6 Jan 2031
-          10:00-10:45 CST  mri at Main (imaging opening m1)
-
-      No other itinerary fits in these weeks. Nothing has been booked.
-
-      """,
-  }
-}
-
-test "an opening is left out after three tries if the outage never ends" {
-  var outage = Outage { openings: one_mri(), length: 24h }
-  expect suggest_during(edit outage)
-    == nothing_found([left_out("the server responded with 503, and not 200")])
-  expect outage.rechecks.size == 3
-}
-
-// Each day has three runs of five types, so that no two of the best itineraries share an opening.
-fn many_scans() -> List<Listed> {
-  List.filled_by(105, n => {
-    hour = 6 + 6 * ((n / 5) % 3) + n % 5
-    start = "2031-01-{(6 + n / 15).zero_pad(2)}T{hour.zero_pad(2)}:00:00-06:00"
-    slot("s{n}", "scan{n % 5}", "Main", start, 45m)
-  })
-}
-
-// Each answer that's tried again. A status of 0 drops the call, and a delay of 6 s is too long.
-fn passing_failures() -> List<FakeResponse> {
-  [429, 500, 502, 503, 504, 0].map(status => FakeResponse { status })
-    + ["0", "1"].map(wait => FakeResponse { status: 503, headers: [("Retry-After", Text(wait))] })
-    + [2_000, 6_000].map(delay_ms => FakeResponse { status: 503, delay_ms })
-}
-
-test "no outage of up to three seconds changes what's printed, whenever it begins" {
-  var calm = Outage { openings: many_scans(), length: 0s }
-  var outage = Outage {
-    openings: many_scans(),
-    length: each(200ms, 1500ms, 3s),
-    failure: each(passing_failures()),
-    first_failed: each(0, 1, 4),
-  }
-
-  expect suggest_during(edit outage) == suggest_during(edit calm)
-  expect outage.rechecks.size > calm.rechecks.size
-}
-
-test "however long an outage is, each opening that's dropped had three tries over three seconds" {
-  var outage = Outage { openings: many_scans(), length: 24h, failure: each(passing_failures()) }
-  expect suggest_during(edit outage).stdout.contains("The search stopped early")
-  for id in Set.of(outage.rechecks.map(call => call.0)) {
-    tries = outage.rechecks.filter(call => call.0 == id).map(call => call.1)
-    expect tries.size == 3 and tries[2] - tries[0] >= 3s
   }
 }

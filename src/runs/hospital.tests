@@ -48,10 +48,19 @@ pub fn describing(listed: Offer) -> FakeResponse { FakeResponse { body: listed.a
 
 // ## The servers
 
+// For `length` from the call that's `first_failed` among the rechecks, they all get `failure`.
+pub data Outage {
+  length: Duration,
+  failure: FakeResponse = FakeResponse { status: 503 },
+  first_failed: Size = 0,
+}
+
 pub shared data Hospital {
   openings: List<Offer> = [],
   week_replies: Map<Text, FakeResponse> = Map(),     // by type, in place of each week's list
   recheck_replies: Map<Text, FakeResponse> = Map(),  // by id, in place of the opening
+  recheck_delay_ms: Int = 0,
+  outage: Outage? = none,
 
   // What has happened so far.
   calls: List<PeerRequest> = [],
@@ -63,7 +72,9 @@ pub Hospital is Peers {
     // Nothing is booked.
     expect call.route[0] == "GET" and call.body.is_empty()
     @calls.push(call)
-    if call.route is [_, "openings", id] { @recheck(id, call) } else { @list_week(call) }
+    [_, "openings", id] = call.route else return @list_week(call)
+    reply = @recheck(id, call)
+    FakeResponse { ..reply, delay_ms: reply.delay_ms + @recheck_delay_ms }
   }
 }
 
@@ -83,12 +94,23 @@ fn Hospital.recheck(edit self, id: Str, call: PeerRequest) -> FakeResponse {
   found = @openings.first_where(listed => listed.id == id) else panic("an id that was listed")
   expect call.peer == department_of(found.visit_type)
 
+  if @failure_at(call.at) is some(failure) { return failure }
   if @recheck_replies.get(id) is some(reply) { return reply }
   @confirmed.add(id)
   describing(found)
 }
 
-// Returns when each try at rechecking this opening arrived.
-pub fn Hospital.rechecks_of(self, id: Str) -> List<Moment> {
-  @calls.filter(call => call.route == ["GET", "openings", id]).map(call => call.at)
+// Returns none unless this moment is in the outage.
+fn Hospital.failure_at(self, now: Moment) -> FakeResponse? {
+  outage = try @outage
+  began = (try @rechecks().get(outage.first_failed)).at
+  if now - began < outage.length { outage.failure } else { none }
+}
+
+// ## What was asked
+
+pub data Recheck { id: Text, at: Moment }
+
+pub fn Hospital.rechecks(self) -> List<Recheck> {
+  @calls.filter_map(call => Recheck { id: try call.route.get(2), at: call.at })
 }

@@ -45,7 +45,7 @@ test "a malformed opening loses the whole week, whatever is beside the list" {
   run = blood_and_mri().run()
   note = run.stdout.lines()[1]
   expect note.starts_with(unread_mri_week("")) and run == nothing_found([note])
-  expect Peers.rechecks_of("m1").is_empty()
+  expect Peers.rechecks().all(call => call.id != "m1")
 }
 
 // ## Weeks that may have been read only in part
