@@ -19,23 +19,43 @@ pub const chicago: Str = `
 pub data Command {
   visits: List<Text>,
   gaps: List<Text> = [],
+  can_come: Text? = none,  // its fields, as JSON
   campus: Text = chicago,
   options: Text = "--from 2031-01-06 --weeks 1",
 }
 
-pub fn visit(visit_type: Str, name: Str? = none) -> Text {
+// The minutes are JSON, so that they can be wrong.
+pub fn visit(visit_type: Str, name: Str? = none, check_in_minutes: Str? = none) -> Text {
   var entry = json.object().put("type", visit_type).put("department", department_of(visit_type))
   if name is some(text) { entry = entry.put("name", text) }
+  if check_in_minutes is some(minutes) { entry = entry.raw("check_in_minutes", minutes) }
   entry.finish()
 }
 
-pub fn gap(first: Str, then: Str, min_minutes: Int) -> Text {
-  json.object().put("first", first).put("then", then).put("min_minutes", min_minutes).finish()
+pub fn gap(first: Str, then: Str, min_minutes: Int, max_minutes: Int? = none) -> Text {
+  var entry = json.object().put("first", first).put("then", then).put("min_minutes", min_minutes)
+  if max_minutes is some(minutes) { entry = entry.put("max_minutes", minutes) }
+  entry.finish()
+}
+
+// Each entry is a day, with when its hours begin and end.
+pub fn hours(entries: [(Str, Str, Str)]) -> Text {
+  list = entries.map(((day, from, to)) => {
+    json.object().put("days", [day]).put("from", from).put("to", to).finish()
+  })
+
+  `"hours": [` + list.join(", ") + "]"
+}
+
+pub fn away(periods: [(Str, Str)]) -> Text {
+  list = periods.map(((from, to)) => json.object().put("from", from).put("to", to).finish())
+  `"away": [` + list.join(", ") + "]"
 }
 
 pub fn Command.request_file(self) -> Text {
   var file = json.object().raw_list("visits", @visits)
   if not @gaps.is_empty() { file = file.raw_list("gaps", @gaps) }
+  if @can_come is some(fields) { file = file.raw("can_come", "\{{fields}}") }
   file.finish()
 }
 
@@ -95,6 +115,18 @@ pub fn nothing_found(notes: [Str], days: Str = first_week) -> CommandResult {
   maybe = "No itinerary was found, but one may exist among what's unknown or left out."
   CommandResult { exit_code: 3, stdout: "Searched: {days}\n{notes.join("\n")}\n\n{maybe}\n" }
 }
+
+// This is for a request with no `can_come`, and a report with no other notes.
+pub fn nothing_fits(days: Str = first_week) -> CommandResult {
+  CommandResult { exit_code: 1, stdout: "Searched: {days}\n\nNo itinerary fits in these weeks.\n" }
+}
+
+pub fn nothing_fits_my_times(notes: [Str], days: Str = first_week) -> CommandResult {
+  none_fits = "No itinerary fits your times in these weeks."
+  CommandResult { exit_code: 1, stdout: "Searched: {days}\n{notes.join("\n")}\n\n{none_fits}\n" }
+}
+
+pub fn outside(service: Str) -> Text { "Outside your times: every {service} opening that was read" }
 
 pub fn unread_mri_week(reason: Str) -> Text {
   "Unknown: mri (imaging), {first_week}, couldn't be read: {reason}"

@@ -57,7 +57,9 @@ pub data Outage {
 
 pub shared data Hospital {
   openings: List<Offer> = [],
+  week_length: Duration = 24h * 7,                   // unless the clocks change
   week_replies: Map<Text, FakeResponse> = Map(),     // by type, in place of each week's list
+  weeks_fail_from: Moment? = none,                   // with a 500
   recheck_replies: Map<Text, FakeResponse> = Map(),  // by id, in place of the opening
   recheck_delay_ms: Int = 0,
   outage: Outage? = none,
@@ -79,14 +81,16 @@ pub Hospital is Peers {
 }
 
 fn Hospital.list_week(self, call: PeerRequest) -> FakeResponse {
-  // Nothing is sent but a type and a week, and only to that type's own department.
+  // Nothing is sent but a week and one of the hospital's types, to that type's own department.
   expect call.route == ["GET", "openings"] and call.query.keys() == ["type", "from", "to"]
   visit_type = call.query["type"]
   from = moment(call.query["from"])
   to = moment(call.query["to"])
-  expect call.peer == department_of(visit_type) and to - from == 24h * 7
+  expect @openings.any(listed => listed.visit_type == visit_type)
+  expect call.peer == department_of(visit_type) and to - from == @week_length
 
   if @week_replies.get(visit_type) is some(reply) { return reply }
+  if @weeks_fail_from is some(first) and from >= first { return FakeResponse { status: 500 } }
   week_of(@openings.filter(listed => listed.visit_type == visit_type and from <= listed.start < to))
 }
 

@@ -1,15 +1,29 @@
-// Which weeks are called fully booked, and which unknown.
+// Which weeks are searched, and which are called fully booked, and which unknown.
 import server/scenarios {
   Behavior, CommandResult, FakeResponse, Peers, set_peer, set_peer_behavior,
 }
 import ../samples { with_request_id }
 import ./command {
-  Command, b1, blood_and_mri, first_week, m1, may_be_better, mri_and_results, nothing_found,
-  two_weeks_of_openings, unread_mri_week,
+  Command, b1, blood_and_mri, first_week, gap, nothing_fits, m1, may_be_better, mri_and_results,
+  nothing_found, two_weeks_of_openings, unread_mri_week,
 }
-import ./hospital { Hospital, gone, week_of }
+import ./hospital { Hospital, gone, january, offer, week_of }
 
 with scenarios, Peers = Hospital { openings: [b1(), m1()] }
+
+test "when a gap is longer than the weeks, I'm told which days were searched" {
+  Peers.openings = []
+  for day in 0..70 {
+    if day % 7 >= 5 { continue }
+    for name in ["blood", "mri"] {
+      Peers.openings.push(offer("{name}{day}", name, "Main", january(6, 10) + 24h * day, 30m))
+    }
+  }
+
+  six_weeks = gap("blood", "mri", 60_480)
+  expect Command { ..blood_and_mri(), gaps: [six_weeks], options: "--from 2031-01-06" }.run()
+    == nothing_fits("Mon 6 Jan 2031 to Sun 2 Feb 2031")
+}
 
 test "weeks that were read and are empty are fully booked" {
   Peers.openings = two_weeks_of_openings()
