@@ -1,6 +1,6 @@
 // The command line, the files and the settings. src/runs has the other tests of the whole command.
-import server/scenarios { Peers, checkpoint, run_command, set_peer }
-import ./runs/command { Command, mri_and_results, suggest, two_weeks_of_openings }
+import server/scenarios { CommandResult, Peers, checkpoint, run_command, set_peer }
+import ./runs/command { Command, mri_and_results, suggest, two_weeks_of_openings, with_files }
 import ./runs/hospital { Hospital }
 import ./samples
 
@@ -51,5 +51,12 @@ test "bad input is refused before any server is called" {
     run = run_command(arguments)
     expect run.exit_code == 2 and run.stdout == "" and run.stderr.contains(message)
     expect since.outgoing_calls("GET").is_empty()
+  })
+}
+
+test "a server's address that isn't set is refused by its name" {
+  unset = each<Str>("CLINIC_URL", "IMAGING_URL")
+  with_files(mri_and_results().request_file(), samples.campus_file, unset, () => {
+    expect suggest("") == CommandResult { exit_code: 2, stderr: "onetrip: {unset} isn't set\n" }
   })
 }

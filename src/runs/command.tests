@@ -79,15 +79,14 @@ pub fn Command.run_after(self, prepare: fn()) -> CommandResult {
 // This is for a test that calls `suggest` or `run_command` itself, in `scene`.
 pub fn Command.set_up(self, scene: fn()) { with_files(@request_file(), @campus, scene) }
 
-pub fn with_files(request_text: Str, campus_text: Str, scene: fn()) {
-  variables: [Str] = [
-    "CLINIC_URL={peer_address("clinic")}",
-    "IMAGING_URL={peer_address("imaging")}",
-  ]
+// `unset` names a setting to leave out.
+pub fn with_files(request_text: Str, campus_text: Str, unset: Str? = none, scene: fn()) {
+  addresses = [("CLINIC_URL", peer_address("clinic")), ("IMAGING_URL", peer_address("imaging"))]
+  variables = addresses.filter(((name, _)) => name != unset).map(((name, url)) => "{name}={url}")
   scenarios.run(
     main.main,
     autostart: false,
-    settings: variables,
+    settings: variables.map(variable => variable[..]),
     files: [("request.json", request_text), ("campus.json", campus_text)],
     scene,
   )
@@ -132,8 +131,8 @@ pub fn unread_mri_week(reason: Str) -> Text {
   "Unknown: mri (imaging), {first_week}, couldn't be read: {reason}"
 }
 
-pub fn left_out(reason: Str) -> Text {
-  "Left out: 1 imaging opening that couldn't be rechecked: {reason}"
+pub fn left_out(reason: Str, department: Str = "imaging") -> Text {
+  "Left out: 1 {department} opening that couldn't be rechecked: {reason}"
 }
 
 // ## A blood test and an MRI, in the week from Monday 6 January 2031 in Chicago

@@ -1,10 +1,10 @@
 // What a note says about why a call failed.
 import server/scenarios { Behavior, FakeResponse, Peers, set_peer_behavior }
 import ./command {
-  b1, blood_and_mri, left_out, m1, mri_and_results, nothing_found, two_weeks_of_openings,
-  unread_mri_week,
+  Command, b1, blood_and_mri, left_out, m1, mri_and_results, nothing_found, two_weeks_of_openings,
+  unread_mri_week, visit,
 }
-import ./hospital { Hospital, Offer, january, offer, week_of }
+import ./hospital { Hospital, Offer, describing, january, offer, week_of }
 
 with scenarios, Peers = Hospital { openings: [b1(), m1()] }
 
@@ -55,4 +55,30 @@ test "an id that can't be sent is reported in plain words" {
 test "an oversized reply is reported in plain words" {
   Peers.week_replies["mri"] = FakeResponse { body: " ".repeat(17 << 20) }
   expect blood_and_mri().run() == nothing_found([unread_mri_week("the reply was too large")])
+}
+
+fn mri_at_main() -> Offer { offer("m1", "mri", "Main", january(6, 10), 45m) }
+
+test "a week that lists an opening of another type couldn't be read" {
+  Peers.week_replies["mri"] = week_of([Offer { ..mri_at_main(), visit_type: "xray" }])
+  expect Command { visits: [visit("mri")] }.run()
+    == nothing_found([unread_mri_week("the server listed an opening of another type or week")])
+}
+
+test "a recheck that's answered with another id says so" {
+  Peers.openings = [mri_at_main()]
+  Peers.recheck_replies["m1"] = describing(Offer { ..mri_at_main(), id: "m2" })
+  expect Command { visits: [visit("mri")] }.run()
+    == nothing_found([left_out("the server answered about another opening")])
+}
+
+test "each department's refusal has a note of its own, and isn't tried again" {
+  Peers.openings = [b1(), mri_at_main()]
+  Peers.recheck_replies["m1"] = FakeResponse { status: 401 }
+  Peers.recheck_replies["b1"] = FakeResponse { status: 403 }
+  expect Command { visits: [visit("mri"), visit("blood")] }.run() == nothing_found([
+    left_out("the server responded with 401, and not 200"),
+    left_out("the server responded with 403, and not 200", department: "clinic"),
+  ])
+  expect Peers.rechecks().map(call => call.id).sorted() == ["b1", "m1"]
 }
