@@ -3,20 +3,12 @@
 # crowded days. It checks what's printed against the servers' own data.
 import itertools
 import json
-import os
-import pathlib
 import re
-import subprocess
-import sys
-import time
 from datetime import date, datetime, timedelta
 
-example = pathlib.Path(__file__).resolve().parent.parent / "example"
-sys.path.insert(0, str(example))
-import servers
+from launcher import example, port, servers, suggest
 
-server = servers.start(int(os.environ["PORT"]))
-url = f"http://127.0.0.1:{server.server_port}"
+server = servers.start(port)
 campus = json.loads((example / "campus.json").read_text())
 walks = {frozenset(walk["between"]): walk["minutes"] for walk in campus["walks"]}
 
@@ -64,15 +56,7 @@ def check_itinerary(request, text):
 
 def check_run(request, weeks):
     """Returns the first line of each itinerary."""
-    began = time.monotonic()
-    output = subprocess.run(
-        [os.environ["PROGRAM"], "-", "--campus", example / "campus.json",
-         "--from", "2099-01-05", "--weeks", str(weeks)],
-        env={**os.environ, "CLINIC_URL": f"{url}/clinic", "IMAGING_URL": f"{url}/imaging"},
-        input=json.dumps(request), stdout=subprocess.PIPE, text=True, check=True, timeout=120,
-    ).stdout
-    print(f"{len(request['visits'])} visits, {weeks} weeks: {time.monotonic() - began:.1f} s")
-
+    output = suggest(request, "2099-01-05", weeks, time_limit=120)
     itineraries = [part for part in output.split("\n\n") if part.startswith("Itinerary")]
     assert len(itineraries) == 3 and "Unknown" not in output, output
     for text in itineraries:

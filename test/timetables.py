@@ -1,20 +1,13 @@
 #!/usr/bin/env python3
 # Runs the built program on hospitals whose weekdays are all alike, and so have a great many
 # itineraries that tie. Each run has to give the right answer in under ten seconds.
-import json
-import os
-import pathlib
 import re
-import subprocess
-import sys
 import threading
-import time
+from dataclasses import dataclass, replace
 from datetime import date, datetime, timedelta
 from urllib.parse import parse_qsl, urlsplit
 
-example = pathlib.Path(__file__).resolve().parent.parent / "example"
-sys.path.insert(0, str(example))
-import servers
+from launcher import port, servers, suggest
 
 
 def opening(kind, day, minute, length):
@@ -43,9 +36,8 @@ class Handler(servers.Handler):
             self.reply(200, opening(kind, date.fromisoformat(day), int(minute), length))
 
 
-server = servers.Server(("127.0.0.1", int(os.environ["PORT"])), Handler)
+server = servers.Server(("127.0.0.1", port), Handler)
 threading.Thread(target=server.serve_forever, daemon=True).start()
-address = f"http://127.0.0.1:{server.server_port}"
 
 
 def steps(first_hour, last_hour, step):
@@ -53,58 +45,78 @@ def steps(first_hour, last_hour, step):
     return {minute: 15 for minute in range(60 * first_hour, 60 * last_hour, step)}
 
 
-def check_run(timetable, fields, weeks, title, days, ends, taken=None, check_in_minutes=0):
-    """`ends` has the start and type of each itinerary's first visit, or None, and of its last."""
-    server.timetable, server.taken = timetable, taken
-    visits = [{"type": kind, "department": "imaging" if kind in ("echo", "xray") else "clinic",
-               "check_in_minutes": check_in_minutes} for kind in timetable]
-    began = time.monotonic()
-    output = subprocess.run(
-        [os.environ["PROGRAM"], "-", "--campus", example / "campus.json",
-         "--from", "2031-01-06", "--weeks", str(weeks)],
-        env={**os.environ, "CLINIC_URL": f"{address}/clinic", "IMAGING_URL": f"{address}/imaging"},
-        input=json.dumps({"visits": visits, **fields}), stdout=subprocess.PIPE, text=True,
-        check=True, timeout=10,
-    ).stdout
-    print(f"{title}, {weeks} weeks: {time.monotonic() - began:.1f} s")
+@dataclass
+class Search:
+    """A request for one visit of each type in `timetable`, and what the servers have for it."""
+    timetable: dict
+    gaps: list
+    weeks: int = 4
+    can_come: dict = None
+    check_in_minutes: int = 0
+    taken: str = None  # the id of an opening that's gone on rechecking
+
+    def request(self):
+        visits = [{"type": kind, "department": "imaging" if kind in ("echo", "xray") else "clinic",
+                   "check_in_minutes": self.check_in_minutes} for kind in self.timetable]
+        return {"visits": visits, "gaps": self.gaps, "can_come": self.can_come}
+
+
+@dataclass
+class Answer:
+    """What all three itineraries have in common. A stop is its start and its type."""
+    title: str
+    last_days: list
+    last_stop: str
+    first_stop: str = None  # if they agree on it
+
+
+def check_run(search, answer):
+    server.timetable, server.taken = search.timetable, search.taken
+    output = suggest(search.request(), "2031-01-06", search.weeks, time_limit=10)
 
     paragraphs = output.split("\n\n")
-    notes = ["Gone on rechecking: 1 opening"] if taken else []
+    notes = ["Gone on rechecking: 1 opening"] if search.taken else []
     assert paragraphs[3:] == notes + ["Nothing has been booked.\n"], output
     for number, text in enumerate(paragraphs[:3], 1):
-        assert text.splitlines()[0] == f"Itinerary {number}: {title} between visits", output
-        assert re.findall(r"(?m)^  (\w.*) Jan 2031", text)[-len(days):] == days, output
+        assert text.splitlines()[0] == f"Itinerary {number}: {answer.title} between visits", output
+        days = re.findall(r"(?m)^  (\w.*) Jan 2031", text)
+        assert days[-len(answer.last_days):] == answer.last_days, output
         stops = [" ".join(stop) for stop in re.findall(r"(\d\d:\d\d)-\S+ CST  (\w+)", text)]
-        assert len(stops) == 5 and ends[0] in (None, stops[0]) and ends[1] == stops[-1], output
+        assert len(stops) == 5 and stops[-1] == answer.last_stop, output
+        assert answer.first_stop in (None, stops[0]), output
 
+
+notice = {"notice_minutes": 1}
 
 # Four tests before a consultation, whose last opening each day is longer than its others.
 tests = {"blood": steps(8, 10, 5), **{kind: steps(8, 17, 5) for kind in ("ecg", "echo", "xray")}}
-consultation = {**tests, "consult": {900: 30, 930: 30, 960: 60}}
-in_order = {"gaps": [{"first": kind, "then": "consult"} for kind in tests]}
-notice = {"can_come": {"notice_minutes": 1}}
-title, ends = "1 trip, 4 h 5 min", ("09:55 blood", "15:00 consult")
-for fields in [in_order, {}, {**in_order, **notice}, notice]:
-    check_run(consultation, fields, 4, title, ["Mon 6"], ends)
-check_run(consultation, in_order, 4, title, ["Mon 6"], ends, check_in_minutes=10)
-check_run(consultation, in_order, 8, title, ["Tue 7"], ends, taken="consult.2031-01-06.900")
+consultation = Search({**tests, "consult": {900: 30, 930: 30, 960: 60}},
+                      gaps=[{"first": kind, "then": "consult"} for kind in tests])
+one_trip = Answer("1 trip, 4 h 5 min", ["Mon 6"], "15:00 consult", first_stop="09:55 blood")
+for can_come in [None, notice]:
+    check_run(replace(consultation, can_come=can_come), one_trip)
+    check_run(replace(consultation, can_come=can_come, gaps=[]), one_trip)
+check_run(replace(consultation, check_in_minutes=10), one_trip)
+check_run(replace(consultation, weeks=8, taken="consult.2031-01-06.900"),
+          replace(one_trip, last_days=["Tue 7"]))
 
 
 def heart_monitor(step):
+    """A monitor is fitted after a morning blood test, and returned before a consultation next day."""
     all_day = steps(8, 17, step)
-    return {"assess": all_day, "blood": steps(8, 10, step), "fit": all_day, "return": all_day,
-            "consult": steps(15, 17, step)}
+    return Search(
+        {"assess": all_day, "blood": steps(8, 10, step), "fit": all_day, "return": all_day,
+         "consult": steps(15, 17, step)},
+        gaps=[{"first": "assess", "then": "blood", "min_minutes": 1440},
+              {"first": "blood", "then": "fit"},
+              {"first": "fit", "then": "return", "min_minutes": 1380, "max_minutes": 1500},
+              {"first": "return", "then": "consult"}])
 
 
-# A monitor is fitted after a morning blood test, and returned before the next day's consultation.
-in_order = {"gaps": [{"first": "assess", "then": "blood", "min_minutes": 1440},
-                     {"first": "blood", "then": "fit"},
-                     {"first": "fit", "then": "return", "min_minutes": 1380, "max_minutes": 1500},
-                     {"first": "return", "then": "consult"}]}
-title, days, ends = "3 trips, 3 h 20 min", ["Mon 6", "Tue 7", "Wed 8"], (None, "15:00 consult")
-for fields in [in_order, {**in_order, **notice}]:
-    check_run(heart_monitor(5), fields, 4, title, days, ends)
-check_run(heart_monitor(5), in_order, 4, title, days, ends, check_in_minutes=10)
-check_run(heart_monitor(15), in_order, 52, "3 trips, 3 h 30 min", ["Thu 9"], ends,
-          taken="consult.2031-01-08.900")
-check_run(heart_monitor(5), in_order, 26, title, days, ends)
+three_trips = Answer("3 trips, 3 h 20 min", ["Mon 6", "Tue 7", "Wed 8"], "15:00 consult")
+for can_come in [None, notice]:
+    check_run(replace(heart_monitor(5), can_come=can_come), three_trips)
+check_run(replace(heart_monitor(5), check_in_minutes=10), three_trips)
+check_run(replace(heart_monitor(15), weeks=52, taken="consult.2031-01-08.900"),
+          Answer("3 trips, 3 h 30 min", ["Thu 9"], "15:00 consult"))
+check_run(replace(heart_monitor(5), weeks=26), three_trips)
