@@ -1,3 +1,4 @@
+// Which itineraries the search finds. crowded.tests has the tests of its speed.
 import random
 import ./model { Clocks, schedule_of }
 import ./samples { any_time, asking_for, at, gap, hospital, opening, times_of, with_check_ins }
@@ -5,16 +6,6 @@ import ./samples { any_time, asking_for, at, gap, hospital, opening, times_of, w
 fn starts(asked: Request, openings: [Opening], times: MyTimes = any_time()) -> List<List<Moment>> {
   best_itineraries(asked, hospital(), times, openings, 3)
     .map(found => found.openings.map(chosen => chosen.start))
-}
-
-fn each_day(
-  day_count: Size,
-  visit_type: Str,
-  time: Duration,
-  length: Duration = 30m,
-  place: Str = "Main",
-) -> List<Opening> {
-  List.filled_by(day_count, day => opening(visit_type, at(day, 0) + time, length, place))
 }
 
 test "one long trip beats two short ones, which fill the list if they have to" {
@@ -94,69 +85,14 @@ test "of two visits of one type, only the one whose check-in is still to come ta
   expect starts(with_check_ins(asked, [16m, 16m]), openings, times).is_empty()
 }
 
-test "a gap that's shorter than its walk is soon ruled out, even over a year" {
-  openings = each_day(364, "a", 9h)
-    + each_day(364, "b", 9h + 30m, place: "Tower")
-    + each_day(364, "c", 11h)
-    + each_day(364, "d", 12h)
-    + each_day(364, "e", 13h)
-  expect starts(asking_for(["a", "b", "c", "d", "e"], [gap(0, 1, most: 5m)]), openings).is_empty()
-}
-
-test "the one day that fits is soon found, though a type's openings have two lengths" {
-  // Both b and c have to start 24 h to 24 h 30 min after a, which leaves no time to walk.
-  var openings: List<Opening> = [opening("c", at(90, 10, 30))]
-  for quarter in 0..36 {
-    time = 8h + 15m * quarter
-    openings += each_day(91, "a", time) + each_day(91, "a", time, 90m) + each_day(91, "b", time)
-    openings += each_day(91, "c", time, place: "Tower")
-    openings += each_day(91, "d", time, place: "Annex") + each_day(91, "e", time)
-  }
-
-  gaps = [gap(0, 1, 24h, 24h + 30m), gap(0, 2, 24h, 24h + 30m)]
-  found = starts(asking_for(["a", "b", "c", "d", "e"], gaps), openings)
-  expect found.map(times => times[2]) == List.filled(3, at(90, 10, 30))
-}
-
-test "four short trips are soon found in a year, though a gap ties two visits to one of them" {
-  // Apart from its gap, a would rather go with c, which needs no walk.
-  openings = each_day(364, "a", 9h)
-    + each_day(364, "b", 9h + 40m, 20m, "Tower")
-    + each_day(364, "c", 9h + 30m)
-    + each_day(364, "d", 12h)
-    + each_day(364, "e", 15h)
-  asked = asking_for(["a", "b", "c", "d", "e"], [gap(0, 1, most: 30m)])
-  found = best_itineraries(asked, hospital(), times_of(`{"longest_trip_minutes": 60}`), openings, 3)
-  expect found.map(plan => plan.score(hospital()))
-    == List.filled(3, Score { trips: 4, waiting: 10m, finish: at(3, 10) })
-}
-
-test "so are four trips that can't be joined because of their check-ins" {
-  openings = each_day(364, "a", 9h)
-    + each_day(364, "b", 9h + 40m, 20m, "Tower")
-    + each_day(364, "c", 9h + 30m)
-    + each_day(364, "d", 11h)
-    + each_day(364, "e", 12h)
-  asked = asking_for(["a", "b", "c", "d", "e"], [gap(0, 1, most: 30m)])
-  found = best_itineraries(
-    with_check_ins(asked, [0m, 0m, 0m, 4h, 4h]),
-    hospital(),
-    any_time(),
-    openings,
-    3,
-  )
-  expect found.map(plan => plan.score(hospital()))
-    == List.filled(3, Score { trips: 4, waiting: 10m, finish: at(3, 10) })
-}
-
 // ## Against a slow model, which tries every combination
 
 fn compare_with_model(
   seed: u64,
   clocks: Clocks,
   map: Campus,
-  has_times: Bool = false,
-  has_check_ins: Bool = false,
+  has_times: Bool,
+  has_check_ins: Bool,
 ) {
   var rng = random.new(seed)
   (plain, openings) = model.random_case(edit rng, clocks)
@@ -169,6 +105,25 @@ fn compare_with_model(
   }
 
   expect_best(clocks, map, times, asked, openings)
+}
+
+// Which of the drawn requests have a `can_come`.
+type WithTimes = no_case | every_other_case | every_case
+
+// Draws `count` cases in each of these time zones, no two from one seed.
+fn compare_many(
+  zones: [Clocks],
+  count: Int,
+  with_times: WithTimes = :no_case,
+  has_check_ins: Bool = false,
+) {
+  for clocks in zones {
+    map = clocks.hospital()
+    for n in 0..count {
+      has_times = with_times is :every_case or (with_times is :every_other_case and n % 2 == 0)
+      compare_with_model(u64(count * Int(clocks) + n), clocks, map, has_times, has_check_ins)
+    }
+  }
 }
 
 fn expect_best(
@@ -199,49 +154,28 @@ test "the search finds the same best three as trying every combination" (
 }
 
 // Five visits in one trip, or in five, each come up about once in a thousand cases.
-test "it does so in enough cases to meet the rare shapes" {
+test "the best three are found in enough cases to meet the rare shapes" {
   set_time_limit(120s)
-  for seed in 0..10_000 { compare_with_model(u64(seed), :utc, hospital()) }
+  compare_many([:utc], 10_000)
 }
 
-test "it does so in other time zones, and while the clocks change" {
+test "the best three are found in other time zones, and while the clocks change" {
   set_time_limit(120s)
-  for clocks in Clocks.all.filter(clocks => clocks != :utc) {
-    map = clocks.hospital()
-    for seed in 0..1_000 {
-      compare_with_model(u64(1_000 * Int(clocks) + seed), clocks, map)
-    }
-  }
+  compare_many(Clocks.all.filter(clocks => clocks != :utc), 1_000)
 }
 
-test "it does so among the trips that fit my times" {
+test "the best three are found among the trips that fit my times" {
   set_time_limit(120s)
-  for clocks in Clocks.all {
-    map = clocks.hospital()
-    for seed in 0..2_000 {
-      compare_with_model(u64(2_000 * Int(clocks) + seed), clocks, map, has_times: true)
-    }
-  }
+  compare_many(Clocks.all, 2_000, :every_case)
 }
 
-test "it does so when visits need a check-in" {
+test "the best three are found when visits need a check-in" {
   set_time_limit(120s)
-  for clocks in Clocks.all {
-    map = clocks.hospital()
-    for seed in 0..2_000 {
-      compare_with_model(
-        u64(2_000 * Int(clocks) + seed),
-        clocks,
-        map,
-        has_times: seed % 2 == 0,
-        has_check_ins: true,
-      )
-    }
-  }
+  compare_many(Clocks.all, 2_000, :every_other_case, has_check_ins: true)
 }
 
 // The other drawn cases seldom need three trips or more, and only those raise their floors.
-test "it does so when my trips are short, and so there are many" {
+test "the best three are found when my trips are short, and so there are many" {
   set_time_limit(120s)
   for seed in 0..3_000 {
     var rng = random.new(u64(seed))
@@ -260,7 +194,7 @@ test "it does so when my trips are short, and so there are many" {
 
 // In the other drawn cases, one opening can seldom stand in for another. Here the visits are near
 // each other, with openings close together, and their gaps often have upper limits.
-test "it does so when a visit has many openings that are nearly as good as each other" {
+test "the best three are found when a visit has many openings that are nearly as good as each other" {
   set_time_limit(120s)
   for seed in 0..2_000 {
     var rng = random.new(u64(seed))
@@ -268,26 +202,4 @@ test "it does so when a visit has many openings that are nearly as good as each 
     times = model.Times { longest_trip: if seed % 3 == 0 { some(3h) } else { none } }
     expect_best(:utc, hospital(), times, asked, openings)
   }
-}
-
-// Every day is alike, and the gaps only join three visits, so four days settle whether those fit.
-// The other two can always go on other days, and mustn't make the search slow.
-test "a year is searched in time, whether or not its tight gaps can be met" {
-  var rng = random.new(u64(each(0..100)))
-  types: [Str] = ["a", "b", "c", "d", "e"]
-  places: [Str] = ["Main", "Main", "Tower", "Annex"]
-  openings = types.flat_map(name => {
-    each_day(364, name, 9h + 30m * rng.below(3), place: places[rng.below(4)])
-  })
-
-  var gaps = List<request.Gap>()
-  for (first, then) in [(0, 1), (0, 2), (1, 2)] {
-    least = [0h, 0h, 23h][rng.below(3)]
-    if rng.below(2) == 0 { gaps.push(gap(first, then, least, least + 30m)) }
-  }
-
-  first_days = openings.filter(offer => offer.start < at(4, 0))
-  can_fit =
-    not model.schedules(:utc, model.Times {}, asking_for(types[..3], gaps), first_days).is_empty()
-  expect starts(asking_for(types, gaps), openings).size == if can_fit { 3 } else { 0 }
 }
