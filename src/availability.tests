@@ -1,11 +1,8 @@
 import json
 import web
 import ./samples {
-  any_time, asking_for, at, hospital, listing, opening, servers, times_of, with_check_ins,
-}
-
-fn first_weeks(map: Campus, count: Size) -> List<Week> {
-  weeks_from(map, time.date(at(0, 0)), count) else panic("they're in the calendar")
+  any_time, asking_for, at, first_weeks, hospital, listing, opening, servers, times_of,
+  with_check_ins,
 }
 
 // Surveys one week of the type "a", at 10:00 on its first day. The server always gives this reply.
@@ -15,12 +12,12 @@ fn survey_with(
   times: MyTimes = any_time(),
 ) -> Survey {
   with Http = web.FakeHttp { replies: List.filled(3, reply) } {
-    survey(servers(), asked, hospital(), times, first_weeks(hospital(), 1), at(0, 10))
+    survey(servers(), asked, hospital(), times, first_weeks(1), at(0, 10))
   }
 }
 
 test "weeks follow each other with no gap, even when the clocks change" {
-  weeks = first_weeks(campus.parse(samples.campus_file.replace("UTC", "America/Chicago")), 3)
+  weeks = first_weeks(3, campus.parse(samples.campus_file.replace("UTC", "America/Chicago")))
   expect weeks.map(week => (week.from, week.to))
     == [(at(0, 6), at(7, 6)), (at(7, 6), at(14, 5)), (at(14, 5), at(21, 5))]
   expect "{weeks[1].first_day} {weeks[1].last_day}" == "2027-03-08 2027-03-14"
@@ -186,7 +183,7 @@ test "an opening in a building that isn't on the map is left out, but the week i
 }
 
 test "each week of each service is asked for once, at its own department" {
-  weeks = first_weeks(hospital(), 2)
+  weeks = first_weeks(2)
   services = [samples.service("a"), Service { department: :imaging, visit_type: "x&y=z" }]
   asked = Request(services.map(service => request.Visit { name: service.visit_type, service }), [])
   var http = web.FakeHttp { replies: List.filled(4, web.reply(200, listing([]))) }

@@ -1,10 +1,7 @@
 import ./availability { Status }
 import ./recheck { Checked }
-import ./samples { any_time, asking_for, at, hospital, opening, service, with_check_ins }
-
-fn first_weeks(count: Size) -> List<Week> {
-  availability.weeks_from(hospital(), time.date(at(0, 0)), count)
-    else panic("they're in the calendar")
+import ./samples {
+  any_time, asking_for, at, first_weeks, hospital, opening, service, with_check_ins,
 }
 
 fn survey_of(statuses: [Status]) -> Survey {

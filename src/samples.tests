@@ -1,6 +1,7 @@
 // A small hospital for the tests to share. Its clocks show UTC, and day 0 is Monday, 2027-03-01.
 import json
 import time
+import ./availability { Week, weeks_from }
 import ./campus { Campus }
 import ./can_come { CanCome }
 import ./departments { Departments }
@@ -27,6 +28,11 @@ pub fn hospital() -> Campus { sample_campus }
 pub fn at(day: Int, hour: Int, minute: Int = 0) -> Moment {
   monday = time.parse("2027-03-01T00:00:00Z") else panic("a valid time")
   monday + 24h * day + 1h * hour + 1m * minute
+}
+
+// Returns this many weeks, from day 0.
+pub fn first_weeks(count: Size, map: Campus = sample_campus) -> List<Week> {
+  weeks_from(map, time.date(at(0, 0)), count) else panic("they're in the calendar")
 }
 
 pub fn service(visit_type: Str) -> Service { Service { department: :clinic, visit_type } }
