@@ -16,7 +16,8 @@ pub fn Window.new(openings: [Opening]) -> Window {
   Window { openings, length_limit: longest }
 }
 
-// Which of the openings that a window began with are still in it.
+// Which of the openings that a window began with are still in it. Two extents can only be compared
+// if both windows were narrowed from the same one.
 pub data Extent { skipped: Size, size: Size }
 
 pub fn Window.extent(self) -> Extent { Extent { skipped: @skipped, size: @openings.size } }
@@ -66,6 +67,13 @@ pub fn Window.last_end(self) -> Moment {
 fn Window.skip(edit self, count: Size) {
   @openings = @openings[count..]
   @skipped += count
+}
+
+// Keeps just the opening at this position.
+pub fn Window.keep_only(edit self, at: Size) {
+  @skip(at)
+  @openings = @openings[..1]
+  @length_limit = @openings[0].end - @openings[0].start
 }
 
 pub fn Window.start_from(edit self, earliest: Moment) {

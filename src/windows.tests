@@ -15,6 +15,15 @@ test "gaps that contradict each other leave nothing" {
   expect not narrow(edit windows, [gap(0, 1, 48h), gap(1, 2, 48h), gap(0, 2, most: 72h)])
 }
 
+test "a window's extent says which of its first openings are left, however it was narrowed" {
+  hourly = [8, 9, 10, 11].map(hour => opening("a", at(0, hour)))
+  var window = Window(hourly)
+  window.start_from(at(0, 9))
+  expect window.extent() == Extent { skipped: 1, size: 3 }
+  window.keep_only(1)
+  expect window.extent() == Extent { skipped: 2, size: 1 } and window.openings == hourly[2..3]
+}
+
 type Hours = Int where 0 <= it <= 8
 
 fn openings_of(times: [(Hours, Hours)]) -> List<Opening> {
