@@ -303,3 +303,22 @@ pub fn random_close_case(edit rng: random.Rng) -> (Request, List<Opening>) {
   asked = samples.asking_for(types, gaps)
   (samples.with_check_ins(asked, types.map(_ => [0m, 0m, 0m, 10m][rng.below(4)])), openings)
 }
+
+// Makes a hospital in which narrow gaps tie the first visit to others on the next two days. Its
+// openings differ in length, so they don't end in the order that they start.
+pub fn random_uneven_case(edit rng: random.Rng) -> (Request, List<Opening>) {
+  var openings = List.filled_by(4, number => {
+    opening("a", at(0, 9, 10 * number), [10m, 10m, 50m, 70m][rng.below(4)])
+  })
+
+  for (name, day, count) in [("b", 1, 3), ("c", 2, 3), ("d", 2, 1)] {
+    for number in 0..count {
+      offer = opening(name, at(day, 9, 10 + 10 * rng.below(9)))
+      openings.push(Opening { ..offer, id: "{name}-{number}" })
+    }
+  }
+
+  most = if rng.below(4) == 0 { some(25h) } else { none }
+  gaps = [gap(0, 1, 24h, most), gap(0, 2, 48h, 48h + 10m * rng.below(2))]
+  (samples.asking_for(["a", "b", "c", "d"], gaps), openings)
+}

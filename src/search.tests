@@ -77,6 +77,23 @@ test "an earlier opening doesn't hide a later one that a visit on another day ca
     == [[at(0, 11), at(1, 8), at(1, 11, 30), at(1, 12)]]
 }
 
+test "a dead end after one opening doesn't hide a later one that a long first visit calls for" {
+  // Only the long a leaves a c that's clear of d, and only the second b is a day after that one.
+  openings = [
+    opening("a", at(0, 9), 10m),
+    opening("a", at(0, 9, 10), 110m),
+    opening("a", at(0, 9, 20), 10m),
+    opening("b", at(1, 10)),
+    opening("b", at(1, 11)),
+    opening("c", at(2, 9, 10)),
+    opening("c", at(2, 11)),
+    opening("d", at(2, 9, 10)),
+  ]
+  gaps = [gap(0, 1, 24h), gap(0, 2, 48h, 48h)]
+  expect starts(asking_for(["a", "b", "c", "d"], gaps), openings)
+    == [[at(0, 9, 10), at(1, 11), at(2, 11), at(2, 9, 10)]]
+}
+
 test "of two visits of one type, only the one whose check-in is still to come takes the first" {
   openings = [opening("a", at(0, 9)), opening("a", at(0, 11))]
   times = MyTimes(none, hospital().clock, at(0, 8, 45))
@@ -201,5 +218,15 @@ test "the best three are found when a visit has many openings that are nearly as
     (asked, openings) = model.random_close_case(edit rng)
     times = model.Times { longest_trip: if seed % 3 == 0 { some(3h) } else { none } }
     expect_best(:utc, hospital(), times, asked, openings)
+  }
+}
+
+// Narrowing only trims a window's ends, so it can leave an opening in the middle that breaks a gap.
+test "the best three are found when the first visit's openings end out of order" {
+  set_time_limit(120s)
+  for seed in 0..5_000 {
+    var rng = random.new(u64(seed))
+    (asked, openings) = model.random_uneven_case(edit rng)
+    expect_best(:utc, hospital(), model.Times {}, asked, openings)
   }
 }

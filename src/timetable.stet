@@ -10,7 +10,7 @@
 import ./campus { Building, Campus }
 import ./itinerary { Opening, Score, Stop, can_reach, no_trips }
 import ./my_times { MyTimes }
-import ./request { Request }
+import ./request { Gap, Request }
 import ./shortlist { Entry, Shortlist }
 import ./windows { Extent, Window, narrow }
 
@@ -25,7 +25,7 @@ type Timetable {
   deadlines: Deadlines,
   placed: List<Size> = [],  // in order of time. Each has a window of one opening.
   // The least waiting with which the later trips were a dead end, by the choices left for them.
-  dead_ends: Map<List<Extent>, Duration> = Map(),
+  dead_ends: Map<Choices, Duration> = Map(),
 }
 
 // Where a branch has got to.
@@ -228,7 +228,9 @@ fn Timetable.outlook(self, latest: Opening, options: [Window], progress: Progres
     finish = max(finish, options[visit].first_end())
   }
 
-  for visit in @trips[@trips.size - 1].visits { finish = max(finish, options[visit].first_end()) }
+  if progress.trip < @trips.size - 1 {
+    for visit in @trips[@trips.size - 1].visits { finish = max(finish, options[visit].first_end()) }
+  }
 
   @floor(progress, progress.waiting + max(last_end - latest.end - busy, 0m), finish)
 }
@@ -250,7 +252,7 @@ fn Timetable.check_ins_after(self, visit: Size, progress: Progress) -> Duration 
 
 // Leaves the visits that aren't placed only what can follow `latest`, or returns false.
 fn Timetable.make_room(self, latest: Opening, progress: Progress, edit options: [Window]) -> Bool {
-  for trip in @trips {
+  for trip in @trips[progress.trip..] {
     for visit in trip.visits {
       if not @placed.has(visit) {
         options[visit].start_from(latest.end + @asked.visits[visit].check_in)
@@ -354,7 +356,7 @@ fn Timetable.begin_later_trip(
   options: [Window],
   edit best: Shortlist,
 ) -> Branch {
-  choices = @choices_left(options)
+  choices = @choices_left(trip, options)
   if @dead_ends.get(choices) is some(least) and least <= earlier.waiting { return :dead_end }
 
   branch = @begin_trip(trip, earlier, options, edit best)
@@ -365,15 +367,36 @@ fn Timetable.begin_later_trip(
   branch
 }
 
+// What the trips from `trip` on have to choose from. There's an extent for each visit, or none for
+// one that's placed and makes no further difference.
+//
 // Equal extents only mean equal openings because every branch narrows the windows that `fill` was
 // given. So never rebuild one here with `Window(…)`, which would count its extent from 0 again.
-fn Timetable.choices_left(self, options: [Window]) -> List<Extent> {
-  var choices = List<Extent>()
+data Choices { trip: Size, extents: [Extent?; request.max_visits] }
+
+fn Timetable.choices_left(self, trip: Size, options: [Window]) -> Choices {
+  var choices = Choices { trip, extents: [none; request.max_visits] }
   for visit, window in options {
-    if not @placed.has(visit) { choices.push(window.extent()) }
+    if not @placed.has(visit) { choices.extents[visit] = window.extent() }
+  }
+
+  // Narrowing only trims a window's ends. So a visit that's left out may still have an opening in
+  // the middle that breaks its gap to a placed stop, and then it matters just when that stop is.
+  for gap in @asked.gaps {
+    if not @placed.has(gap.then) { continue }
+    stop = options[gap.then]
+    if not all_meet(gap, options[gap.first], stop.first_start()) {
+      choices.extents[gap.then] = stop.extent()
+    }
   }
 
   choices
+}
+
+// Whether each of these openings meets the gap to a visit that starts at `start`.
+fn all_meet(gap: Gap, before: Window, start: Moment) -> Bool {
+  longest = start - before.first_end()
+  start - before.last_end() >= gap.least and longest <= (gap.most else longest)
 }
 
 // Windows don't allow for walks. If one was in the way, the same choices could lead somewhere after
