@@ -1,7 +1,15 @@
 // Finds the best itineraries. Trying every combination of openings would take too long, so this
-// first works out the best single trip for each day and each group of visits, ignoring the other
-// trips. That gives a floor for every way of splitting the visits among days, and only the splits
-// that could make the shortlist are timetabled.
+// splits the visits among days first, and only timetables the splits that could make the shortlist.
+//
+// It judges a split by its floor, which is a score that none of its timetables can beat. A floor
+// that's too low only costs time. There are three tables of them:
+// - `trip_floors` has the best single trip for each day and group of visits, ignoring the other
+//   trips. It's filled before the search.
+// - `rest_floors` has the best that a group can do in so many trips, from some day on. It's filled
+//   before the search too, with sums of trip floors, which ignore the gaps between their trips.
+//   `raise_rest_floors` later replaces some of those with higher ones that allow for the gaps.
+// - `tied_floors` has the best that some trips can do together, if gaps tie their times. It's
+//   filled as the search needs it.
 import ./campus { Campus }
 import ./itinerary { Itinerary, Opening, Score, checked, is_valid_for, no_trips }
 import ./my_times { MyTimes }
@@ -36,10 +44,10 @@ pub fn best_itineraries(
   // If some of the visits can't be made together, the whole search would find that out again for
   // each way of placing the others. A group's parts come before it.
   for group in 1..search.everyone() {
-    if search.best_for(group, 1).is_empty() { return [] }
+    if search.shortlist_for(group, 1).is_empty() { return [] }
   }
 
-  search.best_for(search.everyone(), count)
+  search.shortlist_for(search.everyone(), count)
     .map(entry => to_itinerary(asked, map, times, openings, entry))
 }
 
@@ -123,7 +131,7 @@ fn Rest.after_trip(self, group: Group, day: Size) -> Rest {
   Rest { group: @group & ~group, trip_count: @trip_count - 1, first_day: day + 1 }
 }
 
-// A floor is a score that can't be beaten. Where a table has none, the visits can't be made at all.
+// Where a table has no floor, the visits can't be made at all.
 type Search {
   asked: read Request,
   map: read Campus,
@@ -131,48 +139,77 @@ type Search {
   options: [Window],
   days: List<Day>,
   trip_floors: Map<Outing, Score> = Map(),
-  tied_floors: Map<List<Outing>, Score?> = Map(),  // worked out as they're needed
   rest_floors: Map<Rest, Score> = Map(),
-  raised: Set<(Group, Size)> = Set(),  // by trip count
+  raised: Set<(Group, Size)> = Set(),  // the groups and trip counts whose rest floors were raised
+  tied_floors: Map<List<Outing>, Score?> = Map(),
 }
 
 fn Search.everyone(self) -> Group { (1 << @asked.visits.size) - 1 }
 
-// Each floor is worked out from those of smaller groups and later days.
-fn Search.find_floors(edit self) {
-  for day in reverse 0..@days.size {
-    for group in 1..=@everyone() {
-      outing = Outing { day, group }
-      if @best_trip(outing) is some(floor) { @trip_floors[outing] = floor }
-      for trip_count in 1..=@asked.visits.size {
-        rest = Rest { group, trip_count, first_day: day }
-        if @best_rest(rest) is some(floor) { @rest_floors[rest] = floor }
-      }
+// Returns the best ways to make this group's visits. Any other visit only has to be left an
+// opening.
+fn Search.shortlist_for(edit self, group: Group, count: Size) -> List<Entry> {
+  var best = Shortlist(count)
+  for trip_count in 1..=members(group).size {
+    if best.is_full() { break }
+    @raise_rest_floors(group, trip_count - 1)
+    @split(@options, Rest { group, trip_count, first_day: 0 }, [], edit best)
+  }
+
+  best.entries
+}
+
+// Tries each way of following the trips that are `planned` with one or more trips for the rest.
+fn Search.split(edit self, options: [Window], rest: Rest, planned: [Outing], edit best: Shortlist) {
+  var so_far = @planned_floor(planned, @tied_among(planned)) else return
+  for window in options { so_far.finish = max(so_far.finish, window.first_end()) }
+
+  visits = members(rest.group)
+  for day in rest.first_day..@days.size {
+    if visits.any(visit => options[visit].last_start() < @days[day].first_start) { break }
+    from_here = Rest { ..rest, first_day: day }
+    if not best.wants(so_far.plus(@rest_floor(from_here) else break)) { break }
+    @split_at(options, from_here, planned, so_far, edit best)
+  }
+}
+
+// Tries just the ways that have a trip on the rest's first day. `so_far` is a floor for the trips
+// that are planned.
+fn Search.split_at(
+  edit self,
+  options: [Window],
+  rest: Rest,
+  planned: [Outing],
+  so_far: Score,
+  edit best: Shortlist,
+) {
+  day = rest.first_day
+  for group in 1..=rest.group {
+    floor = @floor_with_trip(rest, group, day) else continue
+    if not best.wants(so_far.plus(floor)) { continue }
+
+    later = rest.after_trip(group, day)
+    var narrowed = copy options
+    for visit in members(group) { @days[day].restrict(edit narrowed[visit]) }
+    for visit in members(later.group) { narrowed[visit].start_from(@days[day + 1].first_start) }
+    if not narrow(edit narrowed, @asked.gaps) { continue }
+
+    outings = planned + [Outing { day, group }]
+    if later.trip_count == 0 {
+      @finish_split(narrowed, outings, edit best)
+    } else {
+      @split(narrowed, later, outings, edit best)
     }
   }
 }
 
-fn Search.best_trip(self, outing: Outing) -> Score? {
-  // If some of the visits don't fit in the day, finding that out again with more would be slow.
-  for part in 1..outing.group {
-    if not is_within(part, outing.group) { continue }
-    if not @trip_floors.has(Outing { ..outing, group: part }) { return none }
+// Timetables a split that has all of its trips, unless its floor rules it out.
+fn Search.finish_split(edit self, options: [Window], planned: [Outing], edit best: Shortlist) {
+  // If all of the trips are tied, finding their floor would only be timetabling them twice.
+  tied = @tied_among(planned)
+  if tied == planned or (@planned_floor(planned, tied) is some(floor) and best.wants(floor)) {
+    @fill(options, planned, edit best)
   }
-
-  @best_score([outing])
-}
-
-// Returns the best score of just these trips. Any other visit only has to be left an opening.
-fn Search.best_score(self, outings: [Outing]) -> Score? {
-  var narrowed = copy @options
-  for outing in outings {
-    for visit in members(outing.group) { @days[outing.day].restrict(edit narrowed[visit]) }
-  }
-
-  if not narrow(edit narrowed, @asked.gaps) { return none }
-  var best = Shortlist(1)
-  @fill(narrowed, outings, edit best)
-  best.entries.first()?.score
 }
 
 fn Search.fill(self, options: [Window], outings: [Outing], edit best: Shortlist) {
@@ -184,8 +221,48 @@ fn Search.fill(self, options: [Window], outings: [Outing], edit best: Shortlist)
   timetable.fill(@map, @times, @asked, trips, options, edit best)
 }
 
+// ## Floors for one trip, and for the rest
+
+// Each floor is worked out from those of smaller groups and later days.
+fn Search.find_floors(edit self) {
+  for day in reverse 0..@days.size {
+    for group in 1..=@everyone() {
+      outing = Outing { day, group }
+      if @find_trip_floor(outing) is some(floor) { @trip_floors[outing] = floor }
+      for trip_count in 1..=@asked.visits.size {
+        rest = Rest { group, trip_count, first_day: day }
+        if @find_rest_floor(rest) is some(floor) { @rest_floors[rest] = floor }
+      }
+    }
+  }
+}
+
+fn Search.find_trip_floor(self, outing: Outing) -> Score? {
+  // If some of the visits don't fit in the day, finding that out again with more would be slow.
+  for part in 1..outing.group {
+    if not is_within(part, outing.group) { continue }
+    if not @trip_floors.has(Outing { ..outing, group: part }) { return none }
+  }
+
+  @timetabled_floor([outing])
+}
+
+// Returns the best score of just these trips, which is a floor for them in any split. Any other
+// visit only has to be left an opening.
+fn Search.timetabled_floor(self, outings: [Outing]) -> Score? {
+  var narrowed = copy @options
+  for outing in outings {
+    for visit in members(outing.group) { @days[outing.day].restrict(edit narrowed[visit]) }
+  }
+
+  if not narrow(edit narrowed, @asked.gaps) { return none }
+  var best = Shortlist(1)
+  @fill(narrowed, outings, edit best)
+  best.entries.first()?.score
+}
+
 // Either the first day has no trip, or it has one for some of the visits.
-fn Search.best_rest(self, rest: Rest) -> Score? {
+fn Search.find_rest_floor(self, rest: Rest) -> Score? {
   var best = @rest_floor(Rest { ..rest, first_day: rest.first_day + 1 })
   for group in 1..=rest.group {
     floor = @floor_with_trip(rest, group, rest.first_day) else continue
@@ -205,10 +282,17 @@ fn Search.floor_with_trip(self, rest: Rest, group: Group, day: Size) -> Score? {
   (try @trip_floors.get(Outing { day, group })).plus(try @rest_floor(rest.after_trip(group, day)))
 }
 
-// At first a floor ignores the gaps between its trips, so it may promise what can't be had. The
-// search would find that out again for each choice of days for the trips before them. This has the
-// floors of the group's parts allow for those gaps.
-fn Search.raise_floors(edit self, whole: Group, trip_count: Size) {
+// At first a rest floor ignores the gaps between its trips, so it may promise what can't be had.
+// The search would find that out again for each choice of days for the trips before them. This
+// searches each part of `whole` that has a gap, in this many trips, and makes its best score the
+// floor.
+//
+// It runs before a search for one trip more. Its own searches only read the floors for fewer trips,
+// so no floor changes while a split is relying on it.
+fn Search.raise_rest_floors(edit self, whole: Group, trip_count: Size) {
+  // It takes two trips to have a gap between trips.
+  if trip_count < 2 { return }
+
   for group in 1..whole {
     visits = members(group)
     has_gap = @asked.gaps.any(gap => visits.has(gap.first) and visits.has(gap.then))
@@ -227,69 +311,20 @@ fn Search.raise_floors(edit self, whole: Group, trip_count: Size) {
   }
 }
 
-// Returns the best ways to make this group's visits. Any other visit only has to be left an
-// opening.
-fn Search.best_for(edit self, group: Group, count: Size) -> List<Entry> {
-  var best = Shortlist(count)
-  for trip_count in 1..=members(group).size {
-    if best.is_full() { break }
-    if trip_count >= 3 { @raise_floors(group, trip_count - 1) }
-    @split(@options, Rest { group, trip_count, first_day: 0 }, [], edit best)
-  }
+// ## Floors for trips that are tied
 
-  best.entries
-}
-
-// Tries each way of following the trips that are `planned` with trips for the rest.
-fn Search.split(edit self, options: [Window], rest: Rest, planned: [Outing], edit best: Shortlist) {
-  tied = planned.filter(outing => planned.any(other => @are_tied(outing, other)))
-
-  // Finding the floor of all the trips would only be timetabling them twice.
-  if rest.trip_count == 0 and tied == planned { return @fill(options, planned, edit best) }
-
-  var so_far = @tied_floor(tied) else return
+// Returns the floor for the planned trips, given those of them that are tied.
+fn Search.planned_floor(edit self, planned: [Outing], tied: [Outing]) -> Score? {
+  var floor = try @tied_floor(tied)
   for outing in planned {
-    if not tied.has(outing) { so_far = so_far.plus(@trip_floors[outing]) }
+    if not tied.has(outing) { floor = floor.plus(@trip_floors[outing]) }
   }
 
-  if rest.trip_count == 0 {
-    if best.wants(so_far) { @fill(options, planned, edit best) }
-    return
-  }
-
-  for window in options { so_far.finish = max(so_far.finish, window.first_end()) }
-
-  visits = members(rest.group)
-  for day in rest.first_day..@days.size {
-    if visits.any(visit => options[visit].last_start() < @days[day].first_start) { break }
-    from_here = Rest { ..rest, first_day: day }
-    if not best.wants(so_far.plus(@rest_floor(from_here) else break)) { break }
-    @split_at(options, from_here, planned, so_far, edit best)
-  }
+  floor
 }
 
-// Tries just the ways that have a trip on the rest's first day.
-fn Search.split_at(
-  edit self,
-  options: [Window],
-  rest: Rest,
-  planned: [Outing],
-  so_far: Score,
-  edit best: Shortlist,
-) {
-  day = rest.first_day
-  for group in 1..=rest.group {
-    floor = @floor_with_trip(rest, group, day) else continue
-    if not best.wants(so_far.plus(floor)) { continue }
-
-    later = rest.after_trip(group, day)
-    var narrowed = copy options
-    for visit in members(group) { @days[day].restrict(edit narrowed[visit]) }
-    for visit in members(later.group) { narrowed[visit].start_from(@days[day + 1].first_start) }
-    if narrow(edit narrowed, @asked.gaps) {
-      @split(narrowed, later, planned + [Outing { day, group }], edit best)
-    }
-  }
+fn Search.tied_among(self, planned: [Outing]) -> List<Outing> {
+  planned.filter(outing => planned.any(other => @are_tied(outing, other)))
 }
 
 // Whether a gap between these trips may limit their times. Most choices of days leave it so much
@@ -311,6 +346,6 @@ fn Search.are_tied(self, a: Outing, b: Outing) -> Bool {
 // again for each choice of days for the other trips.
 fn Search.tied_floor(edit self, tied: [Outing]) -> Score? {
   if tied.is_empty() { return no_trips }
-  if not @tied_floors.has(tied) { @tied_floors[copy tied] = @best_score(tied) }
+  if not @tied_floors.has(tied) { @tied_floors[copy tied] = @timetabled_floor(tied) }
   @tied_floors[tied]
 }
