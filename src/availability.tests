@@ -1,3 +1,4 @@
+// These go through `survey`, so they also test how weeks.stet reads a week's reply.
 import json
 import web
 import ./samples {
@@ -16,14 +17,6 @@ fn survey_with(
   }
 }
 
-test "weeks follow each other with no gap, even when the clocks change" {
-  weeks = first_weeks(3, campus.parse(samples.campus_file.replace("UTC", "America/Chicago")))
-  expect weeks.map(week => (week.from, week.to))
-    == [(at(0, 6), at(7, 6)), (at(7, 6), at(14, 5)), (at(14, 5), at(21, 5))]
-  expect "{weeks[1].first_day} {weeks[1].last_day}" == "2027-03-08 2027-03-14"
-  expect weeks_from(hospital(), Date { year: 9999, month: 12, day: 20 }, 2) is none
-}
-
 test "a week's openings are kept, unless they've already started" {
   offers = [opening("a", at(0, 9, 59)), opening("a", at(0, 10)), opening("a", at(6, 23, 59))]
   found = survey_with(web.reply(200, listing(offers)))
@@ -37,7 +30,7 @@ test "an opening whose check-in has begun is left out as if it had started" {
 
   found =
     survey_with(web.reply(200, listing(offers[..1]).replace("Main", each("Main", "Van"))), asked)
-  expect found.readings[0].status is :open(_) and found.is_complete()
+  expect found.week_results[0].status is :open(_) and found.is_complete()
   expect found.openings.is_empty() and found.outside_my_times.is_empty()
 }
 
@@ -51,7 +44,7 @@ test "a type is outside my times if each of its visits would check in outside th
 
 test "an empty list is a fully booked week" {
   found = survey_with(web.reply(200, `{"openings": []}`))
-  expect found.readings[0].status == :fully_booked and found.is_complete()
+  expect found.week_results[0].status == :fully_booked and found.is_complete()
 }
 
 test "any other reply leaves the week unknown" {
@@ -73,7 +66,7 @@ test "any other reply leaves the week unknown" {
       web.reply(200, listing([opening("a", at(1, 9)), opening("a", at(7, 0))])),
     )
   )
-  expect found.readings[0].status is :unread(_)
+  expect found.week_results[0].status is :unread(_)
   expect found.openings.is_empty() and not found.is_complete()
 }
 
@@ -83,7 +76,7 @@ test "a reply that may not be the whole list leaves the week unknown, and its op
   unclosed = body[..body.size - 1]
   next: (Str, Str) = ("Link", `</openings?page=2>; rel="next"`)
   range: (Str, Str) = ("Content-Range", "items 0-0/1")
-  (reply, sign) = each<(web.SendResult, Sign)>(
+  (reply, sign) = each<(web.SendResult, departments.Sign)>(
     (web.reply(200, unclosed + `, "error": "backend down"}`), :field),
     (web.reply(200, unclosed + `, "next": "/openings?page=2"}`, [range, next]), :field),
     (web.reply(200, unclosed + `, "error": null, "has_more": true}`), :field),
@@ -93,7 +86,7 @@ test "a reply that may not be the whole list leaves the week unknown, and its op
     (web.reply(200, body, [range]), :content_range),
   )
   found = survey_with(reply)
-  expect found.readings[0].status is :read_in_part(_, seen) and seen == sign
+  expect found.week_results[0].status is :read_in_part(_, seen) and seen == sign
   expect found.openings == offers and not found.is_complete()
 }
 
@@ -110,7 +103,7 @@ test "a sign of more doesn't save a reply that's wrong in another way" {
   )
   found =
     survey_with(web.reply(status, body, [(each<Str>("Content-Range", "Link", "Other"), "next")]))
-  expect found.readings[0].status is :unread(_)
+  expect found.week_results[0].status is :unread(_)
   expect found.openings.is_empty() and not found.is_complete()
 }
 
@@ -163,13 +156,13 @@ test "a week is known just if its reply has no sign of more" (
   found = survey_with(reply_with(offers, extras, is_upper, tail))
   is_whole = extras.all(extra => extra is :null_field | :help_link | :other_header)
   expect found.openings == offers and found.is_complete() == is_whole
-  expect (found.readings[0].status is :fully_booked) == (is_whole and is_empty)
+  expect (found.week_results[0].status is :fully_booked) == (is_whole and is_empty)
 }
 
 test "a null field, another kind of link or a detail of an opening doesn't spoil a week" {
   empty = `{"openings": [], "error": null, "next": null}`
   found = survey_with(web.reply(200, empty, [("Link", `</help>; rel="help"`)]))
-  expect found.readings[0].status == :fully_booked
+  expect found.week_results[0].status == :fully_booked
 
   offer = opening("a", at(1, 9))
   detailed = listing([offer]).replace(`"id"`, `"room": 12, "id"`)
@@ -178,7 +171,7 @@ test "a null field, another kind of link or a detail of an opening doesn't spoil
 
 test "an opening in a building that isn't on the map is left out, but the week isn't full" {
   found = survey_with(web.reply(200, listing([opening("a", at(1, 9))]).replace("Main", "Van")))
-  expect found.readings[0].status is :open(_) and found.unmapped_buildings.keys() == ["Van"]
+  expect found.week_results[0].status is :open(_) and found.unmapped_buildings.keys() == ["Van"]
   expect found.openings.is_empty() and not found.is_complete()
 }
 

@@ -8,7 +8,7 @@ import io
 import settings
 import time { Date }
 import web
-import ./availability { Survey, Week }
+import ./availability { Survey }
 import ./campus { Campus }
 import ./departments { Departments }
 import ./itinerary { is_valid_for }
@@ -16,6 +16,7 @@ import ./my_times { MyTimes }
 import ./recheck { Suggestions }
 import ./report { missed_nothing }
 import ./request { Request }
+import ./weeks { Week, weeks_from }
 
 // Nothing is booked, since every call to a server is a GET.
 claim never uses network except [web.Client.send]
@@ -47,11 +48,8 @@ fn read_inputs(options: Options, now: Moment) -> Inputs {
     (any request.parse(_) returned asked { identical(asked, result.asked) })
       and (any campus.parse(_) returned map { identical(map, result.map) })
       and result.times.is_for(result.asked.can_come, result.map.clock, now)
-      and availability.weeks_from(
-        result.map,
-        options.from else result.map.date_at(now),
-        options.weeks,
-      ) == result.weeks
+      and weeks_from(result.map, options.from else result.map.date_at(now), options.weeks)
+        == result.weeks
   }
 
   asked = request.parse(io.reader_or_stdin(options.request.path()).read_all()) catch e {
@@ -66,8 +64,8 @@ fn read_inputs(options: Options, now: Moment) -> Inputs {
   today = map.date_at(now)
   start = options.from else today
   if start.is_before(today) { fail error.other("--from is in the past") }
-  weeks = availability.weeks_from(map, start, options.weeks)
-    else fail error.other("the weeks run past the year 9999")
+  weeks =
+    weeks_from(map, start, options.weeks) else fail error.other("the weeks run past the year 9999")
 
   clinic = settings.url("CLINIC_URL") else fail error.other("CLINIC_URL isn't set")
   imaging = settings.url("IMAGING_URL") else fail error.other("IMAGING_URL isn't set")
@@ -80,7 +78,9 @@ fn read_inputs(options: Options, now: Moment) -> Inputs {
 spec fn answers(inputs: Inputs, survey: Survey, suggestions: Suggestions) -> Bool {
   (every visit in inputs.asked.visits {
     every week in inputs.weeks {
-      any reading in survey.readings { reading.service == visit.service and reading.week == week }
+      any week_result in survey.week_results {
+        week_result.service == visit.service and week_result.week == week
+      }
     }
   })
     and every plan in suggestions.itineraries {

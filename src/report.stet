@@ -1,12 +1,13 @@
 // Words the itineraries, and says what they couldn't take into account.
 import time { Date }
 import zone
-import ./availability { Reading, Survey, Week }
+import ./availability { Survey }
 import ./campus { Campus }
 import ./departments { Sign }
 import ./itinerary { Itinerary, Opening, Score, Stop, are_stops_of }
 import ./recheck { Suggestions }
 import ./request { Request, Service, Visit }
+import ./weeks { Week, WeekResult }
 
 pub table Outcome | exit_code: u8 {
   found           | 0
@@ -17,8 +18,8 @@ pub table Outcome | exit_code: u8 {
 pub spec fn missed_nothing(survey: Survey, suggestions: Suggestions) -> Bool {
   survey.unmapped_buildings.is_empty()
     and not suggestions.gave_up
-    and (every reading in survey.readings {
-      reading.status is :open(_) | :fully_booked or survey.weeks_away.has(reading.week)
+    and (every week_result in survey.week_results {
+      week_result.status is :open(_) | :fully_booked or survey.weeks_away.has(week_result.week)
     })
     and every lost in suggestions.dropped { lost.answer is :vanished }
 }
@@ -88,9 +89,9 @@ fn layout(
     result[0].first() is some(line) and names_days(weeks, line)
   }
 
-  claim every reading in survey.readings {
-    reading.status is :open(_)
-      or any line in result[suggestions.itineraries.size] { reports(reading, line) }
+  claim every week_result in survey.week_results {
+    week_result.status is :open(_)
+      or any line in result[suggestions.itineraries.size] { reports(week_result, line) }
   }
 
   claim result[result.size - 1] == [:remark(conclusion(asked, survey, suggestions))]
@@ -229,23 +230,25 @@ spec fn names_days(weeks: [Week], line: Line) -> Bool {
     and weeks.last()?.last_day == last_day
 }
 
-// Whether the line gives this reading's own service, week and status.
-spec fn reports(reading: Reading, line: Line) -> Bool {
+// Whether the line gives this result's own service, week and status.
+spec fn reports(week_result: WeekResult, line: Line) -> Bool {
   match line {
-    :fully_booked(service, week) =>
-      service == reading.service and week == reading.week and reading.status is :fully_booked
-    :read_in_part(service, week, sign) => service == reading.service
-      and week == reading.week
-      and reading.status is :read_in_part(_, seen)
+    :fully_booked(service, week) => service == week_result.service
+      and week == week_result.week
+      and week_result.status is :fully_booked
+    :read_in_part(service, week, sign) => service == week_result.service
+      and week == week_result.week
+      and week_result.status is :read_in_part(_, seen)
       and sign == seen
-    :unread(service, week, _) =>
-      service == reading.service and week == reading.week and reading.status is :unread(_)
+    :unread(service, week, _) => service == week_result.service
+      and week == week_result.week
+      and week_result.status is :unread(_)
     else => false
   }
 }
 
 spec fn is_true_note(survey: Survey, line: Line) -> Bool {
-  is_plain_remark(line) or any reading in survey.readings { reports(reading, line) }
+  is_plain_remark(line) or any week_result in survey.week_results { reports(week_result, line) }
 }
 
 spec fn is_plain_remark(line: Line) -> Bool {
@@ -254,17 +257,18 @@ spec fn is_plain_remark(line: Line) -> Bool {
 
 fn survey_notes(survey: Survey) -> List<Line> {
   claim every line in result { is_true_note(survey, line) }
-  claim every reading in survey.readings {
-    reading.status is :open(_) or any line in result { reports(reading, line) }
+  claim every week_result in survey.week_results {
+    week_result.status is :open(_) or any line in result { reports(week_result, line) }
   }
 
   var notes = List<Line>()
-  for reading in survey.readings {
-    match reading.status {
+  for week_result in survey.week_results {
+    match week_result.status {
       :open(_) => {}
-      :fully_booked => notes.push(:fully_booked(reading.service, reading.week))
-      :read_in_part(_, sign) => notes.push(:read_in_part(reading.service, reading.week, sign))
-      :unread(reason) => notes.push(:unread(reading.service, reading.week, reason))
+      :fully_booked => notes.push(:fully_booked(week_result.service, week_result.week))
+      :read_in_part(_, sign) =>
+        notes.push(:read_in_part(week_result.service, week_result.week, sign))
+      :unread(reason) => notes.push(:unread(week_result.service, week_result.week, reason))
     }
   }
 

@@ -1,14 +1,14 @@
-import ./availability { Status }
 import ./recheck { Checked }
 import ./samples {
   any_time, asking_for, at, first_weeks, hospital, opening, service, with_check_ins,
 }
+import ./weeks { Status }
 
 fn survey_of(statuses: [Status]) -> Survey {
   weeks = first_weeks(statuses.size)
   Survey {
-    readings: List.filled_by(weeks.size, i => {
-      Reading { service: service("a"), week: weeks[i], status: statuses[i] }
+    week_results: List.filled_by(weeks.size, i => {
+      WeekResult { service: service("a"), week: weeks[i], status: statuses[i] }
     }),
   }
 }

@@ -1,13 +1,13 @@
 // A small hospital for the tests to share. Its clocks show UTC, and day 0 is Monday, 2027-03-01.
 import json
 import time
-import ./availability { Week, weeks_from }
 import ./campus { Campus }
 import ./can_come { CanCome }
 import ./departments { Departments }
 import ./itinerary { Opening }
 import ./my_times { MyTimes }
 import ./request { Gap, Request, Service, Visit }
+import ./weeks { Week, weeks_from }
 
 // The direct walk from Main to Annex is longer than the two by way of Tower.
 pub const campus_file: Str = `
