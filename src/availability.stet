@@ -5,7 +5,7 @@ import ./departments { Departments, Listed }
 import ./itinerary { Opening }
 import ./my_times { MyTimes }
 import ./request { Request, Service }
-import ./weeks { Week, WeekResult, covers, read_week, read_weeks }
+import ./weeks { Week, WeekResult, covers, listed_in, read_week, read_weeks }
 
 pub data Survey {
   week_results: List<WeekResult>,
@@ -14,9 +14,18 @@ pub data Survey {
   unmapped_buildings: Set<Text> = Set(),
   // These have openings whose check-ins haven't begun, and none that suits me. They're in the
   // order of the results.
-  outside_my_times: List<Service> = [],
-  // No moment of these is in my times, so nothing is missed if they're unknown.
-  weeks_away: Set<Week> = Set(),
+  services_outside_my_times: List<Service> = [],
+  // My hours, time away or notice rule out all of these, so nothing is missed if they're unknown.
+  weeks_outside_my_times: Set<Week> = Set(),
+}
+
+// Whether every opening in these weeks that could suit me was taken into account.
+pub fn Survey.is_complete(self) -> Bool {
+  @unmapped_buildings.is_empty()
+    and @week_results.all(
+      week_result => week_result.status is :open(_) | :fully_booked
+        or @weeks_outside_my_times.has(week_result.week)
+    )
 }
 
 // Reads each service's weeks, whatever my times. Openings that I'd be due at before `now` are left
@@ -53,14 +62,12 @@ fn gather(
 
   // No listed opening is lost without a word, unless it has started or doesn't suit me.
   claim every week_result in week_results {
-    if week_result.status is :open(listing) | :read_in_part(listing, _) {
-      every listed in listing {
-        not suits_a_visit(asked, times, week_result.service, listed, now)
-          or result.unmapped_buildings.has(listed.building)
-          or any opening in result.openings {
-            is_same_opening(map, week_result.service.department, listed, opening)
-          }
-      }
+    every listed in listed_in(week_result.status) {
+      not is_suitable(asked, times, week_result.service, listed, now)
+        or result.unmapped_buildings.has(listed.building)
+        or any opening in result.openings {
+          is_same_opening(map, week_result.service.department, listed, opening)
+        }
     }
   }
 
@@ -71,18 +78,19 @@ fn gather(
 
   // A week is only let off if I can't come at any moment of it.
   claim every week_result in week_results {
-    result.weeks_away.has(week_result.week)
+    result.weeks_outside_my_times.has(week_result.week)
       == times.excludes(week_result.week.from, week_result.week.to)
   }
 
   claim every service: Service {
-    result.outside_my_times.has(service) == is_outside(asked, times, week_results, now, service)
+    result.services_outside_my_times.has(service)
+      == is_outside(asked, times, week_results, now, service)
   }
 
   // None is made up, or has started.
   claim every opening in result.openings {
     opening.start >= now and any week_result in week_results {
-      week_result.status is :open(listing) | :read_in_part(listing, _) and any listed in listing {
+      any listed in listed_in(week_result.status) {
         is_same_opening(map, week_result.service.department, listed, opening)
       }
     }
@@ -91,30 +99,28 @@ fn gather(
   var openings = List<Opening>(), unmapped_buildings = Set<Text>()
   for i, week_result in week_results {
     invariant every seen in week_results[..i] {
-      if seen.status is :open(offers) | :read_in_part(offers, _) {
-        every offer in offers {
-          not suits_a_visit(asked, times, seen.service, offer, now)
-            or unmapped_buildings.has(offer.building)
-            or any kept in openings { is_same_opening(map, seen.service.department, offer, kept) }
-        }
+      every offer in listed_in(seen.status) {
+        not is_suitable(asked, times, seen.service, offer, now)
+          or unmapped_buildings.has(offer.building)
+          or any kept in openings { is_same_opening(map, seen.service.department, offer, kept) }
       }
     }
 
-    :open(listing) | :read_in_part(listing, _) = week_result.status else continue
+    listing = week_result.status.listed()
     spec had = openings
     spec missing = unmapped_buildings
     for j, listed in listing {
       invariant every kept in had { openings.has(kept) }
       invariant every name in missing { unmapped_buildings.has(name) }
       invariant every offer in listing[..j] {
-        not suits_a_visit(asked, times, week_result.service, offer, now)
+        not is_suitable(asked, times, week_result.service, offer, now)
           or unmapped_buildings.has(offer.building)
           or any kept in openings {
             is_same_opening(map, week_result.service.department, offer, kept)
           }
       }
 
-      if not can_take(asked, times, week_result.service, listed, now) { continue }
+      if not suits_some_visit(asked, times, week_result.service, listed, now) { continue }
       if to_opening(map, week_result.service.department, listed) is some(opening) {
         openings.push(opening)
       } else {
@@ -123,15 +129,23 @@ fn gather(
     }
   }
 
-  outside_my_times = services_outside(asked, times, week_results, now)
+  services_outside_my_times = services_outside(asked, times, week_results, now)
   weeks = week_results.map(week_result => week_result.week)
-  weeks_away = Set.of(weeks.filter(week => times.has_none_between(week.from, week.to)))
-  Survey { week_results, openings, unmapped_buildings, outside_my_times, weeks_away }
+  weeks_outside_my_times = Set.of(weeks.filter(week => times.has_none_between(week.from, week.to)))
+  Survey {
+    week_results,
+    openings,
+    unmapped_buildings,
+    services_outside_my_times,
+    weeks_outside_my_times,
+  }
 }
+
+// ## Which openings suit me
 
 // Whether the opening could be a trip by itself, from its check-in on, for one of the visits that
 // need this service. Their check-ins may differ.
-spec fn suits_a_visit(
+spec fn is_suitable(
   asked: Request,
   times: MyTimes,
   service: Service,
@@ -146,8 +160,14 @@ spec fn suits_a_visit(
   }
 }
 
-fn can_take(asked: Request, times: MyTimes, service: Service, listed: Listed, now: Moment) -> Bool {
-  claim result == suits_a_visit(asked, times, service, listed, now)
+fn suits_some_visit(
+  asked: Request,
+  times: MyTimes,
+  service: Service,
+  listed: Listed,
+  now: Moment,
+) -> Bool {
+  claim result == is_suitable(asked, times, service, listed, now)
 
   asked.visits.any(visit => {
     due = visit.due_at(listed.start)
@@ -155,7 +175,9 @@ fn can_take(asked: Request, times: MyTimes, service: Service, listed: Listed, no
   })
 }
 
-// Whether the service has openings that haven't started, and none of them could be a trip.
+// ## Services that are outside my times
+
+// Whether the service has openings that are still to come, and none of them is suitable.
 spec fn is_outside(
   asked: Request,
   times: MyTimes,
@@ -164,30 +186,34 @@ spec fn is_outside(
   service: Service,
 ) -> Bool {
   (any week_result in week_results {
-    week_result.service == service and has_unstarted(asked, week_result, now)
+    week_result.service == service and lists_one_still_to_come(asked, week_result, now)
   })
     and not any week_result in week_results {
-      week_result.service == service and suits(asked, times, week_result, now)
+      week_result.service == service and lists_a_suitable_one(asked, times, week_result, now)
     }
 }
 
-// An opening has as good as started once it's too late to check in for it.
-fn has_unstarted(asked: Request, week_result: WeekResult, now: Moment) -> Bool {
-  week_result.status is :open(listing) | :read_in_part(listing, _) and listing.any(listed => {
+// Whether it isn't too late to check in for one of the week's openings, whatever my times.
+fn lists_one_still_to_come(asked: Request, week_result: WeekResult, now: Moment) -> Bool {
+  week_result.status.listed().any(listed => {
     asked.visits.any(
       visit => visit.service == week_result.service and visit.due_at(listed.start) >= now
     )
   })
 }
 
-fn suits(asked: Request, times: MyTimes, week_result: WeekResult, now: Moment) -> Bool {
-  claim result
-    == (week_result.status is :open(offers) | :read_in_part(offers, _) and any listed in offers {
-      suits_a_visit(asked, times, week_result.service, listed, now)
-    })
+fn lists_a_suitable_one(
+  asked: Request,
+  times: MyTimes,
+  week_result: WeekResult,
+  now: Moment,
+) -> Bool {
+  claim result == any listed in listed_in(week_result.status) {
+    is_suitable(asked, times, week_result.service, listed, now)
+  }
 
-  week_result.status is :open(listing) | :read_in_part(listing, _)
-    and listing.any(listed => can_take(asked, times, week_result.service, listed, now))
+  week_result.status.listed()
+    .any(listed => suits_some_visit(asked, times, week_result.service, listed, now))
 }
 
 fn services_outside(
@@ -204,19 +230,24 @@ fn services_outside(
   for i, week_result in week_results {
     invariant every service: Service {
       services.has(service) == any seen in week_results[..i] {
-        seen.service == service and has_unstarted(asked, seen, now)
+        seen.service == service and lists_one_still_to_come(asked, seen, now)
       }
     }
 
-    if has_unstarted(asked, week_result, now) { services.push_unique(week_result.service) }
+    if lists_one_still_to_come(asked, week_result, now) {
+      services.push_unique(week_result.service)
+    }
   }
 
   services.filter(service => {
     not week_results.any(
-      week_result => week_result.service == service and suits(asked, times, week_result, now)
+      week_result => week_result.service == service
+        and lists_a_suitable_one(asked, times, week_result, now)
     )
   })
 }
+
+// ## From a server's words to an opening
 
 // Whether `opening` says just what this department's server said.
 pub spec fn is_same_opening(
@@ -247,13 +278,4 @@ pub fn to_opening(map: Campus, department: request.Department, listed: Listed) -
     start: listed.start,
     end: listed.end,
   }
-}
-
-// Whether every opening in these weeks that could suit me was taken into account.
-pub fn Survey.is_complete(self) -> Bool {
-  @unmapped_buildings.is_empty()
-    and @week_results.all(
-      week_result => week_result.status is :open(_) | :fully_booked
-        or @weeks_away.has(week_result.week)
-    )
 }

@@ -31,7 +31,7 @@ test "an opening whose check-in has begun is left out as if it had started" {
   found =
     survey_with(web.reply(200, listing(offers[..1]).replace("Main", each("Main", "Van"))), asked)
   expect found.week_results[0].status is :open(_) and found.is_complete()
-  expect found.openings.is_empty() and found.outside_my_times.is_empty()
+  expect found.openings.is_empty() and found.services_outside_my_times.is_empty()
 }
 
 test "a type is outside my times if each of its visits would check in outside them" {
@@ -39,7 +39,8 @@ test "a type is outside my times if each of its visits would check in outside th
   (first, second, is_kept) = each((15m, 16m, true), (16m, 15m, true), (16m, 16m, false))
   asked = with_check_ins(asking_for(["a", "a"]), [first, second])
   found = survey_with(web.reply(200, listing([opening("a", at(1, 9))])), asked, times)
-  expect found.openings.is_empty() != is_kept and found.outside_my_times.is_empty() == is_kept
+  expect found.openings.is_empty() != is_kept
+    and found.services_outside_my_times.is_empty() == is_kept
 }
 
 test "an empty list is a fully booked week" {

@@ -19,7 +19,8 @@ pub spec fn missed_nothing(survey: Survey, suggestions: Suggestions) -> Bool {
   survey.unmapped_buildings.is_empty()
     and not suggestions.gave_up
     and (every week_result in survey.week_results {
-      week_result.status is :open(_) | :fully_booked or survey.weeks_away.has(week_result.week)
+      week_result.status is :open(_) | :fully_booked
+        or survey.weeks_outside_my_times.has(week_result.week)
     })
     and every lost in suggestions.dropped { lost.answer is :vanished }
 }
@@ -272,7 +273,7 @@ fn survey_notes(survey: Survey) -> List<Line> {
     }
   }
 
-  for service in survey.outside_my_times {
+  for service in survey.services_outside_my_times {
     name = "{service.visit_type} ({service.department.name})"
     notes.push(:remark("Outside your times: every {name} opening that was read"))
   }

@@ -32,8 +32,9 @@ pub fn best_itineraries(
     every opening in plan.openings { openings.has(opening) }
   }
 
-  offered =
-    asked.visits.map(visit => choices(openings.filter(opening => suits(visit, times, opening))))
+  offered = asked.visits.map(
+    visit => choices(openings.filter(opening => suits_this_visit(visit, times, opening)))
+  )
   var options = List<Window>()
   for list in offered { options.push(Window(list)) }
   if not narrow(edit options, asked.gaps) { return [] }
@@ -51,9 +52,9 @@ pub fn best_itineraries(
     .map(entry => to_itinerary(asked, map, times, openings, entry))
 }
 
-// An opening may suit one visit, and be too soon for another of its type that has a longer
-// check-in.
-fn suits(visit: Visit, times: MyTimes, opening: Opening) -> Bool {
+// The survey keeps an opening if it suits some visit. It may still be too soon for another of its
+// type that has a longer check-in.
+fn suits_this_visit(visit: Visit, times: MyTimes, opening: Opening) -> Bool {
   opening.service == visit.service
     and (visit.check_in == 0m or times.allows_trip(visit.due_at(opening.start), opening.end))
 }

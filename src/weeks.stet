@@ -57,6 +57,20 @@ pub type Status =
   | read_in_part(List<Listed>, Sign)
   | unread(reason: Text)
 
+// The openings that the server listed, whether or not those are all of the week's.
+pub spec fn listed_in(status: Status) -> [Listed] {
+  match status {
+    :open(openings) | :read_in_part(openings, _) => openings
+    :fully_booked | :unread(_) => []
+  }
+}
+
+pub fn Status.listed(self) -> [Listed] {
+  claim result == listed_in(self)
+
+  if self is :open(openings) | :read_in_part(openings, _) { openings } else { [] }
+}
+
 pub data WeekResult { service: Service, week: Week, status: Status }
 
 pub fn read_week(servers: Departments, service: Service, week: Week) -> Status {
