@@ -2,114 +2,14 @@
 import error
 import format
 import json { Json }
-import system
 import web
+import ./reasons
 import ./request { Department, Label, Service }
 
-pub type Departments { clinic: web.Client, imaging: web.Client }
+pub type Departments { clinic: web.Site, imaging: web.Site }
 
 pub fn Departments.new(clinic: Url, imaging: Url) -> Departments {
-  Departments { clinic: client_for(clinic), imaging: client_for(imaging) }
-}
-
-// A cached answer would defeat the recheck.
-fn client_for(url: Url) -> web.Client {
-  web.Client { site: web.site(url), headers: [("cache-control", "no-cache")], timeout: 5s }
-}
-
-// `subject` names the value that's put in the call's path.
-table Purpose | subject: Str {
-  week        | "type"
-  recheck     | "id"
-}
-
-// Every call only reads, so it's safe to try again.
-fn Purpose.retry(self) -> web.Retry {
-  usual = web.Retry { max_attempts: 3, statuses: [429, 500, 502, 503, 504], time_limit: 20s }
-  match self {
-    :week => usual
-    // Waits of 1 s and 2 s outlast a short outage. Jitter would shorten them, and the budget would
-    // take away the tries once a server had been failing for a few rounds.
-    :recheck => web.Retry { ..usual, first_delay: 1s, jitter: false, budget: false }
-  }
-}
-
-fn Departments.server(self, department: Department) -> read web.Client {
-  match department {
-    :clinic => @clinic
-    :imaging => @imaging
-  }
-}
-
-// Any other 2xx, such as 202 or 206, has no answer yet or only a part of one.
-fn Departments.get(self, department: Department, path: Url, purpose: Purpose) -> web.Response {
-  claim if succeeds {
-    result.status == 200
-      and last web.Client.send(server, _, _) returned sent
-      and identical(server, web.Client {
-        ..(if department is :clinic { @clinic } else { @imaging }),
-        retry: purpose.retry(),
-      })
-      and last web.SendResult.require_success(checked, _) returned response
-      and identical(checked, sent)
-      and identical(response, result)
-  }
-
-  // Rewording a failure keeps the library's code, which is what says that an opening is gone.
-  claim if fails error.Error(e) and e.code is "404" | "410" {
-    any web.SendResult.require_success(_, _) failed error.Error(cause) { cause.code == e.code }
-  }
-
-  call = web.Request { decompress: true }
-  sent = web.Client { ..@server(department), retry: purpose.retry() }.send(path, call)
-  if own_reason(sent, purpose.subject) is some(reason) { fail error.other(reason) }
-
-  status = sent.status()
-  response = sent.require_success(call) catch e {
-    if status is some(number) and number is not 200..=299 {
-      fail error.with_code(error.other(wrong_status(number)), e.code)
-    }
-
-    fail e
-  }
-
-  if response.status != 200 { fail error.other(wrong_status(response.status)) }
-  response
-}
-
-fn wrong_status(status: u16) -> LogLine { "the server responded with {status}, and not 200" }
-
-// Patients read why a call failed. This words the failures for which the library would name its
-// settings or advise a programmer, and returns none for anything else.
-fn own_reason(sent: web.SendResult, subject: Str) -> LogLine? {
-  match sent {
-    :invalid(_) => "the {subject} can't be put in an address"
-    :too_large(200..=299, _) => "the reply was too large"
-    :truncated(200..=299, :timed_out | :stalled | :out_of_time) =>
-      "the reply didn't finish arriving in time"
-    :truncated(200..=299, :unmarked_end) => "the reply may have been cut short"
-    :not_sent(:timed_out) => "it wasn't sent, because no connection was made in time"
-    :not_sent(:peer_closed) => "it wasn't sent, because the server closed the connection"
-    :not_sent(:tls_unavailable | :proxy_refused(_) | :no_turn(_) | :not_granted)
-      | :lost(:redirect_not_sent(_)) => "it couldn't be sent"
-    :not_sent(cause) => "it wasn't sent, because {cause.reason()}"
-    else => none
-  }
-}
-
-// The library's messages advise a programmer, so this only says where the fault is. It looks for
-// that in `Known`, the part of `T` that the API describes, since a server chooses any other names.
-fn decode<T: Json + Owned, Known: Json + Owned>(response: web.Response) -> T {
-  response.parse_json<T>() catch _ {
-    _ = response.parse_json<Known>() catch e {
-      place = error.field_of(e)
-      if place != "" {
-        fail error.other("the response isn't the expected JSON, at {system.unquoted_line(place)}")
-      }
-    }
-
-    fail error.other("the response isn't the expected JSON")
-  }
+  Departments { clinic: web.site(clinic), imaging: web.site(imaging) }
 }
 
 // An opening as a server describes it.
@@ -118,9 +18,51 @@ pub data Listed { id: Label, visit_type: Label, building: Label, start: Moment, 
 
 pub Listed is Json { visit_type as "type" }
 
+// ## Calling a server
+
+// Every call only reads, so it's safe to try again.
+const week_retry = web.Retry {
+  max_attempts: 3,
+  statuses: [429, 500, 502, 503, 504],
+  time_limit: 20s,
+}
+
+// Waits of 1 s and 2 s outlast a short outage. Jitter would shorten them, and the budget would take
+// away the tries once a server had been failing for a few rounds.
+const recheck_retry = web.Retry { ..week_retry, first_delay: 1s, jitter: false, budget: false }
+
+fn Departments.get(self, department: Department, path: Url, retry: web.Retry) -> web.SendResult {
+  claim last web.Client.send(server, _, _) returned sent
+    and identical(server.site, if department is :clinic { @clinic } else { @imaging })
+    and identical(server.retry, some(retry))
+    and identical(sent, result)
+
+  site = match department {
+    :clinic => @clinic
+    :imaging => @imaging
+  }
+
+  // A cached answer would defeat the recheck.
+  client = web.Client { site, headers: [("cache-control", "no-cache")], timeout: 5s, retry }
+  client.send(path, web.Request { decompress: true })
+}
+
+// Only a whole response with the status 200 is an answer. Even another 2xx, such as 202 or 206, has
+// no answer yet or only a part of one. `subject` names the value that was put in the call's
+// address.
+fn require_answer(take sent: web.SendResult, subject: Str) -> web.Response {
+  claim if succeeds {
+    result.status == 200 and identical(old sent, :response(result))
+  }
+
+  if sent is :response(response) and response.status == 200 { return response }
+  fail reasons.for_call(sent, subject)
+}
+
+// ## A week's openings
+
 // `openings` has no default, or a reply of {} or null would look like a full week.
 data Listing is Json { openings: List<Listed>, other_fields: format.Flat<Map<Text, json.Tree>> }
-data ListAlone is Json { openings: List<Listed> }
 
 // What shows that a server may have more openings than it listed.
 pub table Sign  | reason: Str {
@@ -135,8 +77,10 @@ pub data Page { openings: List<Listed>, sign_of_more: Sign? }
 pub fn Departments.list(self, service: Service, from: Moment, to: Moment) -> Page {
   // A failed call never passes for an empty list, nor a reply that says more for a whole one.
   claim if succeeds {
-    last Departments.get(_, department, _, _) returned response
+    last Departments.get(_, department, _, _) returned sent
       and department == service.department
+      and sent is :response(response)
+      and response.status == 200
       and last web.Response.parse_json<Listing>(parsed) returned reply
       and identical(parsed, response)
       and reply.openings == result.openings
@@ -153,18 +97,29 @@ pub fn Departments.list(self, service: Service, from: Moment, to: Moment) -> Pag
   }
 
   path: Url = "/openings?type={service.visit_type}&from={from}&to={to}"
-  response = @get(service.department, path, :week)
-  listing = decode<Listing, ListAlone>(response)
+  response = require_answer(@get(service.department, path, week_retry), "type")
+  listing = response.parse_json<Listing>() catch _ {
+    fail reasons.for_body(fault_in_list(response))
+  }
 
   // Filtering these out would make the answer to some other question look like a full week.
   for listed in listing.openings {
     if listed.visit_type != service.visit_type or not (from <= listed.start < to) {
-      fail error.other("the server listed an opening of another type or week")
+      fail reasons.for_stray_opening()
     }
   }
 
   sign_of_more = first_sign(listing, response.headers)
   Page { openings: listing.openings, sign_of_more }
+}
+
+data ListAlone is Json { openings: List<Listed> }
+
+// Returns the place of a fault in the list, or "" if there's none there. It ignores the fields
+// beside the list, since a server chooses their names.
+fn fault_in_list(response: web.Response) -> Text {
+  _ = response.parse_json<ListAlone>() catch e { return error.field_of(e) }
+  ""
 }
 
 fn first_sign(listing: Listing, headers: web.Headers) -> Sign? {
@@ -182,30 +137,32 @@ fn links_to_next(headers: web.Headers) -> Bool {
   })
 }
 
+// ## One opening
+
 // Returns what the server now says of one opening, or none if it's no longer open.
 pub fn Departments.look_up(self, department: Department, id: Str) -> Listed? {
   claim if succeeds and result is some(listed) {
     listed.id == id
-      and last Departments.get(_, asked, _, _) returned response
+      and last Departments.get(_, asked, _, _) returned sent
       and asked == department
+      and sent is :response(response)
+      and response.status == 200
       and last web.Response.parse_json<Listed>(parsed) returned reply
       and identical(parsed, response)
       and reply == listed
   }
 
   claim if succeeds and result is none {
-    any Departments.get(_, _, _, _) failed error.Error(e) { e.code is "404" | "410" }
+    last Departments.get(_, asked, _, _) returned sent
+      and asked == department
+      and sent.status() is some(404 | 410)
   }
 
-  response = @get(department, "/openings/{id}", :recheck) catch e {
-    if e.code is "404" | "410" { return none }
-    fail e
-  }
+  sent = @get(department, "/openings/{id}", recheck_retry)
+  if sent.status() is some(404 | 410) { return none }
 
-  listed = decode<Listed, Listed>(response)
-  if listed.id != id {
-    fail error.other("the server answered about another opening")
-  }
-
+  response = require_answer(sent, "id")
+  listed = response.parse_json<Listed>() catch e { fail reasons.for_body(error.field_of(e)) }
+  if listed.id != id { fail reasons.for_another_id() }
   listed
 }
