@@ -24,7 +24,8 @@ def suggest(request, first_day, weeks, time_limit):
         [os.environ["PROGRAM"], "-", "--campus", example / "campus.json",
          "--from", first_day, "--weeks", str(weeks)],
         env={**os.environ, "CLINIC_URL": f"{url}/clinic", "IMAGING_URL": f"{url}/imaging"},
-        input=json.dumps(request), stdout=subprocess.PIPE, text=True, check=True, timeout=time_limit,
+        input=json.dumps(request), stdout=subprocess.PIPE, text=True, check=True,
+        timeout=time_limit,
     ).stdout
     title = output.splitlines()[0].removeprefix("Itinerary 1: ")
     print(f"{title}, {weeks} weeks: {time.monotonic() - began:.1f} s")

@@ -102,7 +102,7 @@ check_run(replace(consultation, weeks=8, taken="consult.2031-01-06.900"),
 
 
 def heart_monitor(step):
-    """A monitor is fitted after a morning blood test, and returned before a consultation next day."""
+    """A monitor is fitted after a morning blood test, and returned before a consultation."""
     all_day = steps(8, 17, step)
     return Search(
         {"assess": all_day, "blood": steps(8, 10, step), "fit": all_day, "return": all_day,
