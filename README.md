@@ -1,51 +1,67 @@
 # Several Visits, One Trip
 
-`onetrip` suggests times for someone who needs up to five hospital visits. It reads the clinic's and
-the imaging department's openings a week at a time, and finds the three itineraries with the fewest
-trips, then the least waiting, then the earliest finish, at times when the person can come. It
-rechecks their openings and prints them. It books nothing.
+`onetrip` is a command for a hospital's portal team. It suggests convenient times to a patient who
+needs up to five appointments.
 
-## Running it
-Build it with `stet build`, which writes tmp/main. To try it against made-up servers:
+It reads the open times, or *openings*, from the clinic's server and the imaging department's. Then
+it finds the three itineraries with the fewest trips to the hospital, then the least waiting, then
+the earliest finish. It rechecks their openings and prints them. It books nothing, and it isn't told
+who the patient is.
 
+## Try it
+The example asks for a blood draw, an MRI and a cardiology visit, in that order. These commands
+build the program and run it against made-up servers, which stop by themselves after ten minutes.
+
+    stet build
     python3 example/servers.py 8400 &
     sleep 1
     export CLINIC_URL=http://127.0.0.1:8400/clinic IMAGING_URL=http://127.0.0.1:8400/imaging
-    tmp/main example/request.json --campus example/campus.json
+    tmp/main example/request.json --campus example/campus.json --from 2031-01-06
 
-It prints three itineraries like this one, and then any weeks that are fully booked or unknown.
+It prints three itineraries, on 12, 18 and 27 January. This is the first:
 
-    Itinerary 1: 1 trip, 2 h 15 min between visits
-      Thu 28 Jan 2027
-        13:45-13:55 CST  blood-draw at Main (clinic opening blood-draw.2027-01-28.69)
+    Itinerary 1: 1 trip, 2 h 10 min between visits
+      Sun 12 Jan 2031
+        09:55-10:05 CST  blood-draw at Main (clinic opening blood-draw.2031-01-12.23)
           walk 12 min to Imaging Pavilion, then wait 53 min
-        15:00-15:45 CST  mri at Imaging Pavilion (imaging opening mri.2027-01-28.84)
-          walk 15 min to Heart Center, then wait 55 min
-        16:55-17:25 CST  cardiology at Heart Center (clinic opening cardiology.2027-01-28.107)
+        11:10-11:55 CST  mri at Imaging Pavilion (imaging opening mri.2031-01-12.38)
+          walk 15 min to Heart Center, then wait 50 min
+        13:00-13:30 CST  cardiology at Heart Center (clinic opening cardiology.2031-01-12.60)
 
-It searches four weeks from today, unless you pass `--weeks N` or `--from YYYY-MM-DD`. A week is
-seven days from the first day searched, whichever weekday that is. If it finds no itinerary, its
-first note says which days it searched:
+After the itineraries come any notes, such as the weeks that are fully booked or unknown, and then a
+last line. Here, one opening was taken before it could be rechecked:
 
-    Searched: Mon 6 Jan 2031 to Sun 2 Feb 2031
+    Gone on rechecking: 1 opening
+
+    Nothing has been booked.
+
+## Running it
+    tmp/main REQUEST --campus FILE [--from YYYY-MM-DD] [--weeks N]
+
+The settings CLINIC_URL and IMAGING_URL say where the two servers are. It searches four weeks from
+today, unless you pass `--from` or `--weeks`. A week is seven days from the first day searched,
+whichever weekday that is. If it finds no itinerary, its first note says which days it searched, as
+in "Searched: Mon 6 Jan 2031 to Sun 2 Feb 2031".
 
 | Exit code | Meaning |
 |-|-|
 | 0 | It printed one to three itineraries. |
-| 1 | Everything that could suit the person was read, and no itinerary fits. |
+| 1 | Everything that could suit the patient was read, and no itinerary fits. |
 | 2 | An option, a file or a setting is wrong. |
 | 3 | It found none, but a week is unknown, some openings had to be left out or it stopped early. |
 | 101 | Its output couldn't be written, or it panicked. |
 
-**The request** ([example](example/request.json)) is a file, or `-` for standard input. Each of its
+### The request
+The request ([example](example/request.json)) is a JSON file, or `-` for standard input. Each of its
 `visits` has a `type` and a `department`, which is `clinic` or `imaging`. A visit is known by its
-type, or by an optional `name`, which lets you ask for one type twice. Each of its `gaps` says that
+type, or by an optional `name`, which lets you ask for one type twice. Each of the `gaps` says that
 the visit `first` comes before the visit `then`, with optional `min_minutes` and `max_minutes` from
 the end of one to the start of the other. Any other field, such as a patient's name, is refused.
 
-**Checking in.** A visit may have `check_in_minutes`, a whole number from 0 to 240, and 0 if it's
-left out. I'm due in its building that many elapsed minutes before it starts, so any earlier visit
-and walk have to be over by then. An opening that it's too late to check in for is left out.
+### Checking in
+A visit may have `check_in_minutes`, a whole number from 0 to 240, and 0 if it's left out. The
+patient is due in its building that many elapsed minutes before it starts, so any earlier visit and
+walk have to be over by then. An opening that it's too late to check in for is left out.
 
         09:00-09:10 CST  blood at Main (clinic opening b1)
           walk 12 min to Pavilion, then wait 8 min
@@ -55,7 +71,8 @@ and walk have to be over by then. An opening that it's too late to check in for 
 A check-in on the day before stays under its visit's date, as "23:40 CST (on Mon 6 Jan 2031)". Gaps,
 a visit's day and the time "between visits" go by the visit's start, and not by its check-in.
 
-**When I can come** is the request's optional `can_come`. Each of its four fields is optional too.
+### When the patient can come
+The request may have a `can_come`. Each of its four fields is optional.
 
     "can_come": {
       "hours": [{"days": ["mon", "thu"], "from": "09:30", "to": "14:30"}],
@@ -67,25 +84,28 @@ a visit's day and the time "between visits" go by the visit's start, and not by 
 
 | Field | Meaning |
 |-|-|
-| `hours` | When I can come each week, `mon` to `sun`. Without it, any hour will do. Entries that touch or overlap join, even across midnight. Only here may `to` be "24:00". |
-| `away` | When I can't, whatever my hours. Either end may be a date, which includes that whole day. |
+| `hours` | These are the hours in each week when the patient can come, on the days `mon` to `sun`. Without it, any hour will do. Entries that touch or overlap join, even across midnight. Only here may `to` be "24:00". |
+| `away` | The patient can't come in these periods, whatever their hours. Either end may be a date, which includes that whole day. |
 | `notice_minutes` | No visit or check-in starts sooner than this after the command does. |
-| `longest_trip_minutes` | The most that a trip may last, from its first check-in or start to its last end. |
+| `longest_trip_minutes` | No trip lasts longer than this, from its first check-in or start to its last end. |
 
-My times are the moments that pass the first three. Dates and times are what the hospital's clocks
-read, `from` is included and `to` isn't, and minutes are elapsed time. All of a trip, with its
-check-ins, walks and waits, has to lie in my times without a break. A bad `can_come` is refused, by
-its field.
+*The patient's times* are the moments that the first three fields allow. Dates and times are what
+the hospital's clocks read, `from` is included and `to` isn't, and minutes are elapsed time. All of
+a trip, with its check-ins, walks and waits, has to lie in the patient's times without a break. If a
+`can_come` is wrong, the command refuses it and names the field.
 
-An opening that couldn't be a trip by itself is passed over. If that's all of a type's, a note says
-"Outside your times", and the last line says "fits your times" where it would say "fits". Every week
-is still asked for and reported. An unknown week that has no moment in my times hides nothing, so it
-doesn't affect the last line or the exit code.
+An opening is passed over if it wouldn't suit the patient even as a trip by itself. If that's true
+of all the openings of one type, a note says "Outside your times". With any `can_come`, the last
+line says "fits your times" where it would say "fits". Every week is still asked for and reported.
+An unknown week that has no moment in the patient's times hides nothing, so it doesn't affect the
+last line or the exit code.
 
-**The campus file** ([example](example/campus.json)) has the hospital's time zone, its buildings,
-and one walk for each pair of them. Openings in any other building are left out, with a note.
+### The campus file
+The campus file ([example](example/campus.json)) has the hospital's time zone, its buildings, and
+one walk for each pair of them. Openings in any other building are left out, with a note.
 
-**The servers** each answer two calls, under CLINIC_URL or IMAGING_URL. Times are RFC 3339.
+### The servers
+Each server answers two calls, under its own address. Times are written as in RFC 3339.
 
 | Call | Answer |
 |-|-|
@@ -102,8 +122,8 @@ An OPENING is `{"id": "i7", "type": "mri", "building": "Main", "start": "2027-03
 type has changed on rechecking, it's left out, and the last line says that something may be missed.
 
 ## How long it takes
-These are for five visits, on one core, with servers that answer at once. The first two timetables
-are in [test/timetables.py](test/timetables.py). A year takes about 70 MB.
+These times are for five visits, on one core, with servers that answer at once. The first two
+timetables are in [test/timetables.py](test/timetables.py). A year takes about 70 MB.
 
 | Request | Four weeks | A year |
 |-|-|-|
@@ -139,92 +159,66 @@ an opening searches again. These kinds of request are known to stay slow:
 - A stay over midnight can outlast the longest trip, since each of its two trips is measured alone.
 - Waiting is all the time between the visits of a trip, so walking and checking in count as
   waiting. The check-in for a trip's first visit doesn't, so a long one tends to be put first.
-- I can't come twice in a day. Two visits that start on one day are one trip, so they're never put
-  on each side of a break in my times.
+- The patient can't come twice in a day. Two visits that start on one day are one trip, so they're
+  never put on each side of a break in the patient's times.
 - Without `notice_minutes`, an opening or its check-in may have started by the time that it's
   printed.
-- The calls for the weeks give away nothing of my times, but the servers see which openings are
-  rechecked, and those all suit me.
+- The calls for the weeks give away nothing of the patient's times, but the servers see which
+  openings are rechecked, and those all suit the patient.
 - A recheck's three tries outlast an outage of three seconds. A longer one drops the openings that
   it hits, and a week's tries are too close together to outlast one.
 - Rechecking stops after two minutes, once the round that it's in has ended. So a very stale listing
   can hide an itinerary, and it then says that it stopped early.
 - The three itineraries are the best three, even if they share openings or differ by a few minutes.
 
-## How sure it is
-The proofs are about runs that finish. None says that it can't panic, or how long it takes. None
-says that the search finds every itinerary, so "the best three", "no itinerary fits" and "no other
-itinerary fits" all rest on tests.
+## What you can rely on
+*Proved* means that Stet's prover has shown it for every input and every reply from a server. The
+proofs are about runs that finish, so none says that the command can't crash, or how long it takes.
 
-**Checked on every run.** Each itinerary that the search proposes has to pass a check, and to use
-only openings that the search was given, or the command panics and prints nothing. The check is
-proved to accept an itinerary exactly when:
-- it has each visit once, and respects every gap;
-- every walk is over by the next visit's check-in, or by its start if it has none;
-- all of each trip, from its first check-in on, is in my times, and no trip is longer than I allow.
+1. **No itinerary breaks the request.** Each has every visit once, respects every gap, leaves time
+   for every walk and check-in, and keeps to the patient's times and longest trip. This is checked
+   on every run, and the check is proved to accept just such itineraries. If one ever failed it, the
+   command would crash and print nothing.
+2. **Every opening that's shown was confirmed.** It's proved that its department was asked about it
+   again, and each time gave the same id, type, building and times.
+3. **A week that couldn't be read is never called fully booked.** It's proved that a week is only
+   called that if its server answered 200 with an empty list, and none of the three signs of more
+   that are listed above was found. If the call failed or a sign was found, it's called unknown.
+4. **It says when it may have missed something.** It's proved that the last line says so if a week
+   in which the patient could come is unknown, an opening's building isn't in the campus file, a
+   recheck went unanswered or found a change, or it stopped early. If it found no itinerary, it then
+   exits with 3 and not 1.
+5. **It books nothing.** It's proved that its only calls are GETs with no body.
 
-It's also proved never to accept visits that overlap or are out of order, or a check-in during
-another visit or check-in.
+**That the three itineraries are the best, and that none is missed, is only tested.** So "No
+itinerary fits" and "No other itinerary fits" rest on tests too. The search is compared with trying
+every combination, on more than 50,000 small made-up hospitals. The whole command's output is
+compared in 3,000 more, in which weeks fail and openings vanish or change.
 
-**Proved.**
-- The visits, check-ins, gaps, times and walks that the check goes by are those in the two files, as
-  they're decoded. Every printed itinerary passed it for that request and that campus.
-- The weeks are as many as were asked for, seven days each from the first day, with no time between
-  them. Each is read for every requested type.
-- A week is only called fully booked if its own call returned 200 and an empty list, with no sign of
-  more. The signs are another field that isn't null, a Content-Range header, and a Link in which
-  `next` was found. If the call failed or has one of them, the week is called unknown.
-- Each week that's fully booked or unknown gets a line that says which, with its type and dates.
-- Every opening in a week that was read, wholly or in part, is given to the search, unless it or
-  its check-in has started, it couldn't be a trip by itself or it's in a building that isn't on the
-  map. Only openings that were given to the search are printed.
-- Every printed opening was rechecked, and each time its department returned the same id, type,
-  building and times.
-- An opening is only marked as gone if the HTTP library reported 404 or 410 for its recheck, and
-  only as changed if its department described it differently.
-- Rechecking only drops an opening that's gone, has changed or got no usable answer. What's
-  suggested is all that the search finds without those, unless it stopped early.
-- It only stops early after at least five unanswered rechecks, or after two minutes. Those include
-  the search's own time, so after a slow search, one dropped opening is enough.
-- Each itinerary is printed with one line for each visit, under its date. The line has that
-  opening's own times, building and id, and the date on which it ends if that's another. Given good
-  input, it prints only the report.
-- Every visit that needs a check-in has a line for it straight above its own, and no other visit
-  has. The line has the visit's name and building, the time exactly that many minutes before it
-  starts, and the date if that's another.
-- The last line says that something may have been missed, and not that nothing else fits, whenever
-  a week with a moment in my times is unknown, an opening was left out for its building, a recheck
-  went unanswered or found a change, or it stopped early.
-- With no itinerary, the first line gives the first and last days of the weeks that were searched.
-- It exits with 0 if it printed an itinerary. With none, it exits with 3 if something may have been
-  missed, and otherwise says that nothing fits and exits with 1.
-- The only calls that it makes are GETs with no body.
+### Also proved
+- The check goes by the visits, gaps, times and walks in the two files, as they were decoded.
+- It tries to read every week of the search for every type, and no time falls between two weeks.
+- Every opening that was read is given to the search, unless it's too late for it, it doesn't suit
+  the patient or its building is unknown. No other opening is printed.
+- Rechecking only drops an opening that's gone, has changed or got no usable answer. It only stops
+  early after five or more unanswered rechecks, or after two minutes. Those minutes include the
+  search's own time, so after a slow search, one dropped opening is enough.
+- Each visit is printed under its date, with its own times, building and id. Its check-in, if it has
+  one, is on the line above, and exactly that many minutes earlier.
+- Each week that's fully booked or unknown has a note. With no itinerary, the first note gives the
+  days that were searched. Given good input, it exits with 0 just if it printed an itinerary.
 
-**Only tested.**
-- That the three are the best, and that none is missed. A search that found nothing would meet every
-  claim. It's compared with trying every combination on 16,000 small hospitals, of which 6,000 are
-  outside UTC, most in the days around a change of the clocks. The whole command's output is
-  compared too, in 1,000 drawn runs in which weeks fail or come in part, and openings vanish or
-  change. With `can_come`, there are 14,000 more hospitals, about 1,200 with short trips, and 1,000
-  more runs. With check-ins, there are as many again. Another 2,000 hospitals have openings close
-  together, since the search skips those that can be no better than one it has tried.
-- That the search is quick, on drawn timetables with a great many ties and a known best score.
-- How the days, dates and times in `can_come` become readings of the clocks, which the claims share
-  with the code. It's compared with a slow model, also in the hours around a change of the clocks.
-- Reading the options, the files' bytes and the present time. So are the names of the JSON fields,
-  that valid files are accepted, and that bad ones are refused.
-- Which date and time a moment is at the hospital, and how those are written. The proofs take both
-  from a time zone database that's built in, so build it again when the local rules change.
-- The calls' addresses, which setting is whose server, that a good reply is accepted, and finding
-  `next` in a Link header. The whole command runs against servers that fail, stall and lose
-  openings.
-- Which reason a note gives, and that it's in plain words. The tests give the exact words for
-  every status and for drawn wrong values in a body. The reasons for a call that breaks down are
-  mostly the HTTP library's own, and drawn ones are only searched for advice and names from code.
-- That the last round rechecks every printed opening again, that it stops in time, and that its
-  tries outlast a short outage.
-- The rest of the text: the counts of trips and waiting, the lines about walks and waits, and the
-  other notes, such as "Outside your times". Also that an opening that's passed over gets no note
-  about its building, and that a report with an itinerary has no "Searched" note.
-- That the servers are sent only visit types, dates and their own ids, and that a recheck asks not
-  to be answered from a cache.
+### Only tested
+- Reading the options, the settings and the files is tested, and so is refusing bad ones.
+- Turning a moment into the hospital's date and time is tested, and so is reading the dates and
+  times in `can_come`. The proofs take both on trust. The time zone rules are built in, so build the
+  program again when the local rules change.
+- The calls are tested against servers that fail, stall and lose openings. That covers their
+  addresses, their retries and time limits, finding `next` in a Link header, accepting a good reply,
+  and that the last round rechecks every printed opening.
+- It's tested that the servers are sent only visit types, dates and their own ids, and that a
+  recheck asks for a fresh answer.
+- The rest of the wording is tested. That's the counts of trips and waiting, the walks and waits,
+  the other notes, and the reasons that they give. The reasons for a call that breaks down are
+  mostly the HTTP library's own, and the tests only check that they give no advice to a programmer.
+- The search's speed is tested on timetables with a great many ties.

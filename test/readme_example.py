@@ -2,6 +2,7 @@
 # Runs the built program on the example that README.md shows.
 import json
 import re
+import textwrap
 
 from launcher import example, port, servers, suggest
 
@@ -15,6 +16,8 @@ Itinerary 1: 1 trip, 2 h 10 min between visits
     13:00-13:30 CST  cardiology at Heart Center (clinic opening cardiology.2031-01-12.60)
 
 """
+
+assert textwrap.indent(BEGINNING, "    ") in (example.parent / "README.md").read_text()
 
 servers.start(port)
 request = json.loads((example / "request.json").read_text())
