@@ -211,7 +211,7 @@ test "the best three are found when my trips are short, and so there are many" {
 
 // In the other drawn cases, one opening can seldom stand in for another. Here the visits are near
 // each other, with openings close together, and their gaps often have upper limits.
-test "the best three are found when a visit has many openings that are nearly as good as each other" {
+test "the best three are found when a visit has many openings that are nearly alike" {
   set_time_limit(120s)
   for seed in 0..2_000 {
     var rng = random.new(u64(seed))
