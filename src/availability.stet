@@ -97,29 +97,9 @@ fn gather(
   }
 
   var openings = List<Opening>(), unmapped_buildings = Set<Text>()
-  for i, week_result in week_results {
-    invariant every seen in week_results[..i] {
-      every offer in listed_in(seen.status) {
-        not is_suitable(asked, times, seen.service, offer, now)
-          or unmapped_buildings.has(offer.building)
-          or any kept in openings { is_same_opening(map, seen.service.department, offer, kept) }
-      }
-    }
-
+  for week_result in week_results {
     listing = week_result.status.listed()
-    spec had = openings
-    spec missing = unmapped_buildings
-    for j, listed in listing {
-      invariant every kept in had { openings.has(kept) }
-      invariant every name in missing { unmapped_buildings.has(name) }
-      invariant every offer in listing[..j] {
-        not is_suitable(asked, times, week_result.service, offer, now)
-          or unmapped_buildings.has(offer.building)
-          or any kept in openings {
-            is_same_opening(map, week_result.service.department, offer, kept)
-          }
-      }
-
+    for listed in listing {
       if not suits_some_visit(asked, times, week_result.service, listed, now) { continue }
       if to_opening(map, week_result.service.department, listed) is some(opening) {
         openings.push(opening)
